@@ -1,0 +1,3 @@
+// Runs communicating state machines in virtual time, to find the schedules that break them.
+
+pub module
