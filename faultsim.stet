@@ -1,3 +1,59 @@
 // Runs communicating state machines in virtual time, to find the schedules that break them.
+//
+// The type parameters are the user's own types: D for a node's durable state, V for its volatile
+// state, M for messages and T for the names of timers.
 
 pub module
+
+import ./core/draw
+import ./core/handler as handlers
+import ./core/node
+import ./core/setup as setups
+import ./core/simulation
+import ./core/time
+import ./core/trace as traces
+
+// Describing a system.
+pub type Setup<D: Owned> = setups.Setup<D>
+pub type Span = time.Span
+pub type Delay = draw.Delay
+pub type Supply = draw.Supply
+
+// Writing handlers.
+pub type NodeId = handlers.NodeId
+pub type Context = handlers.Context
+pub type State<D: Owned, V: Owned> = handlers.State<D, V>
+pub type Input<M: Owned, T: Owned> = handlers.Input<M, T>
+pub type Outgoing<M: Owned> = handlers.Outgoing<M>
+pub type Reaction<D: Owned, V: Owned, M: Owned, T: Owned> = handlers.Reaction<D, V, M, T>
+
+// Writing invariants.
+pub type Node<D: Owned + Copy, V: Owned, T: Owned + Copy + Key> = node.Node<D, V, T>
+
+pub type World<D: Owned + Copy, V: Owned, M: Owned, T: Owned + Copy + Key> =
+  simulation.World<D, V, M, T>
+
+// Reading what happened.
+pub type Report<D: Owned + Copy, V: Owned, M: Owned, T: Owned + Copy + Key> =
+  simulation.Report<D, V, M, T>
+
+pub type Trace<D: Owned, M: Owned, T: Owned> = traces.Trace<D, M, T>
+pub type Outcome = traces.Outcome
+pub type Event<T: Owned> = traces.Event<T>
+pub type EventKind<T: Owned> = traces.EventKind<T>
+pub type Envelope<M: Owned> = traces.Envelope<M>
+pub type MessageId = traces.MessageId
+
+// Simulates one schedule, which the random numbers choose.
+//
+// `recover` starts each node from its durable state, and `handle` is given each of its messages and
+// timers. `check` is called after every event, and the run stops as soon as it reports a problem.
+pub fn run<D: Owned + Copy, V: Owned, M: Owned + Copy, T: Owned + Copy + Key>(
+  setup: Setup<D>,
+  random: Supply,
+  handle: handlers.Handle<D, V, M, T>,
+  recover: handlers.Recover<D, V, M, T>,
+  check: simulation.Check<D, V, M, T>,
+) -> Report<D, V, M, T> {
+  simulation.run(setup, random, handle, recover, check)
+}

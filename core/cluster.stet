@@ -1,0 +1,68 @@
+// The nodes and all that connects them. It decides what each job on the agenda does.
+
+import ./agenda { Agenda }
+import ./draw { Delay, Supply }
+import ./handler { Handle, NodeId, Recover }
+import ./node { Effects, Node }
+import ./setup { Setup }
+import ./trace { Envelope, EventKind, MessageId }
+
+internal type Job<T: Owned> = boot(NodeId) | arrive(MessageId)
+
+internal type Cluster<D: Owned + Copy, V: Owned, M: Owned + Copy, T: Owned + Copy + Key> {
+  internal agenda: Agenda<Job<T>>,
+  internal nodes: List<Node<D, V, T>>,
+  internal messages: List<Envelope<M>> = [],
+  latency: Delay,
+}
+
+// What a job did. If it ran one of the user's handlers, `reaction` has what the node asked for.
+internal data Done<M: Owned, T: Owned> {
+  kind: EventKind<T>,
+  reaction: (NodeId, Effects<M>)? = none,
+}
+
+internal fn Cluster.new(setup: Setup<D>) -> Cluster<D, V, M, T> {
+  var agenda = Agenda<Job<T>>.new(), nodes = List<Node<D, V, T>>()
+  for id, durable in setup.nodes {
+    nodes.push(Node.new(id, durable))
+    agenda.schedule(0s, :boot(id))
+  }
+
+  Cluster { agenda, nodes, latency: setup.latency }
+}
+
+internal fn Cluster.perform(
+  edit self,
+  job: Job<T>,
+  handle: Handle<D, V, M, T>,
+  recover: Recover<D, V, M, T>,
+) -> Done<M, T> {
+  now = @agenda.now
+  match job {
+    :boot(id) => Done { kind: :started(id), reaction: (id, @nodes[id].start(now, recover)) }
+    :arrive(message) => {
+      Envelope { from, to, body, .. } = @messages[message]
+      effects = @nodes[to].react(now, :message(from, body), handle)
+      Done { kind: :handled(message), reaction: (to, effects) }
+    }
+  }
+}
+
+// Does what a node asked for in the event at position `cause`.
+internal fn Cluster.carry_out(
+  edit self,
+  id: NodeId,
+  take effects: Effects<M>,
+  cause: Size,
+  random: Supply,
+) {
+  for outgoing in take effects.messages {
+    @send(Envelope { from: id, to: outgoing.to, body: outgoing.body, sent_by: cause }, random)
+  }
+}
+
+fn Cluster.send(edit self, take envelope: Envelope<M>, random: Supply) {
+  @agenda.schedule(draw.duration(@latency, random), :arrive(@messages.size))
+  @messages.push(envelope)
+}

@@ -1,0 +1,42 @@
+// The record of a run.
+
+import ./handler { NodeId }
+import ./setup { Setup }
+import ./time { Span }
+
+// A message's position in the trace's list of messages.
+pub type MessageId = Size
+
+// `sent_by` is the position of the event that sent the message.
+pub data Envelope<M: Owned> { from: NodeId, to: NodeId, body: M, sent_by: Size }
+
+pub data Event<T: Owned> { at: Span, kind: EventKind<T> }
+
+pub type EventKind<T: Owned> = started(NodeId) | handled(MessageId)
+
+// Why a run stopped.
+pub type Outcome =
+  // An invariant didn't hold after the last event. The text is the user's.
+  | violated(Text)
+  // In the last event, a node sent a message to an id that no node has.
+  | unknown_recipient(from: NodeId, to: NodeId)
+  | event_limit
+  | time_limit
+  // Nothing was left to happen.
+  | idle
+
+// A run that was cut short by its event limit hasn't passed, since it didn't try all that was
+// asked.
+pub fn Outcome.passed(self) -> Bool {
+  match self {
+    :idle | :time_limit => true
+    :violated(_) | :unknown_recipient(_, _) | :event_limit => false
+  }
+}
+
+pub data Trace<D: Owned, M: Owned, T: Owned> {
+  setup: Setup<D>,
+  events: List<Event<T>>,
+  messages: List<Envelope<M>>,
+  outcome: Outcome,
+}

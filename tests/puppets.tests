@@ -1,0 +1,58 @@
+// Nodes that do as they're told and write down what they see, for the other tests to direct.
+
+import faultsim { Context, NodeId, Setup }
+import random
+
+// An order is both what a node can be told to do, and a message that tells another node to do it.
+pub type Order = say(Text) | send(NodeId, Order)
+
+// A node follows its script each time that it starts. Its diary survives a crash.
+pub data Disk { script: List<Order>, diary: List<Text> = [] }
+
+// How many orders the node has followed since it started.
+pub type Memory = Int
+
+pub type State = faultsim.State<Disk, Memory>
+pub type Reaction = faultsim.Reaction<Disk, Memory, Order, Text>
+pub type World = faultsim.World<Disk, Memory, Order, Text>
+pub type Report = faultsim.Report<Disk, Memory, Order, Text>
+
+pub fn recover(context: Context, take disk: Disk) -> Reaction {
+  var reaction = Reaction { state: State { durable: disk, volatile: 0 } }
+  for order in disk.script { follow(edit reaction, context, order) }
+  reaction
+}
+
+pub fn handle(context: Context, take state: State, input: faultsim.Input<Order, Text>) -> Reaction {
+  var reaction = Reaction { state }
+  match input {
+    :message(_, order) => follow(edit reaction, context, order)
+    :timer(name) => follow(edit reaction, context, :say(name))
+  }
+
+  reaction
+}
+
+fn follow(edit reaction: Reaction, context: Context, order: Order) {
+  reaction.state.volatile += 1
+  match order {
+    :say(word) => reaction.state.durable.diary.push("{word} at {context.clock}")
+    :send(to, inner) => reaction.send(to, inner)
+  }
+}
+
+// A node for each script, on a network where every message takes 10ms.
+pub fn setup(scripts: [List<Order>]) -> Setup<Disk> {
+  Setup {
+    nodes: scripts.map(script => Disk { script }),
+    time_limit: 1h,
+    latency: faultsim.Delay.exactly(10ms),
+  }
+}
+
+pub fn play(setup: Setup<Disk>, seed: Int = 0) -> Report {
+  var rng = random.new(seed)
+  faultsim.run(setup, () => rng.next(), handle, recover, _ => none)
+}
+
+pub fn diary(report: Report, id: NodeId) -> List<Text> { report.nodes[id].durable.diary }
