@@ -25,6 +25,7 @@ pub type Context = handlers.Context
 pub type State<D: Owned, V: Owned> = handlers.State<D, V>
 pub type Input<M: Owned, T: Owned> = handlers.Input<M, T>
 pub type Outgoing<M: Owned> = handlers.Outgoing<M>
+pub type TimerChange<T: Owned> = handlers.TimerChange<T>
 pub type Reaction<D: Owned, V: Owned, M: Owned, T: Owned> = handlers.Reaction<D, V, M, T>
 
 // Writing invariants.

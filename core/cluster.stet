@@ -3,11 +3,12 @@
 import ./agenda { Agenda }
 import ./draw { Delay, Supply }
 import ./handler { Handle, NodeId, Recover }
-import ./node { Effects, Node }
+import ./node { Effects, Node, Ticket }
 import ./setup { Setup }
+import ./time { Span }
 import ./trace { Envelope, EventKind, MessageId }
 
-internal type Job<T: Owned> = boot(NodeId) | arrive(MessageId)
+internal type Job<T: Owned> = boot(NodeId) | arrive(MessageId) | fire(NodeId, T, Ticket)
 
 internal type Cluster<D: Owned + Copy, V: Owned, M: Owned + Copy, T: Owned + Copy + Key> {
   internal agenda: Agenda<Job<T>>,
@@ -19,7 +20,7 @@ internal type Cluster<D: Owned + Copy, V: Owned, M: Owned + Copy, T: Owned + Cop
 // What a job did. If it ran one of the user's handlers, `reaction` has what the node asked for.
 internal data Done<M: Owned, T: Owned> {
   kind: EventKind<T>,
-  reaction: (NodeId, Effects<M>)? = none,
+  reaction: (NodeId, Effects<M, T>)? = none,
 }
 
 internal fn Cluster.new(setup: Setup<D>) -> Cluster<D, V, M, T> {
@@ -30,6 +31,21 @@ internal fn Cluster.new(setup: Setup<D>) -> Cluster<D, V, M, T> {
   }
 
   Cluster { agenda, nodes, latency: setup.latency }
+}
+
+// Takes the next job that hasn't been called off.
+internal fn Cluster.next_job(edit self) -> Job<T>? {
+  loop {
+    job = try @agenda.next()
+    if @is_wanted(job) { return job }
+  }
+}
+
+fn Cluster.is_wanted(self, job: Job<T>) -> Bool {
+  match job {
+    :boot(_) | :arrive(_) => true
+    :fire(id, timer, ticket) => @nodes[id].awaits_timer(timer, ticket)
+  }
 }
 
 internal fn Cluster.perform(
@@ -46,6 +62,11 @@ internal fn Cluster.perform(
       effects = @nodes[to].react(now, :message(from, body), handle)
       Done { kind: :handled(message), reaction: (to, effects) }
     }
+    :fire(id, timer, _) => {
+      @nodes[id].clear_timer(timer)
+      effects = @nodes[id].react(now, :timer(timer), handle)
+      Done { kind: :fired(id, timer), reaction: (id, effects) }
+    }
   }
 }
 
@@ -53,13 +74,24 @@ internal fn Cluster.perform(
 internal fn Cluster.carry_out(
   edit self,
   id: NodeId,
-  take effects: Effects<M>,
+  take effects: Effects<M, T>,
   cause: Size,
   random: Supply,
 ) {
   for outgoing in take effects.messages {
     @send(Envelope { from: id, to: outgoing.to, body: outgoing.body, sent_by: cause }, random)
   }
+
+  for change in effects.timers {
+    match change {
+      :set(timer, delay) => @set_timer(id, timer, draw.duration(delay, random))
+      :cancel(timer) => @nodes[id].clear_timer(timer)
+    }
+  }
+}
+
+fn Cluster.set_timer(edit self, id: NodeId, timer: T, length: Span) {
+  @agenda.schedule(length, :fire(id, timer, @nodes[id].set_timer(timer)))
 }
 
 fn Cluster.send(edit self, take envelope: Envelope<M>, random: Supply) {

@@ -62,7 +62,7 @@ internal fn Simulation.step(
   recover: Recover<D, V, M, T>,
   check: Check<D, V, M, T>,
 ) -> Outcome? {
-  job = @cluster.agenda.next() else return :idle
+  job = @cluster.next_job() else return :idle
   now = @cluster.agenda.now
   if now >= @setup.time_limit { return :time_limit }
   if @events.size >= @setup.event_limit { return :event_limit }

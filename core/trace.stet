@@ -12,7 +12,7 @@ pub data Envelope<M: Owned> { from: NodeId, to: NodeId, body: M, sent_by: Size }
 
 pub data Event<T: Owned> { at: Span, kind: EventKind<T> }
 
-pub type EventKind<T: Owned> = started(NodeId) | handled(MessageId)
+pub type EventKind<T: Owned> = started(NodeId) | handled(MessageId) | fired(NodeId, T)
 
 // Why a run stopped.
 pub type Outcome =

@@ -4,7 +4,13 @@ import faultsim { Context, NodeId, Setup }
 import random
 
 // An order is both what a node can be told to do, and a message that tells another node to do it.
-pub type Order = say(Text) | send(NodeId, Order)
+pub type Order =
+  | say(Text)
+  | send(NodeId, Order)
+  // Sets a timer, with a jitter for the second of these. The node says its name when it fires.
+  | set(Text, Duration)
+  | set_roughly(Text, Duration, faultsim.Span)
+  | cancel(Text)
 
 // A node follows its script each time that it starts. Its diary survives a crash.
 pub data Disk { script: List<Order>, diary: List<Text> = [] }
@@ -38,6 +44,9 @@ fn follow(edit reaction: Reaction, context: Context, order: Order) {
   match order {
     :say(word) => reaction.state.durable.diary.push("{word} at {context.clock}")
     :send(to, inner) => reaction.send(to, inner)
+    :set(name, after) => reaction.set_timer(name, after)
+    :set_roughly(name, after, jitter) => reaction.set_timer(name, after, jitter)
+    :cancel(name) => reaction.cancel_timer(name)
   }
 }
 
