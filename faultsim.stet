@@ -7,6 +7,7 @@ pub module
 
 import ./core/draw
 import ./core/handler as handlers
+import ./core/inbox
 import ./core/node
 import ./core/setup as setups
 import ./core/simulation
@@ -15,6 +16,10 @@ import ./core/trace as traces
 
 // Describing a system.
 pub type Setup<D: Owned> = setups.Setup<D>
+pub type QueuePolicy = inbox.QueuePolicy
+pub type Capacity = inbox.Capacity
+pub type Overflow = inbox.Overflow
+pub type Discipline = inbox.Discipline
 pub type Span = time.Span
 pub type Delay = draw.Delay
 pub type Supply = draw.Supply
@@ -42,6 +47,7 @@ pub type Trace<D: Owned, M: Owned, T: Owned> = traces.Trace<D, M, T>
 pub type Outcome = traces.Outcome
 pub type Event<T: Owned> = traces.Event<T>
 pub type EventKind<T: Owned> = traces.EventKind<T>
+pub type DropReason = traces.DropReason
 pub type Envelope<M: Owned> = traces.Envelope<M>
 pub type MessageId = traces.MessageId
 

@@ -8,7 +8,11 @@ import ./setup { Setup }
 import ./time { Span }
 import ./trace { Envelope, EventKind, MessageId }
 
-internal type Job<T: Owned> = boot(NodeId) | arrive(MessageId) | fire(NodeId, T, Ticket)
+internal type Job<T: Owned> =
+  | boot(NodeId)
+  | arrive(MessageId)
+  | serve(NodeId)
+  | fire(NodeId, T, Ticket)
 
 internal type Cluster<D: Owned + Copy, V: Owned, M: Owned + Copy, T: Owned + Copy + Key> {
   internal agenda: Agenda<Job<T>>,
@@ -26,7 +30,7 @@ internal data Done<M: Owned, T: Owned> {
 internal fn Cluster.new(setup: Setup<D>) -> Cluster<D, V, M, T> {
   var agenda = Agenda<Job<T>>.new(), nodes = List<Node<D, V, T>>()
   for id, durable in setup.nodes {
-    nodes.push(Node.new(id, durable))
+    nodes.push(Node.new(id, durable, setup.queues.get(id) else setup.queue))
     agenda.schedule(0s, :boot(id))
   }
 
@@ -43,7 +47,7 @@ internal fn Cluster.next_job(edit self) -> Job<T>? {
 
 fn Cluster.is_wanted(self, job: Job<T>) -> Bool {
   match job {
-    :boot(_) | :arrive(_) => true
+    :boot(_) | :arrive(_) | :serve(_) => true
     :fire(id, timer, ticket) => @nodes[id].awaits_timer(timer, ticket)
   }
 }
@@ -51,16 +55,20 @@ fn Cluster.is_wanted(self, job: Job<T>) -> Bool {
 internal fn Cluster.perform(
   edit self,
   job: Job<T>,
+  random: Supply,
   handle: Handle<D, V, M, T>,
   recover: Recover<D, V, M, T>,
 ) -> Done<M, T> {
   now = @agenda.now
   match job {
     :boot(id) => Done { kind: :started(id), reaction: (id, @nodes[id].start(now, recover)) }
-    :arrive(message) => {
-      Envelope { from, to, body, .. } = @messages[message]
-      effects = @nodes[to].react(now, :message(from, body), handle)
-      Done { kind: :handled(message), reaction: (to, effects) }
+    :arrive(message) => Done { kind: @arrive(message, random) }
+    :serve(id) => {
+      message = @nodes[id].next_message(random)
+      if @nodes[id].queue_size() > 0 { @schedule_service(id, random) }
+      Envelope { from, body, .. } = @messages[message]
+      effects = @nodes[id].react(now, :message(from, body), handle)
+      Done { kind: :handled(message), reaction: (id, effects) }
     }
     :fire(id, timer, _) => {
       @nodes[id].clear_timer(timer)
@@ -68,6 +76,18 @@ internal fn Cluster.perform(
       Done { kind: :fired(id, timer), reaction: (id, effects) }
     }
   }
+}
+
+fn Cluster.arrive(edit self, message: MessageId, random: Supply) -> EventKind<T> {
+  to = @messages[message].to
+  if @nodes[to].queue_size() == 0 { @schedule_service(to, random) }
+  dropped = @nodes[to].admit(message) else return :queued(message)
+  if dropped == message { :dropped(message, :queue_full) } else { :displaced(message, dropped) }
+}
+
+// A node has one of these jobs on the agenda whenever its queue isn't empty.
+fn Cluster.schedule_service(edit self, id: NodeId, random: Supply) {
+  @agenda.schedule(@nodes[id].service_time(random), :serve(id))
 }
 
 // Does what a node asked for in the event at position `cause`.

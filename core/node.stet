@@ -1,13 +1,17 @@
 // One simulated machine. Only this module calls the user's handlers or changes a node's state.
 
 import ./handler { Context, Handle, Input, NodeId, Outgoing, Reaction, Recover, State, TimerChange }
+import ./draw { Supply }
+import ./inbox { Inbox, QueuePolicy }
 import ./time { Span }
+import ./trace { MessageId }
 
 pub type Node<D: Owned + Copy, V: Owned, T: Owned + Copy + Key> {
   pub readonly id: NodeId,
   pub readonly durable: D,
   // This is none while the node is down.
   pub readonly volatile: V? = none,
+  inbox: Inbox,
   timers: Map<T, Ticket> = Map(),
   next_ticket: Ticket = 0,
 }
@@ -22,9 +26,14 @@ internal data Effects<M: Owned, T: Owned> {
   timers: List<TimerChange<T>>,
 }
 
-internal fn Node.new(id: NodeId, take durable: D) -> Node<D, V, T> { Node { id, durable } }
+internal fn Node.new(id: NodeId, take durable: D, queue: QueuePolicy) -> Node<D, V, T> {
+  Node { id, durable, inbox: Inbox.new(queue) }
+}
 
 pub fn Node.is_up(self) -> Bool { @volatile is not none }
+
+// How many messages are waiting for the node.
+pub fn Node.queue_size(self) -> Size { @inbox.size() }
 
 internal fn Node.start<D, V, T, M: Owned>(
   edit self,
@@ -55,6 +64,15 @@ internal fn Node.react<D, V, T, M: Owned>(
 }
 
 fn Node.context(self, now: Span) -> Context { Context { id: @id, clock: now } }
+
+// Queues a message, and returns the one that was dropped if there wasn't room.
+internal fn Node.admit(edit self, message: MessageId) -> MessageId? { @inbox.admit(message) }
+
+internal fn Node.next_message(edit self, random: Supply) -> MessageId { @inbox.remove_next(random) }
+
+internal fn Node.service_time(self, random: Supply) -> Span {
+  draw.duration(@inbox.policy.service_time, random)
+}
 
 internal fn Node.set_timer(edit self, timer: T) -> Ticket {
   ticket = @new_ticket()

@@ -1,6 +1,8 @@
 // Describes the system to simulate.
 
 import ./draw { Delay }
+import ./handler { NodeId }
+import ./inbox { QueuePolicy }
 import ./time { Span }
 
 pub data Setup<D: Owned> {
@@ -11,4 +13,7 @@ pub data Setup<D: Owned> {
   // This stops a run whose handlers keep each other busy without letting time pass.
   event_limit: Size = 1_000_000,
   latency: Delay = Delay.between(1ms, 10ms),
+  // The policy of every node that doesn't have its own in `queues`.
+  queue: QueuePolicy = QueuePolicy {},
+  queues: Map<NodeId, QueuePolicy> = Map(),
 }

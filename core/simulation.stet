@@ -68,7 +68,7 @@ internal fn Simulation.step(
   if @events.size >= @setup.event_limit { return :event_limit }
 
   position = @events.size
-  Done { kind, reaction } = @cluster.perform(job, handle, recover)
+  Done { kind, reaction } = @cluster.perform(job, random, handle, recover)
   @events.push(Event { at: now, kind })
 
   var misaddressed: Outcome? = none

@@ -12,7 +12,16 @@ pub data Envelope<M: Owned> { from: NodeId, to: NodeId, body: M, sent_by: Size }
 
 pub data Event<T: Owned> { at: Span, kind: EventKind<T> }
 
-pub type EventKind<T: Owned> = started(NodeId) | handled(MessageId) | fired(NodeId, T)
+pub type EventKind<T: Owned> =
+  | started(NodeId)
+  | queued(MessageId)
+  // A message was queued, and the oldest in the queue was dropped to make room for it.
+  | displaced(message: MessageId, dropped: MessageId)
+  | dropped(MessageId, DropReason)
+  | handled(MessageId)
+  | fired(NodeId, T)
+
+pub type DropReason = | queue_full
 
 // Why a run stopped.
 pub type Outcome =
