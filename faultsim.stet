@@ -6,6 +6,7 @@
 pub module
 
 import ./core/draw
+import ./core/fault
 import ./core/handler as handlers
 import ./core/inbox
 import ./core/node
@@ -16,6 +17,9 @@ import ./core/trace as traces
 
 // Describing a system.
 pub type Setup<D: Owned> = setups.Setup<D>
+pub type UnknownNode = setups.UnknownNode
+pub type Fault = fault.Fault
+pub type PlannedFault = fault.PlannedFault
 pub type QueuePolicy = inbox.QueuePolicy
 pub type Capacity = inbox.Capacity
 pub type Overflow = inbox.Overflow
@@ -61,6 +65,6 @@ pub fn run<D: Owned + Copy, V: Owned, M: Owned + Copy, T: Owned + Copy + Key>(
   handle: handlers.Handle<D, V, M, T>,
   recover: handlers.Recover<D, V, M, T>,
   check: simulation.Check<D, V, M, T>,
-) -> Report<D, V, M, T> {
+) -> Report<D, V, M, T> fails UnknownNode {
   simulation.run(setup, random, handle, recover, check)
 }

@@ -2,6 +2,7 @@
 
 import ./agenda { Agenda }
 import ./draw { Delay, Supply }
+import ./fault { Fault }
 import ./handler { Handle, NodeId, Recover }
 import ./node { Effects, Node, Ticket }
 import ./setup { Setup }
@@ -11,7 +12,8 @@ import ./trace { Envelope, EventKind, MessageId }
 internal type Job<T: Owned> =
   | boot(NodeId)
   | arrive(MessageId)
-  | serve(NodeId)
+  | serve(node: NodeId, crash_count: Size)
+  | inject(Fault)
   | fire(NodeId, T, Ticket)
 
 internal type Cluster<D: Owned + Copy, V: Owned, M: Owned + Copy, T: Owned + Copy + Key> {
@@ -29,6 +31,10 @@ internal data Done<M: Owned, T: Owned> {
 
 internal fn Cluster.new(setup: Setup<D>) -> Cluster<D, V, M, T> {
   var agenda = Agenda<Job<T>>.new(), nodes = List<Node<D, V, T>>()
+
+  // These are scheduled first, so that each comes before whatever else happens at its time.
+  for planned in setup.faults { agenda.schedule(planned.at, :inject(planned.fault)) }
+
   for id, durable in setup.nodes {
     nodes.push(Node.new(id, durable, setup.queues.get(id) else setup.queue))
     agenda.schedule(0s, :boot(id))
@@ -47,7 +53,10 @@ internal fn Cluster.next_job(edit self) -> Job<T>? {
 
 fn Cluster.is_wanted(self, job: Job<T>) -> Bool {
   match job {
-    :boot(_) | :arrive(_) | :serve(_) => true
+    :arrive(_) | :inject(_) => true
+    // A fault at time 0 may already have crashed or started the node.
+    :boot(id) => @nodes[id].crash_count == 0 and not @nodes[id].is_up()
+    :serve(id, crash_count) => @nodes[id].crash_count == crash_count
     :fire(id, timer, ticket) => @nodes[id].awaits_timer(timer, ticket)
   }
 }
@@ -61,9 +70,10 @@ internal fn Cluster.perform(
 ) -> Done<M, T> {
   now = @agenda.now
   match job {
-    :boot(id) => Done { kind: :started(id), reaction: (id, @nodes[id].start(now, recover)) }
+    :boot(id) => @start(id, recover)
+    :inject(fault) => @inject(fault, recover)
     :arrive(message) => Done { kind: @arrive(message, random) }
-    :serve(id) => {
+    :serve(id, _) => {
       message = @nodes[id].next_message(random)
       if @nodes[id].queue_size() > 0 { @schedule_service(id, random) }
       Envelope { from, body, .. } = @messages[message]
@@ -78,8 +88,22 @@ internal fn Cluster.perform(
   }
 }
 
+fn Cluster.start(edit self, id: NodeId, recover: Recover<D, V, M, T>) -> Done<M, T> {
+  if @nodes[id].is_up() { return Done { kind: :already_up(id) } }
+  Done { kind: :started(id), reaction: (id, @nodes[id].start(@agenda.now, recover)) }
+}
+
+fn Cluster.inject(edit self, fault: Fault, recover: Recover<D, V, M, T>) -> Done<M, T> {
+  match fault {
+    :crash(id) => Done { kind: :crashed(id, @nodes[id].crash()) }
+    :restart(id) => @start(id, recover)
+  }
+}
+
 fn Cluster.arrive(edit self, message: MessageId, random: Supply) -> EventKind<T> {
   to = @messages[message].to
+  if not @nodes[to].is_up() { return :dropped(message, :node_down) }
+
   if @nodes[to].queue_size() == 0 { @schedule_service(to, random) }
   dropped = @nodes[to].admit(message) else return :queued(message)
   if dropped == message { :dropped(message, :queue_full) } else { :displaced(message, dropped) }
@@ -87,7 +111,7 @@ fn Cluster.arrive(edit self, message: MessageId, random: Supply) -> EventKind<T>
 
 // A node has one of these jobs on the agenda whenever its queue isn't empty.
 fn Cluster.schedule_service(edit self, id: NodeId, random: Supply) {
-  @agenda.schedule(@nodes[id].service_time(random), :serve(id))
+  @agenda.schedule(@nodes[id].service_time(random), :serve(id, @nodes[id].crash_count))
 }
 
 // Does what a node asked for in the event at position `cause`.

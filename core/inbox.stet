@@ -67,3 +67,10 @@ internal fn Inbox.remove_next(edit self, random: Supply) -> MessageId {
     :random => draw.below(@waiting.size, random)
   })
 }
+
+// Empties the queue, and returns what was in it, oldest first.
+internal fn Inbox.drain(edit self) -> List<MessageId> {
+  claim result == (old @waiting).items() and @waiting.size == 0
+
+  replace(edit @waiting, Deque()).into_list()
+}

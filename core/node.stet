@@ -11,6 +11,7 @@ pub type Node<D: Owned + Copy, V: Owned, T: Owned + Copy + Key> {
   pub readonly durable: D,
   // This is none while the node is down.
   pub readonly volatile: V? = none,
+  pub readonly crash_count: Size = 0,
   inbox: Inbox,
   timers: Map<T, Ticket> = Map(),
   next_ticket: Ticket = 0,
@@ -44,6 +45,18 @@ internal fn Node.start<D, V, T, M: Owned>(
   @durable = state.durable
   @volatile = state.volatile
   Effects { messages, timers }
+}
+
+// Returns the messages that were waiting in the node's queue.
+internal fn Node.crash(edit self) -> List<MessageId> {
+  claim identical(@durable, old @durable)
+  claim @volatile is none and @timers.is_empty() and @queue_size() == 0
+  claim result.size == (old self).queue_size()
+
+  @volatile = none
+  @timers.clear()
+  @crash_count += 1
+  @inbox.drain()
 }
 
 internal fn Node.react<D, V, T, M: Owned>(

@@ -51,6 +51,7 @@ pub fn run<D: Owned + Copy, V: Owned, M: Owned + Copy, T: Owned + Copy + Key>(
 }
 
 internal fn Simulation.new(setup: Setup<D>) -> Simulation<D, V, M, T> {
+  setup.validate()
   Simulation { setup, cluster: Cluster.new(setup) }
 }
 
@@ -73,7 +74,7 @@ internal fn Simulation.step(
 
   var misaddressed: Outcome? = none
   if take reaction is some((id, effects)) {
-    if effects.messages.first_where(sent => not (0 <= sent.to < @setup.nodes.size)) is some(stray) {
+    if effects.messages.first_where(sent => not @setup.has_node(sent.to)) is some(stray) {
       misaddressed = :unknown_recipient(id, stray.to)
     } else {
       @cluster.carry_out(id, effects, position, random)

@@ -20,8 +20,12 @@ pub type EventKind<T: Owned> =
   | dropped(MessageId, DropReason)
   | handled(MessageId)
   | fired(NodeId, T)
+  // The messages are those that were waiting in the node's queue.
+  | crashed(node: NodeId, dropped: List<MessageId>)
+  // A restart was planned for a node that was running, and did nothing.
+  | already_up(NodeId)
 
-pub type DropReason = | queue_full
+pub type DropReason = queue_full | node_down
 
 // Why a run stopped.
 pub type Outcome =

@@ -1,6 +1,6 @@
 // Nodes that do as they're told and write down what they see, for the other tests to direct.
 
-import faultsim { Context, NodeId, Setup }
+import faultsim { Context, Fault, NodeId, Setup }
 import random
 
 // An order is both what a node can be told to do, and a message that tells another node to do it.
@@ -57,6 +57,12 @@ pub fn setup(scripts: [List<Order>]) -> Setup<Disk> {
     time_limit: 1h,
     latency: faultsim.Delay.exactly(10ms),
   }
+}
+
+pub fn with_faults(take setup: Setup<Disk>, faults: [(Duration, Fault)]) -> Setup<Disk> {
+  var planned = setup
+  for (at, fault) in faults { planned.plan(at, fault) }
+  planned
 }
 
 pub fn play(setup: Setup<Disk>, seed: Int = 0) -> Report {
