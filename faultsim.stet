@@ -9,6 +9,7 @@ import ./core/draw
 import ./core/fault
 import ./core/handler as handlers
 import ./core/inbox
+import ./core/network
 import ./core/node
 import ./core/setup as setups
 import ./core/simulation
@@ -20,12 +21,14 @@ pub type Setup<D: Owned> = setups.Setup<D>
 pub type UnknownNode = setups.UnknownNode
 pub type Fault = fault.Fault
 pub type PlannedFault = fault.PlannedFault
+pub type Link = network.Link
 pub type QueuePolicy = inbox.QueuePolicy
 pub type Capacity = inbox.Capacity
 pub type Overflow = inbox.Overflow
 pub type Discipline = inbox.Discipline
 pub type Span = time.Span
 pub type Delay = draw.Delay
+pub type Chance = draw.Chance
 pub type Supply = draw.Supply
 
 // Writing handlers.

@@ -1,17 +1,19 @@
 // The nodes and all that connects them. It decides what each job on the agenda does.
 
 import ./agenda { Agenda }
-import ./draw { Delay, Supply }
+import ./draw { Supply }
 import ./fault { Fault }
 import ./handler { Handle, NodeId, Recover }
+import ./network { Network, Route }
 import ./node { Effects, Node, Ticket }
 import ./setup { Setup }
 import ./time { Span }
-import ./trace { Envelope, EventKind, MessageId }
+import ./trace { DropReason, Envelope, EventKind, MessageId }
 
 internal type Job<T: Owned> =
   | boot(NodeId)
   | arrive(MessageId)
+  | drop(MessageId, DropReason)
   | serve(node: NodeId, crash_count: Size)
   | inject(Fault)
   | fire(NodeId, T, Ticket)
@@ -20,7 +22,7 @@ internal type Cluster<D: Owned + Copy, V: Owned, M: Owned + Copy, T: Owned + Cop
   internal agenda: Agenda<Job<T>>,
   internal nodes: List<Node<D, V, T>>,
   internal messages: List<Envelope<M>> = [],
-  latency: Delay,
+  network: Network,
 }
 
 // What a job did. If it ran one of the user's handlers, `reaction` has what the node asked for.
@@ -40,7 +42,7 @@ internal fn Cluster.new(setup: Setup<D>) -> Cluster<D, V, M, T> {
     agenda.schedule(0s, :boot(id))
   }
 
-  Cluster { agenda, nodes, latency: setup.latency }
+  Cluster { agenda, nodes, network: Network.new(setup.link) }
 }
 
 // Takes the next job that hasn't been called off.
@@ -53,7 +55,7 @@ internal fn Cluster.next_job(edit self) -> Job<T>? {
 
 fn Cluster.is_wanted(self, job: Job<T>) -> Bool {
   match job {
-    :arrive(_) | :inject(_) => true
+    :arrive(_) | :drop(_, _) | :inject(_) => true
     // A fault at time 0 may already have crashed or started the node.
     :boot(id) => @nodes[id].crash_count == 0 and not @nodes[id].is_up()
     :serve(id, crash_count) => @nodes[id].crash_count == crash_count
@@ -73,6 +75,7 @@ internal fn Cluster.perform(
     :boot(id) => @start(id, recover)
     :inject(fault) => @inject(fault, recover)
     :arrive(message) => Done { kind: @arrive(message, random) }
+    :drop(message, reason) => Done { kind: :dropped(message, reason) }
     :serve(id, _) => {
       message = @nodes[id].next_message(random)
       if @nodes[id].queue_size() > 0 { @schedule_service(id, random) }
@@ -95,9 +98,13 @@ fn Cluster.start(edit self, id: NodeId, recover: Recover<D, V, M, T>) -> Done<M,
 
 fn Cluster.inject(edit self, fault: Fault, recover: Recover<D, V, M, T>) -> Done<M, T> {
   match fault {
-    :crash(id) => Done { kind: :crashed(id, @nodes[id].crash()) }
-    :restart(id) => @start(id, recover)
+    :crash(id) => return Done { kind: :crashed(id, @nodes[id].crash()) }
+    :restart(id) => return @start(id, recover)
+    :set_link(from, to, link) => @network.set_link(Route { from, to }, link)
+    :set_every_link(link) => @network.set_every_link(link)
   }
+
+  Done { kind: :fault(fault) }
 }
 
 fn Cluster.arrive(edit self, message: MessageId, random: Supply) -> EventKind<T> {
@@ -139,6 +146,21 @@ fn Cluster.set_timer(edit self, id: NodeId, timer: T, length: Span) {
 }
 
 fn Cluster.send(edit self, take envelope: Envelope<M>, random: Supply) {
-  @agenda.schedule(draw.duration(@latency, random), :arrive(@messages.size))
+  route = Route { from: envelope.from, to: envelope.to }
+  if draw.happens(@network.link(route).duplication, random) {
+    @launch(route, envelope, random)
+    @launch(route, Envelope { ..envelope, is_duplicate: true }, random)
+  } else {
+    @launch(route, envelope, random)
+  }
+}
+
+fn Cluster.launch(edit self, route: Route, take envelope: Envelope<M>, random: Supply) {
+  message = @messages.size
+  flight = @network.launch(route, @agenda.now, random)
+  @agenda.schedule(
+    flight.length,
+    if flight.is_lost { :drop(message, :lost) } else { :arrive(message) },
+  )
   @messages.push(envelope)
 }

@@ -1,6 +1,7 @@
 // The things that can be made to go wrong. A fault plan is a list of them, in any order.
 
 import ./handler { NodeId }
+import ./network { Link }
 import ./time { Span }
 
 pub type Fault =
@@ -8,11 +9,16 @@ pub type Fault =
   | crash(NodeId)
   // A node that's down starts again from its durable state.
   | restart(NodeId)
+  // These apply to the messages that are sent from then on.
+  | set_link(from: NodeId, to: NodeId, link: Link)
+  | set_every_link(Link)
 
 pub data PlannedFault { at: Span, fault: Fault }
 
 internal fn Fault.nodes(self) -> List<NodeId> {
   match self {
     :crash(id) | :restart(id) => [id]
+    :set_link(from, to, _) => [from, to]
+    :set_every_link(_) => []
   }
 }

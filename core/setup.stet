@@ -1,9 +1,9 @@
 // Describes the system to simulate.
 
-import ./draw { Delay }
 import ./fault { Fault, PlannedFault }
 import ./handler { NodeId }
 import ./inbox { QueuePolicy }
+import ./network { Link }
 import ./time { Span }
 
 pub data Setup<D: Owned> {
@@ -13,7 +13,8 @@ pub data Setup<D: Owned> {
   time_limit: Span,
   // This stops a run whose handlers keep each other busy without letting time pass.
   event_limit: Size = 1_000_000,
-  latency: Delay = Delay.between(1ms, 10ms),
+  // How messages travel between any two nodes, until a fault changes it.
+  link: Link = Link {},
   // The policy of every node that doesn't have its own in `queues`.
   queue: QueuePolicy = QueuePolicy {},
   queues: Map<NodeId, QueuePolicy> = Map(),

@@ -1,5 +1,6 @@
 // The record of a run.
 
+import ./fault { Fault }
 import ./handler { NodeId }
 import ./setup { Setup }
 import ./time { Span }
@@ -7,8 +8,15 @@ import ./time { Span }
 // A message's position in the trace's list of messages.
 pub type MessageId = Size
 
-// `sent_by` is the position of the event that sent the message.
-pub data Envelope<M: Owned> { from: NodeId, to: NodeId, body: M, sent_by: Size }
+pub data Envelope<M: Owned> {
+  from: NodeId,
+  to: NodeId,
+  body: M,
+  // The position of the event that sent the message.
+  sent_by: Size,
+  // Whether the network made this one, as a copy of the message before it.
+  is_duplicate: Bool = false,
+}
 
 pub data Event<T: Owned> { at: Span, kind: EventKind<T> }
 
@@ -24,8 +32,10 @@ pub type EventKind<T: Owned> =
   | crashed(node: NodeId, dropped: List<MessageId>)
   // A restart was planned for a node that was running, and did nothing.
   | already_up(NodeId)
+  // Any other fault of the plan.
+  | fault(Fault)
 
-pub type DropReason = queue_full | node_down
+pub type DropReason = queue_full | node_down | lost
 
 // Why a run stopped.
 pub type Outcome =

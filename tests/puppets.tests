@@ -50,13 +50,11 @@ fn follow(edit reaction: Reaction, context: Context, order: Order) {
   }
 }
 
+pub const steady_link = faultsim.Link { latency: faultsim.Delay.exactly(10ms) }
+
 // A node for each script, on a network where every message takes 10ms.
 pub fn setup(scripts: [List<Order>]) -> Setup<Disk> {
-  Setup {
-    nodes: scripts.map(script => Disk { script }),
-    time_limit: 1h,
-    latency: faultsim.Delay.exactly(10ms),
-  }
+  Setup { nodes: scripts.map(script => Disk { script }), time_limit: 1h, link: steady_link }
 }
 
 pub fn with_faults(take setup: Setup<Disk>, faults: [(Duration, Fault)]) -> Setup<Disk> {
