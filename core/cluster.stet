@@ -6,6 +6,7 @@ import ./fault { Fault }
 import ./handler { Handle, NodeId, Recover }
 import ./network { Network, Route }
 import ./node { Effects, Node, Ticket }
+import ./partitions { Partitions }
 import ./setup { Setup }
 import ./time { Span }
 import ./trace { DropReason, Envelope, EventKind, MessageId }
@@ -23,6 +24,7 @@ internal type Cluster<D: Owned + Copy, V: Owned, M: Owned + Copy, T: Owned + Cop
   internal nodes: List<Node<D, V, T>>,
   internal messages: List<Envelope<M>> = [],
   network: Network,
+  partitions: Partitions = Partitions.new(),
 }
 
 // What a job did. If it ran one of the user's handlers, `reaction` has what the node asked for.
@@ -100,6 +102,9 @@ fn Cluster.inject(edit self, fault: Fault, recover: Recover<D, V, M, T>) -> Done
   match fault {
     :crash(id) => return Done { kind: :crashed(id, @nodes[id].crash()) }
     :restart(id) => return @start(id, recover)
+    :partition(side) => @partitions.split(side)
+    :cut(from, to) => @partitions.cut(Route { from, to })
+    :heal => @partitions.heal()
     :set_link(from, to, link) => @network.set_link(Route { from, to }, link)
     :set_every_link(link) => @network.set_every_link(link)
   }
@@ -109,6 +114,7 @@ fn Cluster.inject(edit self, fault: Fault, recover: Recover<D, V, M, T>) -> Done
 
 fn Cluster.arrive(edit self, message: MessageId, random: Supply) -> EventKind<T> {
   to = @messages[message].to
+  if @partitions.blocks(@messages[message].route()) { return :dropped(message, :partitioned) }
   if not @nodes[to].is_up() { return :dropped(message, :node_down) }
 
   if @nodes[to].queue_size() == 0 { @schedule_service(to, random) }
@@ -146,21 +152,21 @@ fn Cluster.set_timer(edit self, id: NodeId, timer: T, length: Span) {
 }
 
 fn Cluster.send(edit self, take envelope: Envelope<M>, random: Supply) {
-  route = Route { from: envelope.from, to: envelope.to }
-  if draw.happens(@network.link(route).duplication, random) {
-    @launch(route, envelope, random)
-    @launch(route, Envelope { ..envelope, is_duplicate: true }, random)
+  if draw.happens(@network.link(envelope.route()).duplication, random) {
+    @launch(envelope, random)
+    @launch(Envelope { ..envelope, is_duplicate: true }, random)
   } else {
-    @launch(route, envelope, random)
+    @launch(envelope, random)
   }
 }
 
-fn Cluster.launch(edit self, route: Route, take envelope: Envelope<M>, random: Supply) {
+fn Cluster.launch(edit self, take envelope: Envelope<M>, random: Supply) {
   message = @messages.size
-  flight = @network.launch(route, @agenda.now, random)
-  @agenda.schedule(
-    flight.length,
-    if flight.is_lost { :drop(message, :lost) } else { :arrive(message) },
-  )
+  route = envelope.route()
   @messages.push(envelope)
+  if @partitions.blocks(route) { return @agenda.schedule(0s, :drop(message, :partitioned)) }
+
+  flight = @network.launch(route, @agenda.now, random)
+  job: Job<T> = if flight.is_lost { :drop(message, :lost) } else { :arrive(message) }
+  @agenda.schedule(flight.length, job)
 }

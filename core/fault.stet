@@ -9,6 +9,12 @@ pub type Fault =
   | crash(NodeId)
   // A node that's down starts again from its durable state.
   | restart(NodeId)
+  // Cuts these nodes off from all the others, in both directions. Earlier cuts stay as they are.
+  | partition(List<NodeId>)
+  // Cuts one link, in one direction.
+  | cut(from: NodeId, to: NodeId)
+  // Undoes every partition and cut.
+  | heal
   // These apply to the messages that are sent from then on.
   | set_link(from: NodeId, to: NodeId, link: Link)
   | set_every_link(Link)
@@ -18,7 +24,8 @@ pub data PlannedFault { at: Span, fault: Fault }
 internal fn Fault.nodes(self) -> List<NodeId> {
   match self {
     :crash(id) | :restart(id) => [id]
-    :set_link(from, to, _) => [from, to]
-    :set_every_link(_) => []
+    :partition(side) => side
+    :cut(from, to) | :set_link(from, to, _) => [from, to]
+    :heal | :set_every_link(_) => []
   }
 }

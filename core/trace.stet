@@ -2,6 +2,7 @@
 
 import ./fault { Fault }
 import ./handler { NodeId }
+import ./network { Route }
 import ./setup { Setup }
 import ./time { Span }
 
@@ -17,6 +18,8 @@ pub data Envelope<M: Owned> {
   // Whether the network made this one, as a copy of the message before it.
   is_duplicate: Bool = false,
 }
+
+internal fn Envelope.route(self) -> Route { Route { from: @from, to: @to } }
 
 pub data Event<T: Owned> { at: Span, kind: EventKind<T> }
 
@@ -35,7 +38,7 @@ pub type EventKind<T: Owned> =
   // Any other fault of the plan.
   | fault(Fault)
 
-pub type DropReason = queue_full | node_down | lost
+pub type DropReason = queue_full | node_down | lost | partitioned
 
 // Why a run stopped.
 pub type Outcome =
