@@ -9,6 +9,7 @@ import ./core/draw
 import ./core/fault
 import ./core/handler as handlers
 import ./core/inbox
+import ./core/local_clock
 import ./core/network
 import ./core/node
 import ./core/setup as setups
@@ -21,6 +22,7 @@ pub type Setup<D: Owned> = setups.Setup<D>
 pub type UnknownNode = setups.UnknownNode
 pub type Fault = fault.Fault
 pub type PlannedFault = fault.PlannedFault
+pub type Drift = local_clock.Drift
 pub type Link = network.Link
 pub type QueuePolicy = inbox.QueuePolicy
 pub type Capacity = inbox.Capacity

@@ -5,10 +5,9 @@ import ./draw { Supply }
 import ./fault { Fault }
 import ./handler { Handle, NodeId, Recover }
 import ./network { Network, Route }
-import ./node { Effects, Node, Ticket }
+import ./node { Alarm, Effects, Node, Ticket }
 import ./partitions { Partitions }
 import ./setup { Setup }
-import ./time { Span }
 import ./trace { DropReason, Envelope, EventKind, MessageId }
 
 internal type Job<T: Owned> =
@@ -107,6 +106,10 @@ fn Cluster.inject(edit self, fault: Fault, recover: Recover<D, V, M, T>) -> Done
     :heal => @partitions.heal()
     :set_link(from, to, link) => @network.set_link(Route { from, to }, link)
     :set_every_link(link) => @network.set_every_link(link)
+    :jump_clock(id, by) => @nodes[id].jump_clock(by)
+    :drift_clock(id, drift) => for alarm in @nodes[id].drift_clock(@agenda.now, drift) {
+      @schedule_alarm(id, alarm)
+    }
   }
 
   Done { kind: :fault(fault) }
@@ -141,14 +144,17 @@ internal fn Cluster.carry_out(
 
   for change in effects.timers {
     match change {
-      :set(timer, delay) => @set_timer(id, timer, draw.duration(delay, random))
+      :set(timer, delay) => {
+        length = draw.duration(delay, random)
+        @schedule_alarm(id, @nodes[id].set_timer(@agenda.now, timer, length))
+      }
       :cancel(timer) => @nodes[id].clear_timer(timer)
     }
   }
 }
 
-fn Cluster.set_timer(edit self, id: NodeId, timer: T, length: Span) {
-  @agenda.schedule(length, :fire(id, timer, @nodes[id].set_timer(timer)))
+fn Cluster.schedule_alarm(edit self, id: NodeId, take alarm: Alarm<T>) {
+  @agenda.schedule(alarm.wait, :fire(id, alarm.timer, alarm.ticket))
 }
 
 fn Cluster.send(edit self, take envelope: Envelope<M>, random: Supply) {

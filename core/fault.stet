@@ -1,6 +1,7 @@
 // The things that can be made to go wrong. A fault plan is a list of them, in any order.
 
 import ./handler { NodeId }
+import ./local_clock { Drift }
 import ./network { Link }
 import ./time { Span }
 
@@ -18,12 +19,16 @@ pub type Fault =
   // These apply to the messages that are sent from then on.
   | set_link(from: NodeId, to: NodeId, link: Link)
   | set_every_link(Link)
+  // Moves the node's clock forward or back. Its timers still fire when they would have.
+  | jump_clock(node: NodeId, by: Duration)
+  // Makes the node's clock run fast or slow from then on, and its timers with it.
+  | drift_clock(node: NodeId, drift: Drift)
 
 pub data PlannedFault { at: Span, fault: Fault }
 
 internal fn Fault.nodes(self) -> List<NodeId> {
   match self {
-    :crash(id) | :restart(id) => [id]
+    :crash(id) | :restart(id) | :jump_clock(id, _) | :drift_clock(id, _) => [id]
     :partition(side) => side
     :cut(from, to) | :set_link(from, to, _) => [from, to]
     :heal | :set_every_link(_) => []

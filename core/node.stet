@@ -3,6 +3,7 @@
 import ./handler { Context, Handle, Input, NodeId, Outgoing, Reaction, Recover, State, TimerChange }
 import ./draw { Supply }
 import ./inbox { Inbox, QueuePolicy }
+import ./local_clock { Drift, LocalClock, Ticks }
 import ./time { Span }
 import ./trace { MessageId }
 
@@ -13,13 +14,19 @@ pub type Node<D: Owned + Copy, V: Owned, T: Owned + Copy + Key> {
   pub readonly volatile: V? = none,
   pub readonly crash_count: Size = 0,
   inbox: Inbox,
-  timers: Map<T, Ticket> = Map(),
+  local_clock: LocalClock = LocalClock.new(),
+  timers: Map<T, PendingTimer> = Map(),
   next_ticket: Ticket = 0,
 }
 
 // A job can't be taken off the agenda. So it carries a ticket, and is skipped unless its node still
 // holds that ticket when it's due.
 internal type Ticket = Size
+
+data PendingTimer { ticket: Ticket, deadline: Ticks }
+
+// Asks for a timer to be put on the agenda, `wait` from now in virtual time.
+internal data Alarm<T: Owned> { timer: T, ticket: Ticket, wait: Span }
 
 // The part of a reaction that reaches beyond its node.
 internal data Effects<M: Owned, T: Owned> {
@@ -32,6 +39,9 @@ internal fn Node.new(id: NodeId, take durable: D, queue: QueuePolicy) -> Node<D,
 }
 
 pub fn Node.is_up(self) -> Bool { @volatile is not none }
+
+// What the node's own clock reads at the present virtual time, which is `now`.
+pub fn Node.clock(self, now: Span) -> Duration { @local_clock.reading(now) }
 
 // How many messages are waiting for the node.
 pub fn Node.queue_size(self) -> Size { @inbox.size() }
@@ -76,7 +86,7 @@ internal fn Node.react<D, V, T, M: Owned>(
   Effects { messages, timers }
 }
 
-fn Node.context(self, now: Span) -> Context { Context { id: @id, clock: now } }
+fn Node.context(self, now: Span) -> Context { Context { id: @id, clock: @clock(now) } }
 
 // Queues a message, and returns the one that was dropped if there wasn't room.
 internal fn Node.admit(edit self, message: MessageId) -> MessageId? { @inbox.admit(message) }
@@ -87,19 +97,29 @@ internal fn Node.service_time(self, random: Supply) -> Span {
   draw.duration(@inbox.policy.service_time, random)
 }
 
-internal fn Node.set_timer(edit self, timer: T) -> Ticket {
-  ticket = @new_ticket()
-  @timers[timer] = ticket
-  ticket
+internal fn Node.set_timer(edit self, now: Span, timer: T, length: Span) -> Alarm<T> {
+  @arm(now, timer, @local_clock.deadline(now, length))
 }
 
 internal fn Node.clear_timer(edit self, timer: T) { _ = @timers.swap_remove(timer) }
 
 internal fn Node.awaits_timer(self, timer: T, ticket: Ticket) -> Bool {
-  @timers.get(timer) == ticket
+  @timers.get(timer)?.ticket == ticket
 }
 
-fn Node.new_ticket(edit self) -> Ticket {
+internal fn Node.jump_clock(edit self, by: Duration) { @local_clock.jump(by) }
+
+// The node's timers are now due at other times, so this returns new alarms for them, in the order
+// that they were set.
+internal fn Node.drift_clock(edit self, now: Span, drift: Drift) -> List<Alarm<T>> {
+  @local_clock.set_drift(now, drift)
+  pending = @timers.entry_list().sorted_by(entry => entry.value.ticket)
+  pending.map(entry => @arm(now, entry.key, entry.value.deadline))
+}
+
+fn Node.arm(edit self, now: Span, timer: T, deadline: Ticks) -> Alarm<T> {
+  ticket = @next_ticket
   @next_ticket += 1
-  @next_ticket - 1
+  @timers[timer] = PendingTimer { ticket, deadline }
+  Alarm { timer, ticket, wait: @local_clock.time_until(now, deadline) }
 }
