@@ -12,6 +12,7 @@ import ./core/inbox
 import ./core/local_clock
 import ./core/network
 import ./core/node
+import ./core/replay as replays
 import ./core/setup as setups
 import ./core/simulation
 import ./core/time
@@ -59,6 +60,7 @@ pub type EventKind<T: Owned> = traces.EventKind<T>
 pub type DropReason = traces.DropReason
 pub type Envelope<M: Owned> = traces.Envelope<M>
 pub type MessageId = traces.MessageId
+pub type Diverged = replays.Diverged
 
 // Simulates one schedule, which the random numbers choose.
 //
@@ -72,4 +74,17 @@ pub fn run<D: Owned + Copy, V: Owned, M: Owned + Copy, T: Owned + Copy + Key>(
   check: simulation.Check<D, V, M, T>,
 ) -> Report<D, V, M, T> fails UnknownNode {
   simulation.run(setup, random, handle, recover, check)
+}
+
+// Runs a trace again, with its own setup and random numbers. `check` is called after every event as
+// before, so it can print the states that led to a failure.
+//
+// It fails with Diverged as soon as an event, a message or the outcome isn't the one in the trace.
+pub fn replay<D: Owned + Copy, V: Owned, M: Owned + Copy + Equal, T: Owned + Copy + Key>(
+  trace: Trace<D, M, T>,
+  handle: handlers.Handle<D, V, M, T>,
+  recover: handlers.Recover<D, V, M, T>,
+  check: simulation.Check<D, V, M, T>,
+) -> Report<D, V, M, T> fails Diverged | UnknownNode {
+  replays.replay(trace, handle, recover, check)
 }

@@ -31,8 +31,9 @@ pub fn Report.passed(self) -> Bool { @trace.outcome.passed() }
 
 internal type Simulation<D: Owned + Copy, V: Owned, M: Owned + Copy, T: Owned + Copy + Key> {
   setup: Setup<D>,
-  cluster: Cluster<D, V, M, T>,
-  events: List<Event<T>> = [],
+  internal readonly cluster: Cluster<D, V, M, T>,
+  internal readonly events: List<Event<T>> = [],
+  draws: List<u64> = [],
 }
 
 pub fn run<D: Owned + Copy, V: Owned, M: Owned + Copy, T: Owned + Copy + Key>(
@@ -69,7 +70,8 @@ internal fn Simulation.step(
   if @events.size >= @setup.event_limit { return :event_limit }
 
   position = @events.size
-  Done { kind, reaction } = @cluster.perform(job, random, handle, recover)
+  Done { kind, reaction } =
+    @cluster.perform(job, () => recorded(random, edit @draws), handle, recover)
   @events.push(Event { at: now, kind })
 
   var misaddressed: Outcome? = none
@@ -77,7 +79,7 @@ internal fn Simulation.step(
     if effects.messages.first_where(sent => not @setup.has_node(sent.to)) is some(stray) {
       misaddressed = :unknown_recipient(id, stray.to)
     } else {
-      @cluster.carry_out(id, effects, position, random)
+      @cluster.carry_out(id, effects, position, () => recorded(random, edit @draws))
     }
   }
 
@@ -91,7 +93,20 @@ internal fn Simulation.step(
   if check(world) is some(problem) { :violated(problem) } else { misaddressed }
 }
 
+fn recorded(random: Supply, edit draws: List<u64>) -> u64 {
+  number = random()
+  draws.push(number)
+  number
+}
+
 internal fn Simulation.finish(take self, take outcome: Outcome) -> Report<D, V, M, T> {
-  trace = Trace { setup: @setup, events: @events, messages: @cluster.messages, outcome }
+  trace = Trace {
+    setup: @setup,
+    draws: @draws,
+    events: @events,
+    messages: @cluster.messages,
+    outcome,
+  }
+
   Report { trace, nodes: @cluster.nodes }
 }

@@ -60,8 +60,11 @@ pub fn Outcome.passed(self) -> Bool {
   }
 }
 
+// All that's needed to replay a run, apart from the user's functions.
 pub data Trace<D: Owned, M: Owned, T: Owned> {
   setup: Setup<D>,
+  // The random numbers that the run took, in order.
+  draws: List<u64>,
   events: List<Event<T>>,
   messages: List<Envelope<M>>,
   outcome: Outcome,

@@ -1,0 +1,77 @@
+// Runs a trace again, and holds each event to what was recorded.
+
+import ./handler { Handle, Recover }
+import ./simulation { Check, Report, Simulation }
+import ./trace { Envelope, Trace }
+
+// A replay differed from its trace. `event` is the position of the first event that's different or
+// sent different messages, or the number of events if only the run's ending differs.
+pub data Diverged { event: Size }
+
+Diverged is Shown {
+  fn text(self) -> LogLine {
+    "the replay differs from its trace at event {@event}, so a function has changed or isn't deterministic"
+  }
+}
+
+pub fn replay<D: Owned + Copy, V: Owned, M: Owned + Copy + Equal, T: Owned + Copy + Key>(
+  trace: Trace<D, M, T>,
+  handle: Handle<D, V, M, T>,
+  recover: Recover<D, V, M, T>,
+  check: Check<D, V, M, T>,
+) -> Report<D, V, M, T> {
+  var simulation = Simulation<D, V, M, T>.new(trace.setup), drawn = 0
+  loop {
+    position = simulation.events.size
+    first_sent = simulation.cluster.messages.size
+
+    // A step that draws more than was recorded gets zeros to finish with, and is refused below.
+    outcome = simulation.step(() => {
+      drawn += 1
+      trace.draws.get(drawn - 1) else 0
+    }, handle, recover, check)
+
+    if drawn > trace.draws.size { fail Diverged { event: position } }
+
+    has_new_event = simulation.events.size > position
+    if has_new_event and not has_same_event(simulation, trace, position, first_sent) {
+      fail Diverged { event: position }
+    }
+
+    ending = outcome else continue
+    used = (drawn, simulation.events.size, simulation.cluster.messages.size)
+    if ending != trace.outcome
+        or used != (trace.draws.size, trace.events.size, trace.messages.size) {
+      fail Diverged { event: simulation.events.size }
+    }
+
+    return simulation.finish(ending)
+  }
+}
+
+// Compares the latest event, and the messages that it sent, which begin at `first_sent`.
+fn has_same_event<D: Owned + Copy, V: Owned, M: Owned + Copy + Equal, T: Owned + Copy + Key>(
+  simulation: Simulation<D, V, M, T>,
+  trace: Trace<D, M, T>,
+  position: Size,
+  first_sent: Size,
+) -> Bool {
+  if trace.events.get(position) != simulation.events[position] { return false }
+
+  messages = simulation.cluster.messages
+  for id in first_sent..messages.size {
+    recorded = trace.messages.get(id) else return false
+    if not is_same_message(recorded, messages[id]) { return false }
+  }
+
+  trace.messages.get(messages.size)?.sent_by != position
+}
+
+// A body that holds a NaN isn't even equal to itself, so two of those are taken to match. Otherwise
+// a failure that's caused by a NaN could never be replayed.
+fn is_same_message<M: Owned + Equal>(a: Envelope<M>, b: Envelope<M>) -> Bool {
+  a.route() == b.route()
+    and a.sent_by == b.sent_by
+    and a.is_duplicate == b.is_duplicate
+    and (a.body == b.body or (a.body != a.body and b.body != b.body))
+}

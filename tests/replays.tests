@@ -1,0 +1,128 @@
+import faultsim { Context, Diverged, Link, Setup }
+import random
+import ./puppets { Disk, Order, Reaction, State, World, handle, play, recover, setup, with_faults }
+
+fn busy() -> Setup<Disk> {
+  script = List.filled(5, Order.send(1, :send(2, :set_roughly("ring", 1ms, 5ms))))
+  system = Setup { ..setup([script, [], []]), link: Link { loss: 0.1, duplication: 0.2 } }
+  with_faults(system, [(8ms, :crash(1)), (9ms, :restart(1))])
+}
+
+fn nobody_rings(world: World) -> Text? {
+  if world.event.kind is :fired(_, _) { "it rang" } else { none }
+}
+
+fn failure() -> faultsim.Trace<Disk, Order, Text> {
+  var rng = random.new(1)
+  faultsim.run(busy(), () => rng.next(), handle, recover, nobody_rings).trace
+}
+
+test "the same random numbers give the same run, and others give another" {
+  expect play(busy(), 1).trace == play(busy(), 1).trace
+  expect play(busy(), 1).trace.events != play(busy(), 2).trace.events
+}
+
+test "a failure replays exactly" {
+  trace = failure()
+  expect trace.outcome == :violated("it rang")
+  expect faultsim.replay(trace, handle, recover, nobody_rings).trace == trace
+}
+
+test "a run that reached a limit replays too" {
+  trace = play(each(Setup { ..busy(), time_limit: 7ms }, Setup { ..busy(), event_limit: 9 })).trace
+  expect faultsim.replay(trace, handle, recover, _ => none).trace == trace
+}
+
+type Change = other_body | fewer | more
+
+fn changed(
+  context: Context,
+  take state: State,
+  input: faultsim.Input<Order, Text>,
+  change: Change,
+) -> Reaction {
+  var reaction = handle(context, state, input)
+  match change {
+    :other_body => reaction.messages[0].body = :say("other")
+    :fewer => reaction.messages.clear()
+    :more => reaction.send(0, :say("more"))
+  }
+
+  reaction
+}
+
+test "a replay stops at the first event where a handler does something else" {
+  change = each(Change.all)
+  trace = failure()
+  first = trace.events.find_where(event => event.kind is :handled(_)) else panic("none was handled")
+  expect faultsim.replay(
+    trace,
+    (context, state, input) => changed(context, state, input, change),
+    recover,
+    nobody_rings,
+  ) fails Diverged { event: first }
+}
+
+test "a replay that ends another way has diverged" {
+  trace = failure()
+  expect faultsim.replay(trace, handle, recover, _ => none) fails Diverged {
+    event: trace.events.size,
+  }
+
+  expect faultsim.replay(trace, handle, recover, _ => "early") fails Diverged { event: 1 }
+  expect faultsim.replay(
+    trace,
+    handle,
+    recover,
+    world => nobody_rings(world).map(text => "{text}!"),
+  ) fails Diverged { event: trace.events.size }
+}
+
+test "a damaged trace is refused" {
+  var trace = failure()
+  match each(0..8) {
+    0 => trace.draws.clear()
+    1 => _ = trace.draws.pop()
+    2 => trace.draws.push(0)
+    3 => _ = trace.events.pop()
+    4 => trace.events.push(trace.events[0])
+    5 => trace.events[5].at += 1us
+    6 => _ = trace.messages.pop()
+    else => trace.messages.push(trace.messages[0])
+  }
+
+  expect faultsim.replay(trace, handle, recover, nobody_rings) fails Diverged { .. }
+}
+
+type Echo = faultsim.Reaction<F64, Int, F64, Int>
+
+fn send_reading(take reading: F64) -> Echo {
+  var reaction = Echo { state: faultsim.State { durable: reading, volatile: 0 } }
+  reaction.send(0, reading)
+  reaction
+}
+
+test "a message that holds a NaN replays" {
+  system = Setup<F64> { nodes: [0.0 / 0.0], time_limit: 1s }
+  trace = faultsim.run(
+    system,
+    () => 0,
+    (_, state, _) => Echo { state },
+    (_, reading) => send_reading(reading),
+    _ => none,
+  ).trace
+  expect faultsim
+    .replay(
+      trace,
+      (_, state, _) => Echo { state },
+      (_, reading) => send_reading(reading),
+      _ => none,
+    )
+    .passed()
+  expect faultsim.replay(
+    trace,
+    (_, state, _) => Echo { state },
+    (_, _) => send_reading(1.0),
+    _ => none,
+  ) fails Diverged { event: 0 }
+}
