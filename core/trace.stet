@@ -5,6 +5,7 @@ import ./handler { NodeId }
 import ./network { Route }
 import ./setup { Setup }
 import ./time { Span }
+import ./timeline
 
 // A message's position in the trace's list of messages.
 pub type MessageId = Size
@@ -51,6 +52,18 @@ pub type Outcome =
   // Nothing was left to happen.
   | idle
 
+Outcome is Shown {
+  fn text(self) -> Text {
+    match self {
+      :violated(problem) => "failed: {problem}"
+      :unknown_recipient(from, to) => "failed: node {from} sent to node {to}, which doesn't exist"
+      :event_limit => "unfinished: the run reached its setup's event_limit"
+      :time_limit => "passed: the run reached its time limit"
+      :idle => "passed: nothing was left to happen"
+    }
+  }
+}
+
 // A run that was cut short by its event limit hasn't passed, since it didn't try all that was
 // asked.
 pub fn Outcome.passed(self) -> Bool {
@@ -68,4 +81,10 @@ pub data Trace<D: Owned, M: Owned, T: Owned> {
   events: List<Event<T>>,
   messages: List<Envelope<M>>,
   outcome: Outcome,
+}
+
+// The run as text, with a line for each event and for each message sent, and then the outcome. Give
+// `last` to see only that many events from the end.
+pub fn Trace.timeline<D, M: Shown, T: Shown>(self, last: Size? = none) -> Text {
+  timeline.write(self, from: @events.size - (last else @events.size))
 }
