@@ -1,5 +1,6 @@
 // The record of a run.
 
+import bytes { Bytes }
 import ./fault { Fault }
 import ./handler { NodeId }
 import ./network { Route }
@@ -52,6 +53,8 @@ pub type Outcome =
   // Nothing was left to happen.
   | idle
 
+pub Outcome is Bytes
+
 Outcome is Shown {
   fn text(self) -> Text {
     match self {
@@ -82,6 +85,8 @@ pub data Trace<D: Owned, M: Owned, T: Owned> {
   messages: List<Envelope<M>>,
   outcome: Outcome,
 }
+
+pub Trace<D: Bytes<For>, M: Bytes<For>, T: Bytes<For>> is Bytes
 
 // The run as text, with a line for each event and for each message sent, and then the outcome. Give
 // `last` to see only that many events from the end.

@@ -1,5 +1,6 @@
 // Nodes that do as they're told and write down what they see, for the other tests to direct.
 
+import bytes { Bytes }
 import faultsim { Context, Fault, NodeId, Setup }
 import random
 
@@ -14,6 +15,9 @@ pub type Order =
 
 // A node follows its script each time that it starts. Its diary survives a crash.
 pub data Disk { script: List<Order>, diary: List<Text> = [] }
+
+Disk is Bytes
+Order is Bytes
 
 // How many orders the node has followed since it started.
 pub type Memory = Int

@@ -1,3 +1,4 @@
+import bytes
 import faultsim { Context, Diverged, Link, Setup }
 import random
 import ./puppets { Disk, Order, Reaction, State, World, handle, play, recover, setup, with_faults }
@@ -26,6 +27,14 @@ test "a failure replays exactly" {
   trace = failure()
   expect trace.outcome == :violated("it rang")
   expect faultsim.replay(trace, handle, recover, nobody_rings).trace == trace
+}
+
+test "a failure that was saved as bytes replays exactly" {
+  var saved = List<u8>()
+  bytes.encode_deep_to(failure(), edit saved)
+  trace =
+    bytes.try_decode<faultsim.Trace<Disk, Order, Text>>(saved) else panic("it didn't read back")
+  expect faultsim.replay(trace, handle, recover, nobody_rings).trace == failure()
 }
 
 test "a run that reached a limit replays too" {
