@@ -5,6 +5,7 @@
 
 pub module
 
+import ./core/chaos
 import ./core/draw
 import ./core/fault
 import ./core/handler as handlers
@@ -23,6 +24,7 @@ pub type Setup<D: Owned> = setups.Setup<D>
 pub type UnknownNode = setups.UnknownNode
 pub type Fault = fault.Fault
 pub type PlannedFault = fault.PlannedFault
+pub type Episodes = chaos.Episodes
 pub type Drift = local_clock.Drift
 pub type Link = network.Link
 pub type QueuePolicy = inbox.QueuePolicy
