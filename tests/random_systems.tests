@@ -1,0 +1,99 @@
+// Tries every feature together, on small systems whose times are so short that events often tie.
+
+import faultsim { Delay, Drift, Fault, Link, QueuePolicy, Setup }
+import random { Rng }
+import ./auditor
+import ./puppets { Disk, Order, handle, play, recover }
+
+fn any_of<T: Copy>(edit rng: Rng, choices: [T]) -> T { choices[rng.below(choices.size)] }
+
+fn any_delay(edit rng: Rng) -> Delay {
+  shortest = rng.below(4) * 1us
+  Delay.between(shortest, shortest + rng.below(6) * 1us)
+}
+
+fn any_link(edit rng: Rng) -> Link {
+  Link {
+    latency: any_delay(edit rng),
+    loss: any_of(edit rng, [0.0, 0.0, 0.0, 0.2, 0.2, 1.0]),
+    duplication: any_of(edit rng, [0.0, 0.3, 1.0]),
+    stall: any_of(edit rng, [0.0, 0.3, 1.0]),
+    stall_time: any_delay(edit rng),
+    keeps_order: rng.chance(0.5),
+  }
+}
+
+fn any_queue(edit rng: Rng) -> QueuePolicy {
+  QueuePolicy {
+    capacity: rng.between(1, 4),
+    overflow: any_of(edit rng, faultsim.Overflow.all),
+    discipline: any_of(edit rng, faultsim.Discipline.all),
+    service_time: any_delay(edit rng),
+  }
+}
+
+fn any_order(edit rng: Rng, size: Int) -> Order {
+  name = any_of(edit rng, ["a", "b", "c"])
+  var order =
+    any_of(edit rng, [Order.say(name), :cancel(name), :set(name, rng.between(-2, 30) * 1us)])
+  for _ in 0..rng.below(4) { order = :send(rng.below(size), order) }
+  order
+}
+
+fn any_fault(edit rng: Rng, size: Int) -> Fault {
+  id = rng.below(size)
+  match rng.below(11) {
+    0 => :crash(id)
+    1 | 2 => :restart(id)
+    3 => :partition([id, rng.below(size)])
+    4 => :cut(id, rng.below(size))
+    5 | 6 => :heal
+    7 => :set_link(id, rng.below(size), any_link(edit rng))
+    8 => :set_every_link(any_link(edit rng))
+    9 => :jump_clock(id, rng.between(-50, 50) * 1us)
+    else => :drift_clock(id, Drift(rng.between(-900_000, 3_000_000)))
+  }
+}
+
+fn any_system(edit rng: Rng) -> Setup<Disk> {
+  size = rng.between(1, 4)
+  var system = Setup<Disk> {
+    nodes: List.filled_by(size, _ => Disk {
+      script: List.filled_by(8, _ => any_order(edit rng, size)),
+    }),
+    time_limit: 1h,
+    link: any_link(edit rng),
+    queue: any_queue(edit rng),
+  }
+
+  system.queues[rng.below(size)] = any_queue(edit rng)
+  for _ in 0..rng.below(20) { system.plan(rng.below(30) * 1us, any_fault(edit rng, size)) }
+  system
+}
+
+test "every event of a random system is one that the rules allow" (seed: Int) {
+  var rng = random.new(seed)
+  for run in 0..10 { auditor.audit(play(any_system(edit rng), run)) }
+}
+
+test "a random system that's stopped at any event replays exactly" (seed: Int) {
+  var rng = random.new(seed)
+  system = any_system(edit rng)
+  whole = play(system, seed).trace
+  expect play(system, seed).trace == whole
+
+  last = rng.below(whole.events.size)
+  var again = random.new(seed), checks = 0
+  first = faultsim.run(system, () => again.next(), handle, recover, _ => fail_at(last, edit checks))
+  expect first.trace.events == whole.events[..last + 1] and not first.passed()
+
+  checks = 0
+  second = faultsim.replay(first.trace, handle, recover, _ => fail_at(last, edit checks))
+  expect second.trace == first.trace and checks == last + 1
+  expect first.nodes.map(node => node.durable) == second.nodes.map(node => node.durable)
+}
+
+fn fail_at(last: Int, edit checks: Int) -> Text? {
+  checks += 1
+  if checks > last { "stop" } else { none }
+}
