@@ -15,7 +15,7 @@ internal type Job<T: Owned> =
   | arrive(MessageId)
   | drop(MessageId, DropReason)
   | serve(node: NodeId, crash_count: Size)
-  | inject(Fault)
+  | inject(Box<Fault>)
   | fire(NodeId, T, Ticket)
 
 internal type Cluster<D: Owned + Copy, V: Owned, M: Owned + Copy, T: Owned + Copy + Key> {
@@ -36,7 +36,7 @@ internal fn Cluster.new(setup: Setup<D>) -> Cluster<D, V, M, T> {
   var agenda = Agenda<Job<T>>.new(), nodes = List<Node<D, V, T>>()
 
   // These are scheduled first, so that each comes before whatever else happens at its time.
-  for planned in setup.faults { agenda.schedule(planned.at, :inject(planned.fault)) }
+  for planned in setup.faults { agenda.schedule(planned.at, :inject(Box.of(planned.fault))) }
 
   for id, durable in setup.nodes {
     nodes.push(Node.new(id, durable, setup.queues.get(id) else setup.queue))
@@ -112,7 +112,7 @@ fn Cluster.inject(edit self, fault: Fault, recover: Recover<D, V, M, T>) -> Done
     }
   }
 
-  Done { kind: :fault(fault) }
+  Done { kind: :fault(Box.of(fault)) }
 }
 
 fn Cluster.arrive(edit self, message: MessageId, random: Supply) -> EventKind<T> {

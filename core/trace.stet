@@ -37,8 +37,8 @@ pub type EventKind<T: Owned> =
   | crashed(node: NodeId, dropped: List<MessageId>)
   // A restart was planned for a node that was running, and did nothing.
   | already_up(NodeId)
-  // Any other fault of the plan.
-  | fault(Fault)
+  // Any other fault of the plan. Without the Box, every event would be as large as a Link.
+  | fault(Box<Fault>)
 
 pub type DropReason = queue_full | node_down | lost | partitioned
 

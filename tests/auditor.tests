@@ -110,7 +110,7 @@ fn Auditor.follow_event(edit self, kind: faultsim.EventKind<Text>) {
 }
 
 fn Auditor.follow_fault(edit self, fault: Fault, kind: faultsim.EventKind<Text>) {
-  if fault is not (:crash(_) | :restart(_)) { expect kind == :fault(fault) }
+  if fault is not (:crash(_) | :restart(_)) { expect kind == :fault(Box.of(fault)) }
   size = @machines.size
   match fault {
     :crash(id) => {
