@@ -48,6 +48,8 @@ internal fn Cluster.new(setup: Setup<D>) -> Cluster<D, V, M, T> {
 
 // Takes the next job that hasn't been called off.
 internal fn Cluster.next_job(edit self) -> Job<T>? {
+  claim @agenda.now >= old @agenda.now
+
   loop {
     job = try @agenda.next()
     if @is_wanted(job) { return job }
@@ -116,6 +118,13 @@ fn Cluster.inject(edit self, fault: Fault, recover: Recover<D, V, M, T>) -> Done
 }
 
 fn Cluster.arrive(edit self, message: MessageId, random: Supply) -> EventKind<T> {
+  spec envelope = old @messages[message]
+
+  // Nothing reaches a node across a cut, or while it's down.
+  claim if (old @partitions).blocks(envelope.route()) or not (old @nodes[envelope.to]).is_up() {
+    result is :dropped(_, _) and identical(self, old self)
+  }
+
   to = @messages[message].to
   if @partitions.blocks(@messages[message].route()) { return :dropped(message, :partitioned) }
   if not @nodes[to].is_up() { return :dropped(message, :node_down) }

@@ -35,6 +35,12 @@ internal type Simulation<D: Owned + Copy, V: Owned, M: Owned + Copy, T: Owned + 
   internal readonly events: List<Event<T>> = [],
   draws: List<u64> = [],
 }
+  claim is_in_time_order(@events)
+  claim every event in @events { event.at <= @cluster.agenda.now }
+
+pub spec fn is_in_time_order<T: Owned>(events: [Event<T>]) -> Bool {
+  every i in 1..events.size { events[i - 1].at <= events[i].at }
+}
 
 pub fn run<D: Owned + Copy, V: Owned, M: Owned + Copy, T: Owned + Copy + Key>(
   setup: Setup<D>,
@@ -43,6 +49,19 @@ pub fn run<D: Owned + Copy, V: Owned, M: Owned + Copy, T: Owned + Copy + Key>(
   recover: Recover<D, V, M, T>,
   check: Check<D, V, M, T>,
 ) -> Report<D, V, M, T> {
+  claim if succeeds { is_in_time_order(result.trace.events) }
+  claim if succeeds {
+    Simulation.find_violation.calls.size == result.trace.events.size
+  }
+
+  // The first violation is the outcome, and nothing happens after it.
+  claim after Simulation.find_violation(_, _) returned some(_) { Cluster.perform never called }
+  claim if succeeds {
+    every Simulation.find_violation(_, _) returned answer {
+      if answer is some(problem) { result.trace.outcome == :violated(problem) }
+    }
+  }
+
   var simulation = Simulation<D, V, M, T>.new(setup)
   loop {
     if simulation.step(random, handle, recover, check) is some(outcome) {
@@ -64,6 +83,11 @@ internal fn Simulation.step(
   recover: Recover<D, V, M, T>,
   check: Check<D, V, M, T>,
 ) -> Outcome? {
+  claim Simulation.find_violation.calls.size == @events.size - old @events.size
+  claim every Simulation.find_violation(_, _) returned answer {
+    if answer is some(problem) { result == :violated(problem) }
+  }
+
   job = @cluster.next_job() else return :idle
   now = @cluster.agenda.now
   if now >= @setup.time_limit { return :time_limit }
@@ -83,14 +107,16 @@ internal fn Simulation.step(
     }
   }
 
-  world = World {
-    now,
-    event: @events[position],
+  if @find_violation(check) is some(problem) { :violated(problem) } else { misaddressed }
+}
+
+fn Simulation.find_violation(self, check: Check<D, V, M, T>) -> Text? {
+  check(World {
+    now: @cluster.agenda.now,
+    event: @events[@events.size - 1],
     nodes: @cluster.nodes,
     messages: @cluster.messages,
-  }
-
-  if check(world) is some(problem) { :violated(problem) } else { misaddressed }
+  })
 }
 
 fn recorded(random: Supply, edit draws: List<u64>) -> u64 {
