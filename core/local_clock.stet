@@ -34,7 +34,7 @@ internal fn LocalClock.reading(self, now: Span) -> Duration {
 }
 
 internal fn LocalClock.jump(edit self, by: Duration) {
-  claim @origin == old @origin and @drift == old @drift
+  claim identical(self, LocalClock { ..old self, offset: old @offset + by })
 
   @offset += by
 }
@@ -74,3 +74,22 @@ fn LocalClock.ticks(self, now: Span) -> Ticks { @origin + i128(now.micros()) * @
 
 // This stops at the ends of a Duration's range, as all arithmetic on Durations does.
 fn microseconds(count: i128) -> Duration { Int(count.clamp(-end_of_time, end_of_time)) * 1us }
+
+// A node that reads its clock as it sets a timer, and again as the timer fires, never sees that
+// less time has passed than it asked for.
+pub proof fn timer_is_never_early(clock: LocalClock, now: Span, length: Span) {
+  due = now + clock.time_until(now, clock.deadline(now, length))
+
+  claim if is_far_from_limits(clock, now) and is_far_from_limits(clock, due) {
+    clock.reading(due) - clock.reading(now) >= length
+  }
+}
+
+// Within 9,000 years of zero, no sum of these times is clamped.
+spec fn is_far_from_limits(clock: LocalClock, now: Span) -> Bool {
+  limit = end_of_time / 4
+  ticks = clock.origin + now.micros() * (1_000_000 + clock.drift)
+  now.micros() < limit
+    and -limit < clock.offset.micros() < limit
+    and -limit < ticks / 1_000_000 < limit
+}
