@@ -34,13 +34,13 @@ fn describe_event<D: Owned, M: Owned + Shown, T: Owned + Shown>(
 ) -> Text {
   match kind {
     :started(id) => "node {id} starts"
-    :queued(message) => "node {trace.messages[message].to} queues #{message}"
+    :queued(message) => "{recipient(trace, message)} queues #{message}"
     :displaced(message, dropped) =>
-      "node {trace.messages[message].to} queues #{message}, and drops #{dropped} to make room"
+      "{recipient(trace, message)} queues #{message}, and drops #{dropped} to make room"
     :dropped(message, reason) =>
-      "#{message} to node {trace.messages[message].to} is dropped: {describe_drop(reason)}"
+      "#{message} to {recipient(trace, message)} is dropped: {describe_drop(reason)}"
     :handled(message) => {
-      envelope = trace.messages[message]
+      envelope = trace.messages.get(message) else return "{unknown_node} handles #{message}"
       "node {envelope.to} handles #{message} from node {envelope.from}: {envelope.body}"
     }
     :fired(id, timer) => "node {id}'s timer fires: {timer}"
@@ -48,6 +48,13 @@ fn describe_event<D: Owned, M: Owned + Shown, T: Owned + Shown>(
     :already_up(id) => "{describe_fault(:restart(id))}, but it's already up"
     :fault(fault) => describe_fault(fault)
   }
+}
+
+// A trace that was read from a damaged file can name a message that it doesn't have.
+const unknown_node = "an unknown node"
+
+fn recipient<D: Owned, M: Owned, T: Owned>(trace: Trace<D, M, T>, message: MessageId) -> Text {
+  if trace.messages.get(message) is some(envelope) { "node {envelope.to}" } else { unknown_node }
 }
 
 fn describe_losses(dropped: [MessageId]) -> Text {

@@ -42,3 +42,31 @@ test "a timeline can show just the last events" {
 test "an outcome's text says whether it passed" (outcome: Outcome) {
   expect "{outcome}".starts_with("passed") == outcome.passed()
 }
+
+// The timeline's words for one event, in a trace whose only message is to node 1.
+fn words(take kind: faultsim.EventKind<Text>) -> Text {
+  var trace = eventful().trace
+  trace.messages.truncate(1)
+  trace.events[10].kind = kind
+  trace.timeline(last: 1).lines()[0].trim().trim_prefix("10    2.010000s  ")
+}
+
+test words {
+  :dropped(0, :queue_full)            => "#0 to node 1 is dropped: the queue is full"
+  :dropped(0, :node_down)             => "#0 to node 1 is dropped: the node is down"
+  :dropped(0, :lost)                  => "#0 to node 1 is dropped: the network lost it"
+  :crashed(1, [4, 6])                 => "node 1 crashes, and drops #4, #6"
+  :already_up(1)                      => "node 1 is told to restart, but it's already up"
+  :fault(Box.of(:cut(0, 1)))          => "the link from node 0 to node 1 is cut"
+  :fault(Box.of(:heal))               => "every partition and cut heals"
+  :fault(Box.of(:jump_clock(1, -2s))) => "node 1's clock jumps by -2s"
+  :fault(Box.of(:drift_clock(1, 50))) => "node 1's clock now drifts by 50 parts per million"
+  :queued(9)                          => "an unknown node queues #9"
+  :handled(9)                         => "an unknown node handles #9"
+}
+
+test "any event can be written, as one from a damaged file might be" (
+  kind: faultsim.EventKind<Text>,
+) {
+  expect not words(kind).is_empty()
+}
