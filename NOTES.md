@@ -12,3 +12,18 @@
 5. No queue holds more than its capacity, and no message vanishes without the trace saying why.
 6. No message crosses a partition.
 7. A handler sees only its own state and its own clock, and a timer never fires early by that clock.
+
+## Other rules
+- Every node starts at time 0, in the order of its id, after any faults planned for time 0. One that's crashed at time 0 stays down until it's restarted.
+- Faults that are planned for the same time happen in the plan's order. Restarting a node that's up, or crashing one that's down, is an event and changes no state.
+- An event at exactly the time limit doesn't happen. A run that's idle or reaches its time limit has passed.
+- A setup whose faults or queues name a node that it doesn't have is refused before anything runs.
+- A handler that sends to a node that doesn't exist fails the run, with a trace. None of that reaction's messages or timers take effect. If an invariant is broken by the same event, that's the outcome.
+- A message in flight outlives a crash of either node, and a partition that begins and heals while it's on its way.
+- A node's messages to itself use the network like any other, but no partition stops them.
+- A message keeps its place in the queue until it's handled, so a burst can overflow a queue whose service time is zero.
+- `keeps_order` only orders the messages that were sent while it was set. They can still be lost.
+- Timers don't wait in the queue. Setting one replaces any of the same name on that node, and one for the past fires at once.
+- A clock keeps its skew and goes on running through a crash. A change of drift schedules that node's timers again, in the order that they were set.
+- Times are whole microseconds, and stop at the ends of a Duration's range, about 36,000 years.
+- In a replay, a message body that holds a NaN matches any other that does.

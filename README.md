@@ -1,2 +1,135 @@
 # faultsim
-Runs communicating state machines in virtual time, to find the schedules that break them.
+Runs communicating state machines in virtual time, through queues, delays, losses, crashes, partitions and clock skew. It checks your invariants after every event, and the first violation stops the run with a trace that replays exactly.
+
+Add it with `stet add DIR local/faultsim`, where DIR is this folder.
+
+## An example
+A client pays a till once, and tries again until it gets a receipt. The till remembers that it's been paid, but not durably.
+
+```stet
+import local/faultsim { Context, Delay, Episodes, Link, Setup }
+import random
+
+const client = 0
+const till = 1
+
+data Books { charges: Int = 0 }  // This survives a crash,
+data Memory { is_paid: Bool = false }  // and this doesn't.
+type Message = pay | receipt
+type Timer = retry
+
+type State = faultsim.State<Books, Memory>
+type Reaction = faultsim.Reaction<Books, Memory, Message, Timer>
+
+// Starts a node, when the run begins and after each crash.
+fn recover(context: Context, take books: Books) -> Reaction {
+  var next = Reaction { state: State { durable: books, volatile: Memory {} } }
+  if context.id == client { next.set_timer(:retry, 0s) }
+  next
+}
+
+fn handle(_context: Context, take state: State, input: faultsim.Input<Message, Timer>) -> Reaction {
+  var next = Reaction { state }
+  match input {
+    :timer(:retry) => {
+      next.send(till, :pay)
+      next.set_timer(:retry, 100ms)
+    }
+    :message(from, :pay) => {
+      if not next.state.volatile.is_paid { next.state.durable.charges += 1 }
+      next.state.volatile.is_paid = true
+      next.send(from, :receipt)
+    }
+    :message(_, :receipt) => next.cancel_timer(:retry)
+  }
+
+  next
+}
+
+fn check(world: faultsim.World<Books, Memory, Message, Timer>) -> Text? {
+  if world.nodes[till].durable.charges > 1 { "the client was charged twice" } else { none }
+}
+
+fn main() -> u8 {
+  trouble = Episodes { gap: Delay.between(0s, 1s), length: Delay.exactly(20ms), until: 1s }
+  for seed in 0..1000 {
+    var rng = random.new(seed)
+    setup = Setup {
+      nodes: [Books {}, Books {}],
+      time_limit: 10s,
+      link: Link { loss: 0.2 },
+      faults: trouble.crashes([till], () => rng.next()),
+    }
+
+    report = faultsim.run(setup, () => rng.next(), handle, recover, check)
+    if not report.passed() {
+      again = faultsim.replay(report.trace, handle, recover, check)
+      Console.print(again.trace.timeline())
+      return 1
+    }
+  }
+
+  0
+}
+```
+It prints a schedule that ends like this:
+```
+     6    0.106459s  node 1 handles #1 from node 0: pay
+                       sends #2 to node 0: receipt
+     7    0.107845s  node 1 crashes
+     8    0.109320s  #2 to node 0 is dropped: the network lost it
+     9    0.127845s  node 1 starts
+    10    0.200000s  node 0's timer fires: retry
+                       sends #3 to node 1: pay
+    11    0.208111s  node 1 queues #3
+    12    0.208111s  node 1 handles #3 from node 0: pay
+                       sends #4 to node 0: receipt
+failed: the client was charged twice
+```
+
+**A run that passes vouches only for that schedule,** so try many seeds. demo/election finds two leaders in a Raft-style election, and demo/warehouse finds two robots in one aisle. Each then passes a mended design.
+
+## What you write
+- **`recover` and `handle`** get a node's id, its own clock and its own state. They return its new state, with messages to send and timers to set or cancel. They have to be pure, so the compiler refuses one that reads the real clock or changes anything outside itself.
+- **`check`** sees every node, the virtual time and the latest event, and returns what's wrong or none. A node's `volatile` is none while it's down or hasn't yet started. `check` may print, or keep a history as demo/election does. Start each run and replay with a fresh one.
+- **The random numbers** are any function that returns 64 random bits.
+
+Clients and other outside actors are nodes too. A panic in one of your functions leaves no trace, so report a broken rule through `check`.
+
+## What goes wrong
+| In the Setup | It sets |
+|-|-|
+| `link` | Each message's `latency`, its chances of `loss`, `duplication` and a `stall`, and whether the link `keeps_order` |
+| `queue`, or `queues` for single nodes | A queue's `capacity`, its `service_time` for each message, its `overflow` (`:drop_newest` or `:drop_oldest`) and its `discipline` (`:oldest_first`, `:newest_first` or `:random`) |
+| `faults` | The fault plan. Add to it with `setup.plan(2s, :crash(1))`, or draw one from an `Episodes` with `crashes`, `partitions`, `clock_jumps` or `clock_drifts` |
+| `time_limit`, `event_limit` | When the run stops. One that reaches its event limit, a million by default, hasn't passed |
+
+| Fault | What it does |
+|-|-|
+| `:crash(node)` | Erases the node's volatile state, timers and queue. Messages that arrive while it's down are dropped |
+| `:restart(node)` | Calls `recover` with the durable state |
+| `:partition(nodes)`, `:cut(from, to)` | Cuts those nodes off from the rest, or cuts one link one way. A message is dropped if its link is cut as it leaves or as it arrives |
+| `:heal` | Undoes every partition and cut |
+| `:set_link(from, to, link)`, `:set_every_link(link)` | Changes how later messages travel |
+| `:jump_clock(node, by)` | Moves the node's clock forward or back, and not its timers |
+| `:drift_clock(node, parts_per_million)` | Makes the node's clock and timers run fast or slow |
+
+Simultaneous events happen in the order that they were scheduled, which puts faults first.
+
+## Traces
+`report.trace` has the setup, the random numbers that were used, every event and message, and the outcome. `trace.timeline(last: 20)` writes the end of it as text. `replay` runs it again, and fails with `Diverged` at the first event, message or outcome that differs. Nodes' states aren't recorded, so to see them, print them from a replay's `check`. If your durable state, messages and timers are `Bytes`, `bytes.encode(trace)` saves it.
+
+With small messages and a few nodes, a run does about ten million events a second, and its trace takes about 100 bytes for each. Your `check` adds its own cost to every event.
+
+## What's proved
+- A run's events are in time order. The agenda always gives out the job that's due first, the earlier scheduled if two tie, and loses none.
+- A run checks the invariants as many times as it has events. The first violation is its outcome, and no event follows it.
+- Crashing a node leaves its durable state as it was, and leaves it no volatile state, timers or queued messages.
+- A queue never holds more than its capacity, and drops and serves the message that its policy says.
+- A partition or a cut blocks exactly the links that it names, and healing unblocks all of them. A message that arrives on a blocked link, or at a node that's down, is dropped and changes nothing.
+- If a clock doesn't jump or change its drift meanwhile, the wait that's worked out for a timer is never too short by that clock's readings, for times within 9,000 years. A change of drift doesn't make a clock jump.
+
+The proofs of generic code are checked with the types and functions that this package's own demos pass, and not with yours.
+
+## What's only tested
+The rest is tested, including how those parts are wired together: that each fault happens as planned, messages take the time that their link says and are dropped if it's cut as they leave, timers fire on time through changes of skew, and every message is accounted for. A plain model audits each event of random systems that mix all of these. That the same setup and numbers give the same run is tested too, and each replay checks it as it goes.
