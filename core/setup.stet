@@ -38,7 +38,25 @@ pub fn Setup.plan(edit self, at: Span, take fault: Fault) {
 
 internal fn Setup.has_node(self, id: NodeId) -> Bool { 0 <= id < @nodes.size }
 
+// Whether the setup has every node that its queues and faults name.
+pub spec fn Setup.is_valid(self) -> Bool {
+  (every id, _ in @queues { 0 <= id < @nodes.size })
+    and every planned in @faults { names_only_nodes_below(planned.fault, @nodes.size) }
+}
+
+spec fn names_only_nodes_below(fault: Fault, count: Int) -> Bool {
+  match fault {
+    :crash(id) | :restart(id) | :jump_clock(id, _) | :drift_clock(id, _) => 0 <= id < count
+    :partition(side) => every id in side { 0 <= id < count }
+    :cut(from, to) | :set_link(from, to, _) => 0 <= from < count and 0 <= to < count
+    :heal | :set_every_link(_) => true
+  }
+}
+
 internal fn Setup.validate(self) fails UnknownNode {
+  claim succeeds == @is_valid()
+  claim if fails UnknownNode { id } { id < 0 or id >= @nodes.size }
+
   for id in @queues.keys() + @faults.flat_map(planned => planned.fault.nodes()) {
     if not @has_node(id) { fail UnknownNode { id } }
   }

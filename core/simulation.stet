@@ -49,6 +49,8 @@ pub fn run<D: Owned + Copy, V: Owned, M: Owned + Copy, T: Owned + Copy + Key>(
   recover: Recover<D, V, M, T>,
   check: Check<D, V, M, T>,
 ) -> Report<D, V, M, T> {
+  claim succeeds == setup.is_valid()
+  claim if fails { Cluster.perform never called }
   claim if succeeds { is_in_time_order(result.trace.events) }
   claim if succeeds {
     Simulation.find_violation.calls.size == result.trace.events.size

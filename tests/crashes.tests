@@ -50,12 +50,3 @@ test "restarting a node that's up does nothing" {
   report = play(with_faults(setup([[:say("up")]]), [(0s, :restart(0)), (1s, :restart(0))]))
   expect report.trace.events.map(event => event.kind) == [:started(0), :already_up(0)]
 }
-
-test "a setup that names an unknown node is refused" {
-  id = each(-1, 1)
-  expect play(with_faults(setup([[]]), [(2h, :crash(id))])) fails UnknownNode { id }
-  expect play(Setup {
-    ..setup([[]]),
-    queues: Map.of_pairs([(id, QueuePolicy {})]),
-  }) fails UnknownNode { .. }
-}
