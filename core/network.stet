@@ -33,24 +33,64 @@ internal fn Network.new(link: Link) -> Network { Network { usual_link: link } }
 
 internal fn Network.link(self, route: Route) -> Link { @special_links.get(route) else @usual_link }
 
-internal fn Network.set_link(edit self, route: Route, link: Link) { @special_links[route] = link }
+internal fn Network.set_link(edit self, route: Route, link: Link) {
+  claim every other: Route {
+    identical(@link(other), if other == route { link } else { (old self).link(other) })
+  }
+
+  claim identical(@last_arrivals, old @last_arrivals)
+
+  @special_links[route] = link
+}
 
 internal fn Network.set_every_link(edit self, link: Link) {
+  claim every route: Route { identical(@link(route), link) }
+  claim identical(@last_arrivals, old @last_arrivals)
+
   @usual_link = link
   @special_links.clear()
 }
 
 internal fn Network.launch(edit self, route: Route, now: Span, random: Supply) -> Flight {
-  link = @link(route)
-  is_lost = draw.happens(link.loss, random)
-  var length = draw.duration(link.latency, random)
-  if draw.happens(link.stall, random) { length += draw.duration(link.stall_time, random) }
+  spec is_ordered = (old self).link(route).keeps_order and not result.is_lost
+  spec ahead = (old @last_arrivals).get(route) else now
 
-  if link.keeps_order and not is_lost {
-    edit last_arrival = @last_arrivals.get_or_insert(route, now)
-    length = max(length, last_arrival - now)
-    last_arrival = now + length
+  // A message waits just until the one ahead of it on its own route is due, and then takes its
+  // place.
+  claim last Link.draw_flight(link, _) returned drawn
+    and identical(link, (old self).link(route))
+    and result.is_lost == drawn.is_lost
+    and result.length == if is_ordered { max(drawn.length, ahead - now) } else { drawn.length }
+  claim if is_ordered {
+    @last_arrivals.get(route) == now + result.length and now + result.length >= ahead
   }
 
+  // It holds up no other route, and nothing at all if it's lost.
+  claim every other: Route {
+    (is_ordered and other == route) or @last_arrivals.get(other) == (old @last_arrivals).get(other)
+  }
+
+  link = @link(route)
+  var flight = link.draw_flight(random)
+  if link.keeps_order and not flight.is_lost {
+    edit last_arrival = @last_arrivals.get_or_insert(route, now)
+    flight.length = max(flight.length, last_arrival - now)
+    last_arrival = now + flight.length
+  }
+
+  flight
+}
+
+// The flight of a message that has the link to itself.
+fn Link.draw_flight(self, random: Supply) -> Flight {
+  spec least_stall = if @stall == 1.0 { @stall_time.shortest } else { 0s }
+  spec most_stall = if @stall == 0.0 { 0s } else { @stall_time.longest }
+
+  claim @latency.shortest + least_stall <= result.length <= @latency.longest + most_stall
+  claim @loss != if result.is_lost { 0.0 } else { 1.0 }
+
+  is_lost = draw.happens(@loss, random)
+  var length = draw.duration(@latency, random)
+  if draw.happens(@stall, random) { length += draw.duration(@stall_time, random) }
   Flight { length, is_lost }
 }

@@ -51,3 +51,34 @@ test "changing every link undoes earlier changes, and leaves messages in flight 
 
   expect diary(report, 0) == ["back at 11ms"]
 }
+
+fn ordered(latency: Duration) -> Link {
+  Link { latency: Delay.exactly(latency), keeps_order: true }
+}
+
+// Node 0 sends node 2 a message over the `first` link. At 10ms every link becomes an ordered one
+// that takes 1ms, and node `from` sends node `to` another.
+fn one_behind(first: Link, from: Int, to: Int) -> Report {
+  var system = setup([[:send(2, :say("first"))], [], []])
+  system.nodes[from].script.push(:send(from, :send(to, :say("second"))))
+  play(with_faults(system, [(0s, :set_link(0, 2, first)), (10ms, :set_every_link(ordered(1ms)))]))
+}
+
+test "an ordered link holds a message just until the one ahead of it arrives" {
+  (latency, due) = each((1s, 1s), (11001us, 11001us), (11ms, 11ms), (10999us, 11ms))
+  expect diary(one_behind(ordered(latency), 0, 2), 2) == ["first at {latency}", "second at {due}"]
+}
+
+test "a slow message on an ordered link holds up no other sender or recipient" {
+  (from, to) = each((1, 2), (0, 1), (2, 0))
+  expect diary(one_behind(ordered(1s), from, to), to).first() == "second at 11ms"
+}
+
+test "an ordered link doesn't wait for a message that's lost" {
+  expect diary(one_behind(Link { ..ordered(1s), loss: 1.0 }, 0, 2), 2) == ["second at 11ms"]
+}
+
+test "an ordered link doesn't wait for a message that was sent before it kept order" {
+  report = one_behind(Link { ..ordered(1s), keeps_order: false }, 0, 2)
+  expect diary(report, 2) == ["second at 11ms", "first at 1s"]
+}
