@@ -42,7 +42,7 @@ test "a run that reached a limit replays too" {
   expect faultsim.replay(trace, handle, recover, _ => none).trace == trace
 }
 
-type Change = other_body | fewer | more
+type Change = other_body | other_recipient | fewer | more
 
 fn changed(
   context: Context,
@@ -53,6 +53,7 @@ fn changed(
   var reaction = handle(context, state, input)
   match change {
     :other_body => reaction.messages[0].body = :say("other")
+    :other_recipient => reaction.messages[0].to = 0
     :fewer => reaction.messages.clear()
     :more => reaction.send(0, :say("more"))
   }
@@ -101,6 +102,37 @@ test "a damaged trace is refused" {
   }
 
   expect faultsim.replay(trace, handle, recover, nobody_rings) fails Diverged { .. }
+}
+
+test "a replay names the event that sent a message which differs in any part" {
+  var trace = failure()
+  edit message = trace.messages[each(0..trace.messages.size)]
+  sent_by = message.sent_by
+  match each(0..5) {
+    0 => message.from = (message.from + 1) % 3
+    1 => message.to = (message.to + 1) % 3
+    2 => message.body = :say("other")
+    3 => message.sent_by += 1
+    else => message.is_duplicate = not message.is_duplicate
+  }
+
+  expect faultsim.replay(trace, handle, recover, nobody_rings) fails Diverged { event: sent_by }
+}
+
+test "a replay names an event that differs in its time or its kind" {
+  var trace = failure()
+  position = each(0..trace.events.size)
+  edit event = trace.events[position]
+  if each(false, true) { event.at += 1us } else { event.kind = :already_up(0) }
+  expect faultsim.replay(trace, handle, recover, nobody_rings) fails Diverged { event: position }
+}
+
+test "a replay names the event that runs out of numbers, even if any number would have done" {
+  trace = faultsim.run(busy(), () => 0, handle, recover, _ => none).trace
+  expect faultsim.replay(trace, handle, recover, _ => none).trace == trace
+
+  cut_short = faultsim.Trace { ..trace, draws: [] }
+  expect faultsim.replay(cut_short, handle, recover, _ => none) fails Diverged { event: 0 }
 }
 
 type Echo = faultsim.Reaction<F64, Int, F64, Int>
