@@ -32,6 +32,11 @@ internal data Done<M: Owned, T: Owned> {
   reaction: (NodeId, Effects<M, T>)? = none,
 }
 
+// Whether a list has only been added to, at its end.
+internal spec fn extends<Item: Exact>(later: [Item], earlier: [Item]) -> Bool {
+  earlier.size <= later.size and every i, item in earlier { identical(later[i], item) }
+}
+
 internal fn Cluster.new(setup: Setup<D>) -> Cluster<D, V, M, T> {
   var agenda = Agenda<Job<T>>.new(), nodes = List<Node<D, V, T>>()
 
@@ -147,6 +152,8 @@ internal fn Cluster.carry_out(
   cause: Size,
   random: Supply,
 ) {
+  claim extends(@messages, old @messages)
+
   for outgoing in take effects.messages {
     @send(Envelope { from: id, to: outgoing.to, body: outgoing.body, sent_by: cause }, random)
   }

@@ -1,6 +1,7 @@
 // Runs a trace again, and holds each event to what was recorded.
 
 import ./handler { Handle, Recover }
+import ./setup { UnknownNode }
 import ./simulation { Check, Report, Simulation }
 import ./trace { Envelope, Trace }
 
@@ -14,14 +15,42 @@ Diverged is Shown {
   }
 }
 
+// Whether two traces have the same setup, events, messages and outcome.
+pub spec fn is_same_run<D: Owned, M: Owned + Equal, T: Owned + Equal>(
+  a: Trace<D, M, T>,
+  b: Trace<D, M, T>,
+) -> Bool {
+  identical(a.setup, b.setup)
+    and a.events == b.events
+    and a.outcome == b.outcome
+    and a.messages.size == b.messages.size
+    and every id, message in a.messages { matches(message, b.messages[id]) }
+}
+
+// Two messages match if they're equal, or would be but for a NaN in each body.
+spec fn matches<M: Owned + Equal>(a: Envelope<M>, b: Envelope<M>) -> Bool {
+  a == b or (a.body != a.body and b.body != b.body and identical(Envelope { ..a, body: b.body }, b))
+}
+
 pub fn replay<D: Owned + Copy, V: Owned, M: Owned + Copy + Equal, T: Owned + Copy + Key>(
   trace: Trace<D, M, T>,
   handle: Handle<D, V, M, T>,
   recover: Recover<D, V, M, T>,
   check: Check<D, V, M, T>,
 ) -> Report<D, V, M, T> {
+  claim if succeeds { is_same_run(result.trace, trace) }
+  claim (fails UnknownNode(_)) == not trace.setup.is_valid()
+
   var simulation = Simulation<D, V, M, T>.new(trace.setup), drawn = 0
   loop {
+    invariant identical(simulation.setup, trace.setup)
+    invariant simulation.events.size <= trace.events.size
+    invariant every i, event in simulation.events { event == trace.events[i] }
+    invariant simulation.cluster.messages.size <= trace.messages.size
+    invariant every id, message in simulation.cluster.messages {
+      matches(message, trace.messages[id])
+    }
+
     position = simulation.events.size
     first_sent = simulation.cluster.messages.size
 
@@ -56,12 +85,22 @@ fn has_same_event<D: Owned + Copy, V: Owned, M: Owned + Copy + Equal, T: Owned +
   position: Size,
   first_sent: Size,
 ) -> Bool {
+  spec sent = simulation.cluster.messages
+
+  claim if result {
+    position < trace.events.size
+      and simulation.events[position] == trace.events[position]
+      and every id in first_sent..sent.size {
+        id < trace.messages.size and matches(sent[id], trace.messages[id])
+      }
+  }
+
   if trace.events.get(position) != simulation.events[position] { return false }
 
   messages = simulation.cluster.messages
   for id in first_sent..messages.size {
     recorded = trace.messages.get(id) else return false
-    if not is_same_message(recorded, messages[id]) { return false }
+    if not is_same_message(messages[id], recorded) { return false }
   }
 
   trace.messages.get(messages.size)?.sent_by != position
@@ -70,6 +109,8 @@ fn has_same_event<D: Owned + Copy, V: Owned, M: Owned + Copy + Equal, T: Owned +
 // A body that holds a NaN isn't even equal to itself, so two of those are taken to match. Otherwise
 // a failure that's caused by a NaN could never be replayed.
 fn is_same_message<M: Owned + Equal>(a: Envelope<M>, b: Envelope<M>) -> Bool {
+  claim result == matches(a, b)
+
   a.route() == b.route()
     and a.sent_by == b.sent_by
     and a.is_duplicate == b.is_duplicate

@@ -1,6 +1,6 @@
 // Takes a run forward one event at a time, recording each and checking the invariants after it.
 
-import ./cluster { Cluster, Done }
+import ./cluster { Cluster, Done, extends }
 import ./draw { Supply }
 import ./handler { Handle, Recover }
 import ./node { Node }
@@ -30,7 +30,7 @@ pub data Report<D: Owned + Copy, V: Owned, M: Owned, T: Owned + Copy + Key> {
 pub fn Report.passed(self) -> Bool { @trace.outcome.passed() }
 
 internal type Simulation<D: Owned + Copy, V: Owned, M: Owned + Copy, T: Owned + Copy + Key> {
-  setup: Setup<D>,
+  internal readonly setup: Setup<D>,
   internal readonly cluster: Cluster<D, V, M, T>,
   internal readonly events: List<Event<T>> = [],
   draws: List<u64> = [],
@@ -85,6 +85,14 @@ internal fn Simulation.step(
   recover: Recover<D, V, M, T>,
   check: Check<D, V, M, T>,
 ) -> Outcome? {
+  // A step adds at most one event, with its messages, and never rewrites what's been recorded.
+  claim identical(@setup, old @setup)
+  claim extends(@events, old @events) and @events.size <= old @events.size + 1
+  claim extends(@cluster.messages, old @cluster.messages)
+  claim if @events.size == old @events.size {
+    result is not none and @cluster.messages.size == old @cluster.messages.size
+  }
+
   claim Simulation.find_violation.calls.size == @events.size - old @events.size
   claim every Simulation.find_violation(_, _) returned answer {
     if answer is some(problem) { result == :violated(problem) }
