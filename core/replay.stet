@@ -1,5 +1,6 @@
 // Runs a trace again, and holds each event to what was recorded.
 
+import ./cluster { Cluster }
 import ./handler { Handle, Recover }
 import ./setup { UnknownNode }
 import ./simulation { Check, Report, Simulation }
@@ -40,6 +41,15 @@ pub fn replay<D: Owned + Copy, V: Owned, M: Owned + Copy + Equal, T: Owned + Cop
 ) -> Report<D, V, M, T> {
   claim if succeeds { is_same_run(result.trace, trace) }
   claim (fails UnknownNode(_)) == not trace.setup.is_valid()
+
+  // The invariants are checked as they are in a run.
+  claim if succeeds { Simulation.find_violation.calls.size == trace.events.size }
+  claim after Simulation.find_violation(_, _) returned some(_) { Cluster.perform never called }
+  claim if succeeds {
+    every Simulation.find_violation(_, _) returned answer {
+      if answer is some(problem) { trace.outcome == :violated(problem) }
+    }
+  }
 
   var simulation = Simulation<D, V, M, T>.new(trace.setup), drawn = 0
   loop {

@@ -1,0 +1,100 @@
+// Laws about the user's own `check`. A claim can't name the calls of a function that it's given, so
+// these call the public `run` and `replay` with a check that writes down all that it's shown.
+//
+// This file is only here for its proofs, and users can't import it.
+
+import ./core/handler { Handle, Recover }
+import ./core/replay { is_same_run }
+import ./faultsim { Envelope, Event, Node, Setup, Supply, Trace }
+
+pub type Report = faultsim.Report<Int, Int, Int, Int>
+pub type World = faultsim.World<Int, Int, Int, Int>
+
+// A check that gives its answers in turn, and then none. Whatever a user's check does in one run,
+// one of these does the same.
+pub data Witness {
+  answers: List<Text?>,
+  events: List<Event<Int>> = [],
+  // What it saw the last time that it was called.
+  nodes: List<Node<Int, Int, Int>> = [],
+  messages: List<Envelope<Int>> = [],
+}
+
+pub data Watched { report: Report, witness: Witness }
+
+fn Witness.check(edit self, world: World) -> Text? {
+  proved require world.now == world.event.at
+
+  @events.push(world.event)
+  @nodes = world.nodes
+  @messages = world.messages
+  @answers.get(@events.size - 1) else none
+}
+
+pub fn watch_run(
+  setup: Setup<Int>,
+  random: Supply,
+  handle: Handle<Int, Int, Int, Int>,
+  recover: Recover<Int, Int, Int, Int>,
+  answers: List<Text?>,
+) -> Watched {
+  claim succeeds == setup.is_valid()
+
+  // The check is shown each event once and in order, with the state that the event left.
+  claim if succeeds { result.witness.events == result.report.trace.events }
+  claim if succeeds and result.witness.events.size > 0 {
+    identical(result.witness.nodes, result.report.nodes)
+      and result.witness.messages == result.report.trace.messages
+  }
+
+  // The run goes on only while the check finds nothing, and reports just what it found.
+  claim if succeeds {
+    every i in 0..result.witness.events.size - 1 { (answers.get(i) else none) is none }
+  }
+
+  claim if succeeds {
+    last = answers.get(result.witness.events.size - 1) else none
+    if last is some(problem) {
+      result.report.trace.outcome == :violated(problem)
+    } else {
+      result.report.trace.outcome is not :violated(_)
+    }
+  }
+
+  var witness = Witness { answers }
+  report = faultsim.run(setup, random, handle, recover, world => witness.check(world))
+  Watched { report, witness }
+}
+
+pub fn watch_replay(
+  trace: Trace<Int, Int, Int>,
+  handle: Handle<Int, Int, Int, Int>,
+  recover: Recover<Int, Int, Int, Int>,
+  answers: List<Text?>,
+) -> Watched {
+  claim if succeeds { is_same_run(result.report.trace, trace) }
+
+  // These are the same as for a run.
+  claim if succeeds { result.witness.events == result.report.trace.events }
+  claim if succeeds and result.witness.events.size > 0 {
+    identical(result.witness.nodes, result.report.nodes)
+      and result.witness.messages == result.report.trace.messages
+  }
+
+  claim if succeeds {
+    every i in 0..result.witness.events.size - 1 { (answers.get(i) else none) is none }
+  }
+
+  claim if succeeds {
+    last = answers.get(result.witness.events.size - 1) else none
+    if last is some(problem) {
+      result.report.trace.outcome == :violated(problem)
+    } else {
+      result.report.trace.outcome is not :violated(_)
+    }
+  }
+
+  var witness = Witness { answers }
+  report = faultsim.replay(trace, handle, recover, world => witness.check(world))
+  Watched { report, witness }
+}
