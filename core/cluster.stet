@@ -78,6 +78,29 @@ internal fn Cluster.perform(
   handle: Handle<D, V, M, T>,
   recover: Recover<D, V, M, T>,
 ) -> Done<M, T> {
+  // A crash erases the volatile state of the node that it names, and keeps the durable one.
+  claim if job is :inject(fault) and fault is :crash(id) {
+    result.kind is :crashed(crashed, _)
+      and crashed == id
+      and result.reaction is none
+      and @nodes[id].volatile is none
+      and identical(@nodes[id].durable, old @nodes[id].durable)
+  }
+
+  // Apart from that, a node's state only changes when its own handler runs.
+  claim @nodes.size == old @nodes.size
+  claim every id, node in @nodes {
+    node.has_state_of((old @nodes)[id])
+      or (result.reaction is some((actor, _)) and actor == id)
+      or (result.kind is :crashed(crashed, _) and crashed == id)
+  }
+
+  // No message gets into a queue across a cut, or while its node is down.
+  claim if result.kind is (:queued(message) | :displaced(message, _)) {
+    Envelope { from, to, .. } = @messages[message]
+    not @partitions.blocks(Route { from, to }) and @nodes[to].volatile is not none
+  }
+
   now = @agenda.now
   match job {
     :boot(id) => @start(id, recover)
@@ -153,6 +176,8 @@ internal fn Cluster.carry_out(
   random: Supply,
 ) {
   claim extends(@messages, old @messages)
+  claim @nodes.size == old @nodes.size
+  claim every other, node in @nodes { node.has_state_of((old @nodes)[other]) }
 
   for outgoing in take effects.messages {
     @send(Envelope { from: id, to: outgoing.to, body: outgoing.body, sent_by: cause }, random)
@@ -183,6 +208,27 @@ fn Cluster.send(edit self, take envelope: Envelope<M>, random: Supply) {
 }
 
 fn Cluster.launch(edit self, take envelope: Envelope<M>, random: Supply) {
+  spec is_cut = (old @partitions).blocks(Route { from: old envelope.from, to: old envelope.to })
+
+  // Each message gets one job, which delivers it or says why not. If its link is cut, that's at
+  // once.
+  claim Agenda<Job<T>>.schedule.calls.size == 1
+  claim before Agenda<Job<T>>.schedule(_, delay, job) {
+    if is_cut {
+      delay == 0s and job is :drop(id, :partitioned) and id == old @messages.size
+    } else {
+      last Network.launch(_, route, _) returned flight
+        and route == Route { from: old envelope.from, to: old envelope.to }
+        and delay == flight.length
+        and job
+          == if flight.is_lost {
+            :drop(old @messages.size, :lost)
+          } else {
+            :arrive(old @messages.size)
+          }
+    }
+  }
+
   message = @messages.size
   route = envelope.route()
   @messages.push(envelope)

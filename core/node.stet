@@ -46,11 +46,19 @@ pub fn Node.clock(self, now: Span) -> Duration { @local_clock.reading(now) }
 // How many messages are waiting for the node.
 pub fn Node.queue_size(self) -> Size { @inbox.size() }
 
+// Whether the node has the same states as another, both durable and volatile.
+internal spec fn Node.has_state_of(self, other: Node<D, V, T>) -> Bool {
+  identical(@durable, other.durable) and identical(@volatile, other.volatile)
+}
+
 internal fn Node.start<D, V, T, M: Owned>(
   edit self,
   now: Span,
   recover: Recover<D, V, M, T>,
 ) -> Effects<M, T> {
+  // All that reaches the new life is the durable state, the node's id and its own clock.
+  claim @has_obeyed(recover(Context { id: @id, clock: @clock(now) }, old @durable), result)
+
   Reaction { state, messages, timers } = recover(@context(now), @durable)
   @durable = state.durable
   @volatile = state.volatile
@@ -62,6 +70,7 @@ internal fn Node.crash(edit self) -> List<MessageId> {
   claim identical(@durable, old @durable)
   claim @volatile is none and @timers.is_empty() and @queue_size() == 0
   claim result.size == (old self).queue_size()
+  claim identical(@local_clock, old @local_clock)
 
   @volatile = none
   @timers.clear()
@@ -75,6 +84,17 @@ internal fn Node.react<D, V, T, M: Owned>(
   input: Input<M, T>,
   handle: Handle<D, V, M, T>,
 ) -> Effects<M, T> {
+  // The handler is given this node's id, clock and state, and nothing else.
+  claim (old @volatile) is some(memory)
+    and @has_obeyed(
+      handle(
+        Context { id: @id, clock: @clock(now) },
+        State { durable: old @durable, volatile: memory },
+        input,
+      ),
+      result,
+    )
+
   context = @context(now)
   volatile = @volatile.take() else panic("a node that's down was given an input")
 
@@ -84,6 +104,19 @@ internal fn Node.react<D, V, T, M: Owned>(
   @durable = state.durable
   @volatile = state.volatile
   Effects { messages, timers }
+}
+
+// Whether the node has a reaction's state, and passes on all the rest of it.
+spec fn Node.has_obeyed<D, V, T, M: Owned>(
+  self,
+  reaction: Reaction<D, V, M, T>,
+  effects: Effects<M, T>,
+) -> Bool {
+  identical(@durable, reaction.state.durable)
+    and @volatile is some(memory)
+    and identical(memory, reaction.state.volatile)
+    and identical(effects.messages, reaction.messages)
+    and identical(effects.timers, reaction.timers)
 }
 
 fn Node.context(self, now: Span) -> Context { Context { id: @id, clock: @clock(now) } }

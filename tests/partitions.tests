@@ -41,3 +41,18 @@ test "a message is dropped if its link is cut as it leaves or as it arrives" {
 test "a message that's in flight for all of a partition still arrives" {
   expect heard([(1ms, :partition([0, 1])), (9ms, :heal)]) == everyone
 }
+
+test "a message is dropped at once if it leaves on a cut link, or else when it would have arrived" {
+  (cut_at, dropped_at) = each((0s, 0s), (1us, 10ms))
+  system = with_faults(setup([[:send(1, :say("a"))], []]), [
+    (cut_at, each(Fault.cut(0, 1), :partition([1]))),
+  ])
+  expect play(system).trace.events.last()
+    == faultsim.Event<Text> { at: dropped_at, kind: :dropped(0, :partitioned) }
+}
+
+test "a node's messages to itself pass any partition, but not a cut of their own link" {
+  system = setup([[:send(0, :say("a"))], []])
+  expect diary(play(with_faults(system, [(0s, :partition([0]))])), 0) == ["a at 10ms"]
+  expect diary(play(with_faults(system, [(0s, :cut(0, 0))])), 0).is_empty()
+}
