@@ -14,13 +14,27 @@ data Machine {
   queue: List<MessageId> = [],
   // When it last began to wait out a service time.
   busy_since: Duration = 0s,
-  // The clock's reading, and what's left of each timer, in picoseconds.
+  // The clock's reading in picoseconds.
   clock: Int = 0,
-  timers: Map<Text, Int> = Map(),
+  timers: Map<Text, Timer> = Map(),
   drift: Int = 0,
 }
 
-data Flight { sent_at: Duration, link: Link, was_cut: Bool }
+// How many picoseconds are left by its node's clock. The two only differ by its jitter.
+data Timer { least_left: Int, most_left: Int }
+
+data Flight {
+  route: (NodeId, NodeId),
+  link: Link,
+  was_cut: Bool,
+  // When it may land, if it doesn't wait for another.
+  earliest: Duration,
+  latest: Duration,
+  // On an ordered link, only a message that's lost can be overtaken.
+  was_overtaken: Bool = false,
+}
+
+fn Flight.is_ordered(self) -> Bool { @link.keeps_order and not @was_cut }
 
 type Auditor {
   trace: Trace,
@@ -30,6 +44,8 @@ type Auditor {
   is_cut: List<List<Bool>>,
   faults_left: List<faultsim.PlannedFault>,
   flights: Map<MessageId, Flight> = Map(),
+  // When a message that was kept in order last got to the end of each route.
+  last_arrivals: Map<(NodeId, NodeId), Duration> = Map(),
   now: Duration = 0s,
   position: Int = 0,
   sent_count: Int = 0,
@@ -69,9 +85,10 @@ fn Auditor.wait_until(edit self, time: Duration) {
     @now += 1us
     for edit machine in @machines {
       machine.clock += 1_000_000 + machine.drift
-      for _, edit left in machine.timers {
-        expect left > 0
-        left -= 1_000_000 + machine.drift
+      for _, edit timer in machine.timers {
+        expect timer.most_left > 0
+        timer.least_left -= 1_000_000 + machine.drift
+        timer.most_left -= 1_000_000 + machine.drift
       }
     }
   }
@@ -102,7 +119,7 @@ fn Auditor.follow_event(edit self, kind: faultsim.EventKind<Text>) {
     :dropped(message, reason) => @drop(message, reason)
     :handled(message) => @handle(message)
     :fired(id, name) => {
-      expect @machines[id].timers.swap_remove(name) is some(left) and left <= 0
+      expect @machines[id].timers.swap_remove(name) is some(timer) and timer.least_left <= 0
       @obey(id, :say(name))
     }
     :crashed(_, _) | :already_up(_) | :fault(_) => panic("a fault happened that wasn't planned")
@@ -150,8 +167,8 @@ fn Auditor.obey(edit self, id: NodeId, order: Order) {
   machine.memory = (machine.memory else panic("a node acted while it was down")) + 1
   match order {
     :say(word) => machine.diary.push("{word} at {machine.clock.floor_div(1_000_000) * 1us}")
-    :set(name, after) => machine.timers[name] = after.micros() * 1_000_000
-    :set_roughly(_, _, _) => panic("the auditor can't tell when such a timer is due")
+    :set(name, after) => @set_timer(id, name, after, 0s)
+    :set_roughly(name, after, jitter) => @set_timer(id, name, after, jitter)
     :cancel(name) => _ = machine.timers.swap_remove(name)
     :send(to, body) => {
       original = faultsim.Envelope<Order> { from: id, to, body, sent_by: @position }
@@ -165,45 +182,75 @@ fn Auditor.obey(edit self, id: NodeId, order: Order) {
   }
 }
 
+fn Auditor.set_timer(edit self, id: NodeId, name: Str, after: Duration, jitter: Duration) {
+  @machines[id].timers[name] = Timer {
+    least_left: after.micros() * 1_000_000,
+    most_left: (after + jitter).micros() * 1_000_000,
+  }
+}
+
 fn Auditor.launch(edit self, envelope: faultsim.Envelope<Order>) {
   expect @trace.messages[@sent_count] == envelope
   (from, to) = (envelope.from, envelope.to)
-  @flights[@sent_count] = Flight {
-    sent_at: @now,
-    link: @links[from][to],
+  link = @links[from][to]
+  var flight = Flight {
+    route: (from, to),
+    link,
     was_cut: @is_cut[from][to],
+    earliest: @now,
+    latest: @now,
   }
 
+  if not flight.was_cut {
+    flight.earliest += link.latency.shortest
+    flight.latest += link.latency.longest
+    if link.stall == 1.0 { flight.earliest += link.stall_time.shortest }
+    if link.stall > 0.0 { flight.latest += link.stall_time.longest }
+  }
+
+  @flights[@sent_count] = flight
   @sent_count += 1
 }
 
 // Ends a message's flight, which can only happen once.
-fn Auditor.land(edit self, message: MessageId) -> Flight {
+fn Auditor.land(edit self, message: MessageId, is_lost: Bool = false) -> Flight {
   flight = @flights.swap_remove(message) else panic("message {message} wasn't in flight")
-  link = flight.link
-  longest = link.latency.longest + if link.stall > 0.0 { link.stall_time.longest } else { 0s }
-  if not flight.was_cut {
-    expect @now - flight.sent_at >= link.latency.shortest
-    expect @now - flight.sent_at <= longest or link.keeps_order
+  expect @now >= flight.earliest
+  if is_lost {
+    expect flight.link.loss > 0.0 and not flight.was_cut
+  } else {
+    expect (flight.link.loss < 1.0 or flight.was_cut) and not flight.was_overtaken
+  }
+
+  if is_lost or not flight.is_ordered() {
+    expect @now <= flight.latest
+    return flight
+  }
+
+  // It can only be late by landing together with the one ahead of it.
+  expect @now <= flight.latest or @last_arrivals.get(flight.route) == @now
+  @last_arrivals[flight.route] = @now
+  for earlier, edit other in @flights {
+    if earlier < message and other.route == flight.route and other.is_ordered() {
+      expect other.link.loss > 0.0
+      other.was_overtaken = true
+    }
   }
 
   flight
 }
 
+// A message reaches a node, whether or not that's running.
+fn Auditor.cross(edit self, message: MessageId) {
+  flight = @land(message)
+  (from, to) = flight.route
+  expect not flight.was_cut and not @is_cut[from][to]
+}
+
 // A message reaches a node that's running.
 fn Auditor.arrive(edit self, message: MessageId) {
-  flight = @land(message)
-  (from, to) = (@trace.messages[message].from, @trace.messages[message].to)
-  expect not flight.was_cut and not @is_cut[from][to]
-  expect flight.link.loss < 1.0 and @machines[to].memory is not none
-
-  // On an ordered link, it has only overtaken messages that never arrive.
-  for earlier, other in @flights {
-    is_same_route = @trace.messages[earlier].from == from and @trace.messages[earlier].to == to
-    if earlier < message and is_same_route and flight.link.keeps_order and other.link.keeps_order {
-      expect other.was_cut or @trace.events.any(event => event.kind == :dropped(earlier, :lost))
-    }
-  }
+  @cross(message)
+  expect @machines[@trace.messages[message].to].memory is not none
 }
 
 fn Auditor.enqueue(edit self, message: MessageId) {
@@ -217,9 +264,12 @@ fn Auditor.enqueue(edit self, message: MessageId) {
 fn Auditor.drop(edit self, message: MessageId, reason: DropReason) {
   (from, to) = (@trace.messages[message].from, @trace.messages[message].to)
   match reason {
-    :lost => expect @land(message).link.loss > 0.0
+    :lost => _ = @land(message, is_lost: true)
     :partitioned => expect @land(message).was_cut or @is_cut[from][to]
-    :node_down => expect not @land(message).was_cut and @machines[to].memory is none
+    :node_down => {
+      @cross(message)
+      expect @machines[to].memory is none
+    }
     :queue_full => {
       @arrive(message)
       machine = @machines[to]

@@ -34,8 +34,14 @@ fn any_queue(edit rng: Rng) -> QueuePolicy {
 
 fn any_order(edit rng: Rng, size: Int) -> Order {
   name = any_of(edit rng, ["a", "b", "c"])
-  var order =
-    any_of(edit rng, [Order.say(name), :cancel(name), :set(name, rng.between(-2, 30) * 1us)])
+  after = rng.between(-2, 30) * 1us
+  jitter = rng.below(6) * 1us
+  var order = any_of(edit rng, [
+    Order.say(name),
+    :cancel(name),
+    :set(name, after),
+    :set_roughly(name, after, jitter),
+  ])
   for _ in 0..rng.below(4) { order = :send(rng.below(size), order) }
   order
 }
