@@ -15,6 +15,7 @@
 
 ## Other rules
 - Every node starts at time 0, in the order of its id, after any faults planned for time 0. One that's crashed at time 0 stays down until it's restarted.
+- When a node handles a message, the next one in its queue is scheduled first, then the messages that it sends, and then the timers that it sets. That's their order if they're due together.
 - Faults that are planned for the same time happen in the plan's order. Restarting a node that's up, or crashing one that's down, is an event and changes no state.
 - An event at exactly the time limit doesn't happen. A run that's idle or reaches its time limit has passed.
 - A setup whose faults or queues name a node that it doesn't have is refused before anything runs.

@@ -6,14 +6,20 @@ import ./puppets { Disk, Order, Report }
 
 type Trace = faultsim.Trace<Disk, Order, Text>
 
+// How many things were scheduled before this one. Simultaneous events go by their turns.
+type Turn = Int
+
 data Machine {
   policy: QueuePolicy,
+  // This is none once it has started or crashed.
+  start_turn: Turn?,
   // How many orders it has followed since it started, or none while it's down.
   memory: Int? = none,
   diary: List<Text> = [],
   queue: List<MessageId> = [],
   // When it last began to wait out a service time.
   busy_since: Duration = 0s,
+  service_turn: Turn = 0,
   // The clock's reading in picoseconds.
   clock: Int = 0,
   timers: Map<Text, Timer> = Map(),
@@ -21,9 +27,10 @@ data Machine {
 }
 
 // How many picoseconds are left by its node's clock. The two only differ by its jitter.
-data Timer { least_left: Int, most_left: Int }
+data Timer { turn: Turn, least_left: Int, most_left: Int }
 
 data Flight {
+  turn: Turn,
   route: (NodeId, NodeId),
   link: Link,
   was_cut: Bool,
@@ -42,11 +49,14 @@ type Auditor {
   // links[from][to], and the same for is_cut.
   links: List<List<Link>>,
   is_cut: List<List<Bool>>,
-  faults_left: List<faultsim.PlannedFault>,
+  faults_left: List<(Turn, faultsim.PlannedFault)>,
   flights: Map<MessageId, Flight> = Map(),
   // When a message that was kept in order last got to the end of each route.
   last_arrivals: Map<(NodeId, NodeId), Duration> = Map(),
   now: Duration = 0s,
+  turn_count: Int,
+  // The time and turn of the latest event.
+  latest: (Duration, Turn) = (0s, -1),
   position: Int = 0,
   sent_count: Int = 0,
 }
@@ -56,10 +66,16 @@ pub fn audit(report: Report) {
   size = setup.nodes.size
   var auditor = Auditor {
     trace: report.trace,
-    machines: List.filled_by(size, id => Machine { policy: setup.queues.get(id) else setup.queue }),
+    machines: List.filled_by(size, id => Machine {
+      policy: setup.queues.get(id) else setup.queue,
+      start_turn: setup.faults.size + id,
+    }),
     links: List.filled(size, List.filled(size, setup.link)),
     is_cut: List.filled(size, List.filled(size, false)),
-    faults_left: setup.faults.sorted_by(planned => planned.at),
+    faults_left: List
+      .filled_by(setup.faults.size, turn => (turn, setup.faults[turn]))
+      .sorted_by(((_, planned)) => planned.at),
+    turn_count: setup.faults.size + size,
   }
 
   for event in report.trace.events {
@@ -72,7 +88,7 @@ pub fn audit(report: Report) {
   expect auditor.faults_left.is_empty() and auditor.flights.is_empty()
   expect auditor.sent_count == report.trace.messages.size
   for id, machine in auditor.machines {
-    expect machine.queue.is_empty() and machine.timers.is_empty()
+    expect machine.start_turn is none and machine.queue.is_empty() and machine.timers.is_empty()
     expect report.nodes[id].volatile == machine.memory
     expect report.nodes[id].durable.diary == machine.diary
   }
@@ -94,17 +110,30 @@ fn Auditor.wait_until(edit self, time: Duration) {
   }
 }
 
+fn Auditor.next_turn(edit self) -> Turn {
+  @turn_count += 1
+  @turn_count - 1
+}
+
+// Every event calls this once, with the turn that it was scheduled in.
+fn Auditor.take_turn(edit self, turn: Turn) {
+  expect (@now, turn) > @latest
+  @latest = (@now, turn)
+}
+
 fn Auditor.follow_event(edit self, kind: faultsim.EventKind<Text>) {
   // A fault comes at its time, and before anything else.
-  if @faults_left.first() is some(next) and next.at <= @now {
-    planned = @faults_left.remove(0)
+  if @faults_left.first() is some((_, next)) and next.at <= @now {
+    (turn, planned) = @faults_left.remove(0)
     expect planned.at == @now
+    @take_turn(turn)
     return @follow_fault(planned.fault, kind)
   }
 
   match kind {
     :started(id) => {
       expect @now == 0s
+      @take_turn(@machines[id].start_turn else panic("node {id} started when it shouldn't have"))
       @start(id)
     }
     :queued(message) => @enqueue(message)
@@ -119,8 +148,10 @@ fn Auditor.follow_event(edit self, kind: faultsim.EventKind<Text>) {
     :dropped(message, reason) => @drop(message, reason)
     :handled(message) => @handle(message)
     :fired(id, name) => {
-      expect @machines[id].timers.swap_remove(name) is some(timer) and timer.least_left <= 0
-      @obey(id, :say(name))
+      timer = @machines[id].timers.swap_remove(name) else panic("timer {name} wasn't set")
+      expect timer.least_left <= 0
+      @take_turn(timer.turn)
+      @react(id, [:say(name)])
     }
     :crashed(_, _) | :already_up(_) | :fault(_) => panic("a fault happened that wasn't planned")
   }
@@ -132,7 +163,13 @@ fn Auditor.follow_fault(edit self, fault: Fault, kind: faultsim.EventKind<Text>)
   match fault {
     :crash(id) => {
       expect kind == :crashed(id, @machines[id].queue)
-      @machines[id] = Machine { ..@machines[id], memory: none, queue: [], timers: Map() }
+      @machines[id] = Machine {
+        ..@machines[id],
+        start_turn: none,
+        memory: none,
+        queue: [],
+        timers: Map(),
+      }
     }
     :restart(id) => if @machines[id].memory is none {
       expect kind == :started(id)
@@ -152,14 +189,26 @@ fn Auditor.follow_fault(edit self, fault: Fault, kind: faultsim.EventKind<Text>)
     :set_link(from, to, link) => @links[from][to] = link
     :set_every_link(link) => @links = List.filled(size, List.filled(size, link))
     :jump_clock(id, by) => @machines[id].clock += by.micros() * 1_000_000
-    :drift_clock(id, drift) => @machines[id].drift = drift
+    :drift_clock(id, drift) => {
+      @machines[id].drift = drift
+      for entry in @machines[id].timers.entry_list().sorted_by(entry => entry.value.turn) {
+        turn = @next_turn()
+        @machines[id].timers[entry.key] = Timer { ..entry.value, turn }
+      }
+    }
   }
 }
 
 fn Auditor.start(edit self, id: NodeId) {
   expect @machines[id].memory is none
   @machines[id].memory = 0
-  for order in copy @trace.setup.nodes[id].script { @obey(id, order) }
+  @machines[id].start_turn = none
+  @react(id, @trace.setup.nodes[id].script)
+}
+
+// A reaction's messages are scheduled before its timers.
+fn Auditor.react(edit self, id: NodeId, orders: [Order]) {
+  for order in orders.sorted_by(order => order is not :send(_, _)) { @obey(id, order) }
 }
 
 fn Auditor.obey(edit self, id: NodeId, order: Order) {
@@ -183,7 +232,9 @@ fn Auditor.obey(edit self, id: NodeId, order: Order) {
 }
 
 fn Auditor.set_timer(edit self, id: NodeId, name: Str, after: Duration, jitter: Duration) {
+  turn = @next_turn()
   @machines[id].timers[name] = Timer {
+    turn,
     least_left: after.micros() * 1_000_000,
     most_left: (after + jitter).micros() * 1_000_000,
   }
@@ -194,6 +245,7 @@ fn Auditor.launch(edit self, envelope: faultsim.Envelope<Order>) {
   (from, to) = (envelope.from, envelope.to)
   link = @links[from][to]
   var flight = Flight {
+    turn: @next_turn(),
     route: (from, to),
     link,
     was_cut: @is_cut[from][to],
@@ -215,6 +267,7 @@ fn Auditor.launch(edit self, envelope: faultsim.Envelope<Order>) {
 // Ends a message's flight, which can only happen once.
 fn Auditor.land(edit self, message: MessageId, is_lost: Bool = false) -> Flight {
   flight = @flights.swap_remove(message) else panic("message {message} wasn't in flight")
+  @take_turn(flight.turn)
   expect @now >= flight.earliest
   if is_lost {
     expect flight.link.loss > 0.0 and not flight.was_cut
@@ -255,10 +308,17 @@ fn Auditor.arrive(edit self, message: MessageId) {
 
 fn Auditor.enqueue(edit self, message: MessageId) {
   @arrive(message)
-  edit machine = @machines[@trace.messages[message].to]
-  if machine.queue.is_empty() { machine.busy_since = @now }
+  id = @trace.messages[message].to
+  if @machines[id].queue.is_empty() { @begin_service(id) }
+  edit machine = @machines[id]
   machine.queue.push(message)
   expect machine.queue.size <= machine.policy.capacity
+}
+
+fn Auditor.begin_service(edit self, id: NodeId) {
+  turn = @next_turn()
+  @machines[id].service_turn = turn
+  @machines[id].busy_since = @now
 }
 
 fn Auditor.drop(edit self, message: MessageId, reason: DropReason) {
@@ -292,6 +352,9 @@ fn Auditor.handle(edit self, message: MessageId) {
   Delay { shortest, longest } = machine.policy.service_time
   expect shortest <= @now - machine.busy_since <= longest
   _ = machine.queue.remove(place)
-  machine.busy_since = @now
-  @obey(envelope.to, envelope.body)
+  @take_turn(@machines[envelope.to].service_turn)
+
+  // The next message's service is scheduled before what this one leads to.
+  @begin_service(envelope.to)
+  @react(envelope.to, [envelope.body])
 }
