@@ -1,7 +1,7 @@
 // A plain model that reads a trace of puppets, and checks that each event was allowed and that none
 // is missing. It's written from the README's rules, and calls none of the simulator's logic.
 
-import faultsim { Delay, DropReason, Fault, Link, MessageId, NodeId, QueuePolicy }
+import faultsim { Delay, DropReason, Fault, Link, MessageId, NodeId, QueuePolicy, Setup }
 import ./puppets { Disk, Order, Report }
 
 type Trace = faultsim.Trace<Disk, Order, Text>
@@ -43,6 +43,9 @@ data Flight {
 
 fn Flight.is_ordered(self) -> Bool { @link.keeps_order and not @was_cut }
 
+// Something that's yet to happen, at some time in a range.
+data Due { turn: Turn, earliest: Duration, latest: Duration }
+
 type Auditor {
   trace: Trace,
   machines: List<Machine>,
@@ -59,6 +62,8 @@ type Auditor {
   latest: (Duration, Turn) = (0s, -1),
   position: Int = 0,
   sent_count: Int = 0,
+  // The outcome that's owed once a node has sent to one that doesn't exist.
+  misaddressed: faultsim.Outcome? = none,
 }
 
 pub fn audit(report: Report) {
@@ -79,19 +84,89 @@ pub fn audit(report: Report) {
   }
 
   for event in report.trace.events {
+    expect event.at < setup.time_limit and auditor.position < setup.event_limit
+    expect auditor.misaddressed is none
     auditor.wait_until(event.at)
     auditor.follow_event(event.kind)
     auditor.position += 1
   }
 
-  expect report.trace.outcome == :idle
-  expect auditor.faults_left.is_empty() and auditor.flights.is_empty()
-  expect auditor.sent_count == report.trace.messages.size
+  auditor.follow_ending()
+  expect auditor.sent_count == report.trace.messages.size and report.nodes.size == size
   for id, machine in auditor.machines {
-    expect machine.start_turn is none and machine.queue.is_empty() and machine.timers.is_empty()
-    expect report.nodes[id].volatile == machine.memory
-    expect report.nodes[id].durable.diary == machine.diary
+    node = report.nodes[id]
+    expect node.id == id and node.volatile == machine.memory and node.durable.diary == machine.diary
+    expect node.queue_size() == machine.queue.size
+    expect node.clock(auditor.now) == machine.clock.floor_div(1_000_000) * 1us
   }
+}
+
+// However the run ended, it skipped nothing that was due, and had a reason to stop.
+fn Auditor.follow_ending(self) {
+  left = @all_that_is_due()
+  expect left.all(due => (due.latest, due.turn) > @latest)
+
+  Setup { time_limit, event_limit, .. } = @trace.setup
+  if @trace.outcome is not :violated(_) and @misaddressed is some(outcome) {
+    expect @trace.outcome == outcome
+  }
+
+  match @trace.outcome {
+    :idle => expect left.is_empty()
+    :time_limit => expect not left.is_empty() and left.all(due => due.latest >= time_limit)
+    :event_limit => expect @position == event_limit and left.any(due => due.earliest < time_limit)
+    :unknown_recipient(_, _) => expect @misaddressed is not none
+    // Only the test that passed the check knows when it should have failed.
+    :violated(_) => expect @position > 0
+  }
+}
+
+fn Auditor.all_that_is_due(self) -> List<Due> {
+  var left =
+    @faults_left.map(((turn, planned)) => Due { turn, earliest: planned.at, latest: planned.at })
+  for message, flight in @flights {
+    left.push(Due {
+      turn: flight.turn,
+      earliest: flight.earliest,
+      latest: @latest_landing(message, flight),
+    })
+  }
+
+  for machine in @machines {
+    if machine.start_turn is some(turn) { left.push(Due { turn, earliest: 0s, latest: 0s }) }
+    if not machine.queue.is_empty() {
+      Delay { shortest, longest } = machine.policy.service_time
+      left.push(Due {
+        turn: machine.service_turn,
+        earliest: machine.busy_since + shortest,
+        latest: machine.busy_since + longest,
+      })
+    }
+
+    rate = 1_000_000 + machine.drift
+    for _, timer in machine.timers {
+      left.push(Due {
+        turn: timer.turn,
+        earliest: @now + max(timer.least_left, 0).ceil_div(rate) * 1us,
+        latest: @now + max(timer.most_left, 0).ceil_div(rate) * 1us,
+      })
+    }
+  }
+
+  left
+}
+
+// On an ordered link, a message may have to wait for any that's ahead of it.
+fn Auditor.latest_landing(self, message: MessageId, flight: Flight) -> Duration {
+  if not flight.is_ordered() { return flight.latest }
+  var latest = max(flight.latest, @last_arrivals.get(flight.route) else 0s)
+  for earlier, other in @flights {
+    if earlier < message and other.route == flight.route and other.is_ordered() {
+      latest = max(latest, other.latest)
+    }
+  }
+
+  latest
 }
 
 // Lets time pass, a microsecond at a time. No timer may be due while it does.
@@ -206,28 +281,45 @@ fn Auditor.start(edit self, id: NodeId) {
   @react(id, @trace.setup.nodes[id].script)
 }
 
-// A reaction's messages are scheduled before its timers.
+// A node's state changes even if it sends to a node that doesn't exist, but nothing else does.
 fn Auditor.react(edit self, id: NodeId, orders: [Order]) {
-  for order in orders.sorted_by(order => order is not :send(_, _)) { @obey(id, order) }
+  edit machine = @machines[id]
+  machine.memory = (machine.memory else panic("a node acted while it was down")) + orders.size
+  for order in orders {
+    if order is :say(word) {
+      machine.diary.push("{word} at {machine.clock.floor_div(1_000_000) * 1us}")
+    }
+  }
+
+  for order in orders {
+    if order is :send(to, _) and not (0 <= to < @machines.size) {
+      @misaddressed = :unknown_recipient(id, to)
+      return
+    }
+  }
+
+  // Its messages are scheduled before its timers.
+  for order in orders {
+    if order is :send(to, body) { @send(id, to, body) }
+  }
+
+  for order in orders {
+    match order {
+      :set(name, after) => @set_timer(id, name, after, 0s)
+      :set_roughly(name, after, jitter) => @set_timer(id, name, after, jitter)
+      :cancel(name) => _ = @machines[id].timers.swap_remove(name)
+      :say(_) | :send(_, _) => {}
+    }
+  }
 }
 
-fn Auditor.obey(edit self, id: NodeId, order: Order) {
-  edit machine = @machines[id]
-  machine.memory = (machine.memory else panic("a node acted while it was down")) + 1
-  match order {
-    :say(word) => machine.diary.push("{word} at {machine.clock.floor_div(1_000_000) * 1us}")
-    :set(name, after) => @set_timer(id, name, after, 0s)
-    :set_roughly(name, after, jitter) => @set_timer(id, name, after, jitter)
-    :cancel(name) => _ = machine.timers.swap_remove(name)
-    :send(to, body) => {
-      original = faultsim.Envelope<Order> { from: id, to, body, sent_by: @position }
-      @launch(original)
-      is_repeated = @trace.messages.get(@sent_count)?.is_duplicate == true
-      expect @links[id][to].duplication != if is_repeated { 0.0 } else { 1.0 }
-      if is_repeated {
-        @launch(faultsim.Envelope { ..original, is_duplicate: true })
-      }
-    }
+fn Auditor.send(edit self, from: NodeId, to: NodeId, body: Order) {
+  original = faultsim.Envelope<Order> { from, to, body, sent_by: @position }
+  @launch(original)
+  is_repeated = @trace.messages.get(@sent_count)?.is_duplicate == true
+  expect @links[from][to].duplication != if is_repeated { 0.0 } else { 1.0 }
+  if is_repeated {
+    @launch(faultsim.Envelope { ..original, is_duplicate: true })
   }
 }
 

@@ -82,6 +82,37 @@ test "every event of a random system is one that the rules allow" (seed: Int) {
   for run in 0..10 { auditor.audit(play(any_system(edit rng), run)) }
 }
 
+// A system that may reach either limit, and in which a node may send to one that doesn't exist.
+fn any_limited_system(edit rng: Rng) -> Setup<Disk> {
+  var system = any_system(edit rng)
+  system.time_limit = rng.below(80) * 1us
+  system.event_limit = rng.below(200)
+  if rng.chance(0.3) {
+    size = system.nodes.size
+    var stray = Order.send(any_of(edit rng, [-1, size]), :say("a"))
+    for _ in 0..rng.below(3) { stray = :send(rng.below(size), stray) }
+    system.nodes[rng.below(size)].script.insert(rng.below(8), stray)
+  }
+
+  system
+}
+
+test "a random system stops only when the rules say, and replays to the same ending" (seed: Int) {
+  var rng = random.new(seed)
+  for run in 0..10 {
+    report = play(any_limited_system(edit rng), run)
+    auditor.audit(report)
+    expect faultsim.replay(report.trace, handle, recover, _ => none).trace == report.trace
+  }
+}
+
+test "those systems reach every ending that needs no check" {
+  var rng = random.new(1)
+  outcomes = List.filled_by(100, run => play(any_limited_system(edit rng), run).trace.outcome)
+  expect [faultsim.Outcome.idle, :time_limit, :event_limit].all(outcome => outcomes.has(outcome))
+  expect outcomes.any(outcome => outcome is :unknown_recipient(_, _))
+}
+
 test "a random system that's stopped at any event replays exactly" (seed: Int) {
   var rng = random.new(seed)
   system = any_system(edit rng)
@@ -92,6 +123,7 @@ test "a random system that's stopped at any event replays exactly" (seed: Int) {
   var again = random.new(seed), checks = 0
   first = faultsim.run(system, () => again.next(), handle, recover, _ => fail_at(last, edit checks))
   expect first.trace.events == whole.events[..last + 1] and not first.passed()
+  auditor.audit(first)
 
   checks = 0
   second = faultsim.replay(first.trace, handle, recover, _ => fail_at(last, edit checks))
