@@ -7,8 +7,12 @@ import ./core/handler { Handle, Recover }
 import ./core/replay { is_same_run }
 import ./faultsim { Envelope, Event, Node, Setup, Supply, Trace }
 
-pub type Report = faultsim.Report<Int, Int, Int, Int>
-pub type World = faultsim.World<Int, Int, Int, Int>
+// Generic code is proved for the types that it's given. With a float in each message, that covers
+// how a replay treats a NaN.
+pub data Body { number: Int, reading: F64 }
+
+pub type Report = faultsim.Report<Int, Int, Body, Int>
+pub type World = faultsim.World<Int, Int, Body, Int>
 
 // A check that gives its answers in turn, and then none. Whatever a user's check does in one run,
 // one of these does the same.
@@ -17,12 +21,13 @@ pub data Witness {
   events: List<Event<Int>> = [],
   // What it saw the last time that it was called.
   nodes: List<Node<Int, Int, Int>> = [],
-  messages: List<Envelope<Int>> = [],
+  messages: List<Envelope<Body>> = [],
 }
 
 pub data Watched { report: Report, witness: Witness }
 
 fn Witness.check(edit self, world: World) -> Text? {
+  // `run` and `replay` have to prove that they show it the event's own time.
   proved require world.now == world.event.at
 
   @events.push(world.event)
@@ -34,8 +39,8 @@ fn Witness.check(edit self, world: World) -> Text? {
 pub fn watch_run(
   setup: Setup<Int>,
   random: Supply,
-  handle: Handle<Int, Int, Int, Int>,
-  recover: Recover<Int, Int, Int, Int>,
+  handle: Handle<Int, Int, Body, Int>,
+  recover: Recover<Int, Int, Body, Int>,
   answers: List<Text?>,
 ) -> Watched {
   claim succeeds == setup.is_valid()
@@ -44,7 +49,7 @@ pub fn watch_run(
   claim if succeeds { result.witness.events == result.report.trace.events }
   claim if succeeds and result.witness.events.size > 0 {
     identical(result.witness.nodes, result.report.nodes)
-      and result.witness.messages == result.report.trace.messages
+      and identical(result.witness.messages, result.report.trace.messages)
   }
 
   // The run goes on only while the check finds nothing, and reports just what it found.
@@ -67,9 +72,9 @@ pub fn watch_run(
 }
 
 pub fn watch_replay(
-  trace: Trace<Int, Int, Int>,
-  handle: Handle<Int, Int, Int, Int>,
-  recover: Recover<Int, Int, Int, Int>,
+  trace: Trace<Int, Body, Int>,
+  handle: Handle<Int, Int, Body, Int>,
+  recover: Recover<Int, Int, Body, Int>,
   answers: List<Text?>,
 ) -> Watched {
   claim if succeeds { is_same_run(result.report.trace, trace) }
@@ -78,7 +83,7 @@ pub fn watch_replay(
   claim if succeeds { result.witness.events == result.report.trace.events }
   claim if succeeds and result.witness.events.size > 0 {
     identical(result.witness.nodes, result.report.nodes)
-      and result.witness.messages == result.report.trace.messages
+      and identical(result.witness.messages, result.report.trace.messages)
   }
 
   claim if succeeds {

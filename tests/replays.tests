@@ -143,8 +143,9 @@ fn send_reading(take reading: F64) -> Echo {
   reaction
 }
 
-test "a message that holds a NaN replays" {
-  system = Setup<F64> { nodes: [0.0 / 0.0], time_limit: 1s }
+// Records a node that sends itself one reading, and replays it with one that sends another.
+fn replay_reading(recorded: F64, replayed: F64) -> faultsim.Report<F64, Int, F64, Int> {
+  system = Setup<F64> { nodes: [recorded], time_limit: 1s }
   trace = faultsim.run(
     system,
     () => 0,
@@ -152,18 +153,17 @@ test "a message that holds a NaN replays" {
     (_, reading) => send_reading(reading),
     _ => none,
   ).trace
-  expect faultsim
-    .replay(
-      trace,
-      (_, state, _) => Echo { state },
-      (_, reading) => send_reading(reading),
-      _ => none,
-    )
-    .passed()
-  expect faultsim.replay(
+  faultsim.replay(
     trace,
     (_, state, _) => Echo { state },
-    (_, _) => send_reading(1.0),
+    (_, _) => send_reading(replayed),
     _ => none,
-  ) fails Diverged { event: 0 }
+  )
+}
+
+test "a message that holds a NaN replays, and doesn't match a number" {
+  nan = 0.0 / 0.0
+  expect replay_reading(nan, nan).passed()
+  expect replay_reading(nan, 1.0) fails Diverged { event: 0 }
+  expect replay_reading(1.0, nan) fails Diverged { event: 0 }
 }
