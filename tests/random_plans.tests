@@ -14,6 +14,19 @@ test "episodes take turns with gaps, and the last is cut short" {
   expect plan == [(3s, :crash(7)), (5s, :restart(7)), (8s, :crash(7)), (9s, :restart(7))]
 }
 
+test "no episode begins at the end" {
+  episodes = Episodes { gap: Delay.exactly(3s), length: Delay.exactly(2s), until: 8s }
+  expect episodes.crashes([7], () => 0).map(planned => planned.at) == [3s, 5s]
+}
+
+test "gaps and episodes cover their whole ranges" {
+  var rng = random.new(1)
+  episodes = Episodes { gap: Delay.between(1us, 2us), length: Delay.between(5us, 6us), until: 1ms }
+  plan = episodes.crashes([7], () => rng.next())
+  spans = List.filled_by(100, n => (plan[n].fault is :crash(_), plan[n + 1].at - plan[n].at))
+  expect Set.of(spans) == Set.of([(true, 5us), (true, 6us), (false, 1us), (false, 2us)])
+}
+
 test "every crash is mended in time, and any of the nodes may have one" (seed: Int) {
   var rng = random.new(seed)
   plan = often.crashes([2, 5], () => rng.next())
@@ -31,6 +44,31 @@ test "partitions try every way to split the nodes" {
   }
 
   expect "{sides.keys().sorted()}" == "[[0], [0, 1], [0, 2], [1], [1, 2], [2]]"
+}
+
+test "two nodes are enough for a partition" {
+  var rng = random.new(1)
+  splits = pairs(often.partitions([2, 5], () => rng.next())).map(pair => pair.0)
+  expect splits.has(:partition([2])) and splits.has(:partition([5]))
+  expect splits.all(split => split == :partition([2]) or split == :partition([5]))
+}
+
+test "any of the nodes may have its clock jump by any of the sizes" {
+  var rng = random.new(1), jumps = Set<(Int, Int)>()
+  for pair in pairs(often.clock_jumps([2, 5], Delay.between(1us, 2us), () => rng.next())) {
+    if pair.0 is :jump_clock(id, by) { jumps.add((id, by.micros().abs())) }
+  }
+
+  expect jumps == Set.of([(2, 1), (2, 2), (5, 1), (5, 2)])
+}
+
+test "any of the nodes may have its clock drift" {
+  var rng = random.new(1), ids = Set<Int>()
+  for pair in pairs(often.clock_drifts([2, 5], 100, () => rng.next())) {
+    if pair.0 is :drift_clock(id, _) { ids.add(id) }
+  }
+
+  expect ids == Set.of([2, 5])
 }
 
 test "a clock jumps either way, and then back" {
