@@ -48,6 +48,11 @@ test "gains of less than a microsecond add up" {
   expect with_timer(changes).nodes[1].clock(1s) == 1s + 7us
 }
 
+test "a clock only shows a microsecond once all of it has passed" {
+  slow = with_timer([(0s, :drift_clock(1, -1))]).nodes[1]
+  expect slow.clock(1us) == 0s and slow.clock(1s) == 999_999us
+}
+
 test "the slowest and fastest clocks can wait for the longest time" {
   forever = Duration.from_seconds(Int.max_value())
   drift = each(Drift(-999_999), Drift(i32.max_value()))

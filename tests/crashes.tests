@@ -50,3 +50,8 @@ test "restarting a node that's up does nothing" {
   report = play(with_faults(setup([[:say("up")]]), [(0s, :restart(0)), (1s, :restart(0))]))
   expect report.trace.events.map(event => event.kind) == [:started(0), :already_up(0)]
 }
+
+test "a node counts its own crashes, even one while it's down" {
+  report = play(with_faults(setup([[], []]), [(1s, :crash(0)), (2s, :crash(0)), (3s, :restart(0))]))
+  expect report.nodes.map(node => node.crash_count) == [2, 0]
+}

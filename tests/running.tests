@@ -73,4 +73,19 @@ test "a message to a node that doesn't exist stops the run" {
   expect report.trace.outcome == :unknown_recipient(1, to) and not report.passed()
 }
 
+test "a reaction with unknown recipients names the first, and sends nothing" {
+  report = play(setup([[:send(0, :say("a")), :send(7, :say("b")), :send(8, :say("c"))]]))
+  expect report.trace.outcome == :unknown_recipient(0, 7) and report.trace.messages.is_empty()
+}
+
+test "a violation is the outcome even if the same event sent to an unknown node" {
+  report = faultsim.run(setup([[:send(7, :say("a"))]]), () => 0, handle, recover, _ => "broken")
+  expect report.trace.outcome == :violated("broken")
+}
+
+test "by default a run has a million events, and a queue holds a thousand messages" {
+  system = Setup<Int> { nodes: [], time_limit: 1s }
+  expect system.event_limit == 1_000_000 and system.queue.capacity == 1000
+}
+
 test "a run with no nodes is idle" { expect play(setup([])).trace.outcome == :idle }
