@@ -175,11 +175,25 @@ internal fn Cluster.carry_out(
   cause: Size,
   random: Supply,
 ) {
+  // Every message that the node sent is recorded, under its name.
+  claim every outgoing in old effects.messages {
+    any sent in @messages {
+      identical(sent, Envelope { from: id, to: outgoing.to, body: outgoing.body, sent_by: cause })
+    }
+  }
+
   claim extends(@messages, old @messages)
   claim @nodes.size == old @nodes.size
   claim every other, node in @nodes { node.has_state_of((old @nodes)[other]) }
 
-  for outgoing in take effects.messages {
+  for at, outgoing in take effects.messages {
+    invariant extends(@messages, old @messages)
+    invariant every done in (old effects.messages)[..at] {
+      any sent in @messages {
+        identical(sent, Envelope { from: id, to: done.to, body: done.body, sent_by: cause })
+      }
+    }
+
     @send(Envelope { from: id, to: outgoing.to, body: outgoing.body, sent_by: cause }, random)
   }
 
@@ -199,6 +213,8 @@ fn Cluster.schedule_alarm(edit self, id: NodeId, take alarm: Alarm<T>) {
 }
 
 fn Cluster.send(edit self, take envelope: Envelope<M>, random: Supply) {
+  claim extends(@messages, old @messages + [old envelope])
+
   if draw.happens(@network.link(envelope.route()).duplication, random) {
     @launch(envelope, random)
     @launch(Envelope { ..envelope, is_duplicate: true }, random)

@@ -95,13 +95,13 @@ fn has_same_event<D: Owned + Copy, V: Owned, M: Owned + Copy + Equal, T: Owned +
 ) -> Bool {
   spec sent = simulation.cluster.messages
 
-  claim if result {
-    position < trace.events.size
+  claim result
+    == (position < trace.events.size
       and simulation.events[position] == trace.events[position]
-      and every id in first_sent..sent.size {
+      and (every id in first_sent..sent.size {
         id < trace.messages.size and matches(sent[id], trace.messages[id])
-      }
-  }
+      })
+      and (sent.size >= trace.messages.size or trace.messages[sent.size].sent_by != position))
 
   if trace.events.get(position) != simulation.events[position] { return false }
 
