@@ -186,14 +186,7 @@ internal fn Cluster.carry_out(
   claim @nodes.size == old @nodes.size
   claim every other, node in @nodes { node.has_state_of((old @nodes)[other]) }
 
-  for at, outgoing in take effects.messages {
-    invariant extends(@messages, old @messages)
-    invariant every done in (old effects.messages)[..at] {
-      any sent in @messages {
-        identical(sent, Envelope { from: id, to: done.to, body: done.body, sent_by: cause })
-      }
-    }
-
+  for outgoing in take effects.messages {
     @send(Envelope { from: id, to: outgoing.to, body: outgoing.body, sent_by: cause }, random)
   }
 

@@ -54,7 +54,6 @@ pub fn replay<D: Owned + Copy, V: Owned, M: Owned + Copy + Equal, T: Owned + Cop
   var simulation = Simulation<D, V, M, T>.new(trace.setup), drawn = 0
   loop {
     invariant every i, event in simulation.events { event == trace.events[i] }
-    invariant simulation.cluster.messages.size <= trace.messages.size
     invariant every id, message in simulation.cluster.messages {
       matches(message, trace.messages[id])
     }
