@@ -3,6 +3,7 @@
 ## Open questions
 - **How is state "marked durable"?** A node's state has two parts, `durable` and `volatile`, and putting a value in the first marks it. A handler's durable changes are saved at once and as a whole, so a crash never tears a write.
 - **May a handler know its own id?** The spec gives it "only its own state and skewed clock". It's also told its id and the sender of a message, as a real node would be.
+- **Is a timer early if its clock jumps back?** Timers count the time that passes on their node's clock, as a real machine's do, and a jump doesn't move them. So rule 7 is read as being about that count. After a jump back, a handler can find that its clock reads less than the time that it set a timer for.
 
 ## Rules that must always hold
 1. The same setup and random numbers give me the same events and the same failure, and a trace replays exactly or says where it didn't.
@@ -17,13 +18,14 @@
 - Every node starts at time 0, in the order of its id, after any faults planned for time 0. One that's crashed at time 0 stays down until it's restarted.
 - When a node handles a message, the next one in its queue is scheduled first, then the messages that it sends, and then the timers that it sets. That's their order if they're due together.
 - Faults that are planned for the same time happen in the plan's order. Restarting a node that's up, or crashing one that's down, is an event and changes no state.
-- An event at exactly the time limit doesn't happen. A run that's idle or reaches its time limit has passed.
+- An event at exactly the time limit doesn't happen. A run that's idle or reaches its time limit has passed, even if it has had exactly its limit of events.
 - A setup whose faults or queues name a node that it doesn't have is refused before anything runs.
-- A handler that sends to a node that doesn't exist fails the run, with a trace. None of that reaction's messages or timers take effect. If an invariant is broken by the same event, that's the outcome.
+- A handler that sends to a node that doesn't exist fails the run, with a trace that names the first such recipient. None of that reaction's messages or timers take effect. If an invariant is broken by the same event, that's the outcome.
+- A message that leaves on a cut link is dropped at that time. Any other is dropped when it would have arrived, and the reason is the first that applies: it was lost, its link is cut, its node is down, or the queue is full.
 - A message in flight outlives a crash of either node, and a partition that begins and heals while it's on its way.
-- A node's messages to itself use the network like any other, but no partition stops them.
+- A node's messages to itself use the network like any other, but no partition stops them. A `:cut` from the node to itself does.
 - A message keeps its place in the queue until it's handled, so a burst can overflow a queue whose service time is zero.
-- `keeps_order` only orders the messages that were sent while it was set. They can still be lost.
+- `keeps_order` only orders the messages that were sent while it was set. They can still be lost, and none waits for one that is. Each sender and recipient have an order of their own.
 - Timers don't wait in the queue. Setting one replaces any of the same name on that node, and one for the past fires at once.
 - A clock keeps its skew and goes on running through a crash. A change of drift schedules that node's timers again, in the order that they were set.
 - Times are whole microseconds, and stop at the ends of a Duration's range, about 36,000 years.
