@@ -23,6 +23,8 @@ pub fn Agenda.new() -> Agenda<Job> {
   Agenda {}
 }
 
+pub fn Agenda.size(self) -> Size { @entries.size }
+
 pub fn Agenda.schedule(edit self, delay: Span, take job: Job) {
   spec added = Entry { at: old @now + delay, order: old @scheduled_count, job: old job }
 
@@ -50,4 +52,15 @@ pub fn Agenda.next(edit self) -> Job? {
   entry = try @entries.pop(comes_first)
   @now = entry.at
   entry.job
+}
+
+// Forgets the jobs that aren't wanted. The others keep their times and their order.
+pub fn Agenda.retain(edit self, is_wanted: pure fn(Job) -> Bool uses nothing) {
+  claim @now == old @now
+  claim is_permutation(
+    @entries.items(),
+    (old @entries).items().filter(entry => is_wanted(entry.job)),
+  )
+
+  @entries.retain(entry => is_wanted(entry.job), comes_first)
 }

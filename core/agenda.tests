@@ -7,7 +7,7 @@ test "simultaneous jobs come out in the order that they were scheduled" {
 
 // With so few delays, many jobs are simultaneous.
 type Ticks = Int where 0 <= it <= 3
-type Step = schedule(Ticks) | next
+type Step = schedule(Ticks) | next | keep_even
 
 test "an agenda agrees with a list that's searched from the start" (steps: List<Step>) {
   var agenda = Agenda<Int>.new(), model = List<(Duration, Int)>(), now = 0s
@@ -24,8 +24,12 @@ test "an agenda agrees with a list that's searched from the start" (steps: List<
       } else {
         expect agenda.next() is none
       }
+      :keep_even => {
+        agenda.retain(kept => kept % 2 == 0)
+        model.retain(entry => entry.1 % 2 == 0)
+      }
     }
 
-    expect agenda.now == now
+    expect agenda.now == now and agenda.size() == model.size
   }
 }

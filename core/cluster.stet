@@ -24,6 +24,8 @@ internal type Cluster<D: Owned + Copy, V: Owned, M: Owned + Copy, T: Owned + Cop
   internal messages: List<Envelope<M>> = [],
   network: Network,
   partitions: Partitions = Partitions.new(),
+  // How many jobs were left on the agenda when it was last swept.
+  swept_size: Size = 0,
 }
 
 // What a job did. If it ran one of the user's handlers, `reaction` has what the node asked for.
@@ -55,19 +57,30 @@ internal fn Cluster.new(setup: Setup<D>) -> Cluster<D, V, M, T> {
 internal fn Cluster.next_job(edit self) -> Job<T>? {
   claim @agenda.now >= old @agenda.now
 
+  // Jobs that were called off would pile up until they were due. Sweeping them out whenever the
+  // agenda has doubled costs little for each.
+  if @agenda.size() > 2 * @swept_size {
+    @agenda.retain(job => is_wanted(job, @nodes))
+    @swept_size = @agenda.size()
+  }
+
   loop {
     job = try @agenda.next()
-    if @is_wanted(job) { return job }
+    if is_wanted(job, @nodes) { return job }
   }
 }
 
-fn Cluster.is_wanted(self, job: Job<T>) -> Bool {
+// Once a job isn't wanted, it never is again.
+fn is_wanted<D: Owned + Copy, V: Owned, T: Owned + Copy + Key>(
+  job: Job<T>,
+  nodes: [Node<D, V, T>],
+) -> Bool {
   match job {
     :arrive(_) | :drop(_, _) | :inject(_) => true
     // A fault at time 0 may already have crashed or started the node.
-    :boot(id) => @nodes[id].crash_count == 0 and not @nodes[id].is_up()
-    :serve(id, crash_count) => @nodes[id].crash_count == crash_count
-    :fire(id, timer, ticket) => @nodes[id].awaits_timer(timer, ticket)
+    :boot(id) => nodes[id].crash_count == 0 and not nodes[id].is_up()
+    :serve(id, crash_count) => nodes[id].crash_count == crash_count
+    :fire(id, timer, ticket) => nodes[id].awaits_timer(timer, ticket)
   }
 }
 

@@ -19,8 +19,8 @@ pub type Node<D: Owned + Copy, V: Owned, T: Owned + Copy + Key> {
   next_ticket: Ticket = 0,
 }
 
-// A job can't be taken off the agenda. So it carries a ticket, and is skipped unless its node still
-// holds that ticket when it's due.
+// A timer's job can't be looked up on the agenda. So it carries a ticket, and is only wanted while
+// its node still holds that ticket.
 internal type Ticket = Size
 
 data PendingTimer { ticket: Ticket, deadline: Ticks }
