@@ -49,8 +49,15 @@ fn keeps_pace(name: Str, setup: Setup<Int>) -> Bool {
   true
 }
 
+// Each queue is a little too short for the burst, so it overflows too.
+fn queues_keep_pace() -> Bool {
+  faultsim.Discipline.all.all(discipline => faultsim.Overflow.all.all(overflow => {
+    var setup = burst()
+    setup.queue = QueuePolicy { ..setup.queue, capacity: burst_size * 9 / 10, discipline, overflow }
+    keeps_pace("a long queue with {discipline} and {overflow}", setup)
+  }))
+}
+
 fn main() -> u8 {
-  var setup = burst()
-  setup.queue.discipline = :random
-  if keeps_pace("a long random queue", setup) { 0 } else { 1 }
+  if queues_keep_pace() { 0 } else { 1 }
 }
