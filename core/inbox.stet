@@ -1,6 +1,7 @@
 // The bounded queue in which a node's messages wait to be handled.
 
 import ./draw { Delay, Supply }
+import ./line { Line }
 import ./trace { MessageId }
 
 pub type Capacity = Int where it >= 1
@@ -19,7 +20,7 @@ pub data QueuePolicy {
   service_time: Delay = Delay.exactly(0s),
 }
 
-internal type Inbox { internal readonly policy: QueuePolicy, waiting: Deque<MessageId> = Deque() }
+internal type Inbox { internal readonly policy: QueuePolicy, waiting: Line = Line.new() }
   claim @waiting.size <= @policy.capacity
 
 internal fn Inbox.new(policy: QueuePolicy) -> Inbox { Inbox { policy } }
@@ -39,15 +40,15 @@ internal fn Inbox.admit(edit self, message: MessageId) -> MessageId? {
   }
 
   if @waiting.size < @policy.capacity {
-    @waiting.push_back(message)
+    @waiting.push(message)
     return none
   }
 
   match @policy.overflow {
     :drop_newest => message
     :drop_oldest => {
-      oldest = @waiting.pop_front()
-      @waiting.push_back(message)
+      oldest = @waiting.remove(0)
+      @waiting.push(message)
       oldest
     }
   }
@@ -72,5 +73,5 @@ internal fn Inbox.remove_next(edit self, random: Supply) -> MessageId {
 internal fn Inbox.drain(edit self) -> List<MessageId> {
   claim result == (old @waiting).items() and @waiting.size == 0
 
-  replace(edit @waiting, Deque()).into_list()
+  replace(edit @waiting, Line.new()).into_list()
 }
