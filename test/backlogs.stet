@@ -58,6 +58,14 @@ fn queues_keep_pace() -> Bool {
   }))
 }
 
+// A large cluster loses its idle nodes, one at a time, before the burst.
+fn isolated_nodes_keep_pace() -> Bool {
+  var setup = burst()
+  setup.nodes.grow_by(10_000, 0)
+  for id in 2..setup.nodes.size { setup.plan(0s, :partition([id])) }
+  keeps_pace("a cluster with many isolated nodes", setup)
+}
+
 fn main() -> u8 {
-  if queues_keep_pace() { 0 } else { 1 }
+  if queues_keep_pace() and isolated_nodes_keep_pace() { 0 } else { 1 }
 }
