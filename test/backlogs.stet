@@ -1,6 +1,6 @@
 // An event shouldn't get slow because much has piled up before it.
 
-import faultsim { Delay, QueuePolicy, Setup }
+import faultsim { Delay, Drift, Fault, Link, NodeId, QueuePolicy, Setup }
 import random
 import tasks
 
@@ -58,14 +58,31 @@ fn queues_keep_pace() -> Bool {
   }))
 }
 
-// A large cluster loses its idle nodes, one at a time, before the burst.
-fn isolated_nodes_keep_pace() -> Bool {
-  var setup = burst()
-  setup.nodes.grow_by(10_000, 0)
-  for id in 2..setup.nodes.size { setup.plan(0s, :partition([id])) }
-  keeps_pace("a cluster with many isolated nodes", setup)
+// A fault of every kind that lasts, none of which gets in the way of the burst.
+fn lasting_faults(id: NodeId) -> List<Fault> {
+  [
+    :crash(id),
+    :partition([id]),
+    :partition([0, 1, id]),
+    :cut(id, 0),
+    :set_link(id, 0, Link {}),
+    :jump_clock(0, 1ms),
+    :drift_clock(0, Drift(id)),
+  ]
+}
+
+// Before the burst, a large cluster has one kind of fault for each of its idle nodes.
+fn faults_keep_pace() -> Bool {
+  for kind, example in lasting_faults(2) {
+    var setup = burst()
+    setup.nodes.grow_by(10_000, 0)
+    for id in 2..setup.nodes.size { setup.plan(0s, lasting_faults(id)[kind]) }
+    if not keeps_pace("a run with many faults like {example}", setup) { return false }
+  }
+
+  true
 }
 
 fn main() -> u8 {
-  if queues_keep_pace() and isolated_nodes_keep_pace() { 0 } else { 1 }
+  if queues_keep_pace() and faults_keep_pace() { 0 } else { 1 }
 }
