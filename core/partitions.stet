@@ -3,9 +3,18 @@
 import ./handler { NodeId }
 import ./network { Route }
 
-// Each side is cut off from all the nodes outside it. Keeping the sides, and not the routes between
-// them, saves a partition from costing the square of its size.
-internal type Partitions { sides: List<Set<NodeId>> = [], cut_routes: Set<Route> = Set() }
+// Nodes that no partition has separated. A group is named after the split that made it, and one of
+// the nodes that it had then.
+data Group { split: Size, founder: NodeId }
+
+// Keeping each node's group makes a message cost the same however many partitions there have been.
+// The nodes that no partition has named are together, and have no entry.
+internal type Partitions {
+  groups: Map<NodeId, Group> = Map(),
+  split_count: Size = 0,
+  cut_routes: Set<Route> = Set(),
+}
+  claim every _, group in @groups { group.split < @split_count }
 
 internal fn Partitions.new() -> Partitions {
   claim every route: Route { not result.blocks(route) }
@@ -14,7 +23,7 @@ internal fn Partitions.new() -> Partitions {
 }
 
 internal fn Partitions.blocks(self, route: Route) -> Bool {
-  @cut_routes.has(route) or @sides.any(side => side.has(route.from) != side.has(route.to))
+  @cut_routes.has(route) or @groups.get(route.from) != @groups.get(route.to)
 }
 
 internal fn Partitions.split(edit self, side: [NodeId]) {
@@ -22,7 +31,27 @@ internal fn Partitions.split(edit self, side: [NodeId]) {
     @blocks(route) == ((old self).blocks(route) or side.has(route.from) != side.has(route.to))
   }
 
-  @sides.push(Set.of(side))
+  // The side's nodes leave their groups, and those that were together stay together.
+  spec before = @groups
+  var founders = Map<Group?, NodeId>()
+  for at, id in side {
+    invariant every group, founder in founders { before.get(founder) == group }
+    invariant every node: NodeId {
+      if side[..at].has(node) {
+        founders.get(before.get(node)) is some(founder)
+          and @groups.get(node) == Group { split: @split_count, founder }
+      } else {
+        @groups.get(node) == before.get(node)
+      }
+    }
+
+    group = @groups.get(id)
+    if group?.split == @split_count { continue }  // The side names this node twice.
+    founder = founders.get_or_insert(group, id)
+    @groups[id] = Group { split: @split_count, founder }
+  }
+
+  @split_count += 1
 }
 
 internal fn Partitions.cut(edit self, cut: Route) {
