@@ -95,5 +95,7 @@ proof fn joined_around(blocks: [Block], at: Int) {
 internal fn Line.into_list(take self) -> List<MessageId> {
   claim result == (old self).items()
 
-  @older.into_list().flat_map(block => block.into_list()) + @newest.into_list()
+  var messages = List<MessageId>()
+  for block in take @older.into_list() { messages.append(block.into_list()) }
+  messages + @newest.into_list()
 }
