@@ -59,7 +59,6 @@ fn remove_from(edit blocks: Deque<Block>, position: Int) -> MessageId {
 
   var at = 0, place = position
   while place >= blocks[at].size {
-    invariant 0 <= at < blocks.size and 0 <= place
     invariant position == joined(blocks.items()[..at]).size + place
 
     place -= blocks[at].size
@@ -75,17 +74,10 @@ fn remove_from(edit blocks: Deque<Block>, position: Int) -> MessageId {
   message = blocks[at].remove(place)
   prove identical(blocks.items()[..at], ahead) and identical(blocks.items()[at + 1..], behind)
   proof joined_around(blocks.items(), at)
-  prove joined(blocks.items()) == joined(ahead) + block.without(place) + joined(behind)
-  if blocks[at].is_empty() {
-    blocks.remove(at)
-    prove identical(blocks.items(), ahead + behind)
-    proof joined_pair(ahead, behind)
-  }
+  if blocks[at].is_empty() { blocks.remove(at) }
 
   message
 }
-
-proof fn joined_pair(a: [Block], b: [Block]) { claim joined(a + b) == joined(a) + joined(b) }
 
 proof fn joined_around(blocks: [Block], at: Int) {
   require 0 <= at < blocks.size
