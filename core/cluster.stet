@@ -195,6 +195,9 @@ internal fn Cluster.carry_out(
     }
   }
 
+  // Two that are alike are both sent.
+  claim Cluster.send.calls.size == old effects.messages.size
+
   claim extends(@messages, old @messages)
   claim @nodes.size == old @nodes.size
   claim every other, node in @nodes { node.has_state_of((old @nodes)[other]) }
@@ -220,6 +223,9 @@ fn Cluster.schedule_alarm(edit self, id: NodeId, take alarm: Alarm<T>) {
 
 fn Cluster.send(edit self, take envelope: Envelope<M>, random: Supply) {
   claim extends(@messages, old @messages + [old envelope])
+
+  // No message is recorded without being launched.
+  claim Cluster.launch.calls.size == @messages.size - old @messages.size
 
   if draw.happens(@network.link(envelope.route()).duplication, random) {
     @launch(envelope, random)
