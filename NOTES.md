@@ -4,6 +4,11 @@
 - **How is state "marked durable"?** A node's state has two parts, `durable` and `volatile`, and putting a value in the first marks it. A handler's durable changes are saved at once and as a whole, so a crash never tears a write.
 - **May a handler know its own id?** The spec gives it "only its own state and skewed clock". It's also told its id and the sender of a message, as a real node would be.
 - **Is a timer early if its clock jumps back?** Timers count the time that passes on their node's clock, as a real machine's do, and a jump doesn't move them. So rule 7 is read as being about that count. After a jump back, a handler can find that its clock reads less than the time that it set a timer for.
+- **How exactly should a replay compare messages?** It uses `==`, and takes any two bodies that hold a NaN to match. So if a changed handler sends `Pose { robot: 2, x: NaN }` where the trace has `Pose { robot: 1, x: NaN }`, the replay doesn't say so, despite rule 1, unless an event or the outcome differs too. Nor does it tell 0.0 from -0.0, or see the order of a Map or a Set. Comparing bodies as bytes would be exact, but then only users whose messages are `Bytes` could replay.
+- **Is a handler's panic a failure to replay?** The spec says "replays any failure". A panic ends the program with no trace, and has to be found again from its seed. Catching it would mean running the user's functions in a task of their own, where `check` and the random numbers couldn't change anything that they capture.
+- **Does a message cross a partition that begins and heals during its flight?** It's delivered, since rule 6 is read as being about the moments when it leaves and arrives. Dropping it would be harsher, but would leave out old messages that turn up after a heal.
+- **Should one random plan undo another's faults?** An episode ends with a plain `:restart`, `:heal` or drift of 0. That also ends an overlapping outage of the same node, a cut that was meant to last, or a drift that the user set. So a joined plan can be milder than its parts, and only the trace shows it. Undoing just the episode's own fault would need new kinds of fault.
+- **Should `Episodes` take more inputs?** `partitions` of a single node plans nothing and says nothing, though the user may have meant to cut it off from nodes that weren't listed. And an `Episodes` whose gap and length both start at 0s panics, because a supply of zeros would never reach `until`.
 
 ## Rules that must always hold
 1. The same setup and random numbers give me the same events and the same failure, and a trace replays exactly or says where it didn't.
@@ -15,7 +20,7 @@
 7. A handler sees only its own state and its own clock, and a timer never fires early by that clock.
 
 ## Other rules
-- Every node starts at time 0, in the order of its id, after any faults planned for time 0. One that's crashed at time 0 stays down until it's restarted.
+- Every node starts at time 0, in the order of its id, after any faults planned for time 0. One that's crashed at time 0 stays down until it's restarted, and one that's restarted at time 0 starts at that place in the plan.
 - When a node handles a message, the next one in its queue is scheduled first, then the messages that it sends, and then the timers that it sets. That's their order if they're due together.
 - Faults that are planned for the same time happen in the plan's order. Restarting a node that's up, or crashing one that's down, is an event and changes no state.
 - An event at exactly the time limit doesn't happen. A run that's idle or reaches its time limit has passed, even if it has had exactly its limit of events.
@@ -29,4 +34,3 @@
 - Timers don't wait in the queue. Setting one replaces any of the same name on that node, and one for the past fires at once.
 - A clock keeps its skew and goes on running through a crash. A change of drift schedules that node's timers again, in the order that they were set.
 - Times are whole microseconds, and stop at the ends of a Duration's range, about 36,000 years.
-- In a replay, a message body that holds a NaN matches any other that does.

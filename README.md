@@ -116,6 +116,8 @@ Clients and other outside actors are nodes too. A panic in one of your functions
 
 Simultaneous events happen in the order that they were scheduled, which puts faults first.
 
+An `Episodes` needs a shortest gap or a shortest length of more than 0s. Its `partitions` splits the nodes that you list, so it plans nothing for fewer than two. Each episode ends with a plain `:restart`, `:heal`, jump back or drift of 0, so it can end another plan's outage, cut or drift early.
+
 ## Traces
 `report.trace` has the setup, the random numbers that were used, every event and message, and the outcome. `trace.timeline(last: 20)` writes the end of it as text. `replay` runs it again, and fails with `Diverged` at the first event, message or outcome that differs. Nodes' states aren't recorded, so to see them, print them from a replay's `check`. If your durable state, messages and timers are `Bytes`, `bytes.encode(trace)` saves it.
 
@@ -127,17 +129,17 @@ With small messages and a few nodes, a run does about ten million events a secon
 | Setups | A setup is refused exactly when a fault or a queue names a node that it doesn't have, and before anything runs | |
 | Order | A run's events are in time order. The agenda always gives out the job that's due first, the earlier scheduled if two tie, and loses none that's still wanted | That the right jobs are put on the agenda, in the right order, and that the right ones are called off, are only tested |
 | Your `check` | `run` and `replay` call it once for each event, in order, with that event and its time. The first problem that it returns is the outcome, and no event follows. No other violation is reported. Its last call sees the nodes and messages as the report has them | It's proved for a check that writes down what it's shown and may give any answers (proved.stet) |
-| Replay | A replay that succeeds had the trace's setup, events, messages and outcome. Two bodies that each hold a NaN count as the same | This holds because each replay compares them as it goes. That a run's own trace is accepted, and that `Diverged` names the right event, are only tested |
+| Replay | A replay that succeeds had the trace's setup, events, messages and outcome. Bodies are compared with `==`, except that two which each hold a NaN count as the same, whatever else is in them | This holds because each replay compares them as it goes. That a run's own trace is accepted, and that `Diverged` names the right event, are only tested |
 | Handlers | `handle` and `recover` are given their node's id, clock and state, and the node keeps the state that they return. An event changes no other node's state, except by crashing it | That the right node is given the right message or timer is only tested |
 | Crashes | A crash leaves its node's durable state and clock as they were, and leaves it no volatile state, timers or queued messages | That a timer from before the crash stays dead after a restart is only tested |
 | Queues | A queue never holds more than its capacity, and drops and serves the message that its policy says | Service times, and which policy each node gets, are only tested |
 | Partitions | A partition or a cut blocks exactly the links that it names, and healing unblocks all of them. A message that leaves on a blocked link is scheduled to be dropped at that same time. One that arrives on a blocked link, or at a node that's down, is dropped and changes nothing | That a planned partition, cut or heal is applied is only tested |
 | Links | When a reaction takes effect, each of its messages is recorded, and is scheduled once to arrive or be dropped. Its flight is within its link's ranges, except that on an ordered link it waits exactly until the one ahead of it is due. A message holds up no other pair of nodes, and a lost one holds up nothing | That chances and ranges are drawn fairly, and that the trace then tells each message's fate, are only tested |
-| Clocks | If a clock doesn't jump or change its drift meanwhile, the wait that's worked out for a timer is never too short by that clock's readings, for times within 9,000 years. A change of drift doesn't make a clock jump | That a clock runs at the rate that its drift says, and that timers fire on time through changes of skew, are only tested |
+| Clocks | If a clock doesn't jump or change its drift meanwhile, the wait that's worked out for a timer is never too short by that clock's readings, for times within 9,000 years. A change of drift doesn't make a clock jump | That a clock runs at the rate that its drift says, and that timers really fire on time, with or without changes of skew, are only tested |
 
 The proofs of generic code are checked with the types and functions that this package's own demos and proved.stet pass, and not with yours. They're about calls that return, so they don't rule out a panic. Some indexes and sums are checked at run time, as are the ranges of a `Delay`, a `Chance`, a `Drift` and an `Episodes`, and that a node which is down is never given an input.
 
 ## What's only tested
-The last column is tested, and so is the rest: that the same setup and numbers give the same run, the limits on time and events, random fault plans, timelines and saved traces. A script checks that the compiler refuses a handler which isn't pure.
+The last column is tested, and so is the rest: that the same setup and numbers give the same run, the limits on time and events, random fault plans, timelines and saved traces. So is that timers which were called off don't fill the memory, and that long queues and piled-up faults don't slow a run tenfold. A script checks that the compiler refuses a handler which isn't pure.
 
 A plain model audits each event of random systems that mix every kind of fault, link, queue and timer. It checks that each event is allowed and comes within its range of times, that simultaneous ones come in the order that they were scheduled, and that every message is accounted for. However a run ends, it checks that nothing due was skipped. It accepts any time in a range, so other tests check that all of each range is used.
