@@ -140,6 +140,6 @@ With small messages and a few nodes, a run does about ten million events a secon
 The proofs of generic code are checked with the types and functions that this package's own demos and proved.stet pass, and not with yours. They're about calls that return, so they don't rule out a panic. Some indexes and sums are checked at run time, as are the ranges of a `Delay`, a `Chance`, a `Drift` and an `Episodes`, and that a node which is down is never given an input.
 
 ## What's only tested
-The last column is tested, and so is the rest: that the same setup and numbers give the same run, the limits on time and events, random fault plans, timelines and saved traces. So is that timers which were called off don't fill the memory, and that long queues and piled-up faults don't slow a run tenfold. A script checks that the compiler refuses a handler which isn't pure.
+The last column is tested, and so is the rest: that the same setup and numbers give the same run, the limits on time and events, random fault plans, timelines and saved traces. Tests also hold a run to its costs: timers that were called off mustn't fill the memory, and a long queue or many faults mustn't make it ten times slower. A script checks that the compiler refuses a handler which isn't pure.
 
 A plain model audits each event of random systems that mix every kind of fault, link, queue and timer. It checks that each event is allowed and comes within its range of times, that simultaneous ones come in the order that they were scheduled, and that every message is accounted for. However a run ends, it checks that nothing due was skipped. It accepts any time in a range, so other tests check that all of each range is used.
