@@ -1,12 +1,8 @@
 # Notes
 
 ## Open questions
-- **How is state "marked durable"?** A node's state has two parts, `durable` and `volatile`, and putting a value in the first marks it. A handler's durable changes are saved at once and as a whole, so a crash never tears a write.
-- **May a handler know its own id?** The spec gives it "only its own state and skewed clock". It's also told its id and the sender of a message, as a real node would be.
-- **Is a timer early if its clock jumps back?** Timers count the time that passes on their node's clock, as a real machine's do, and a jump doesn't move them. So rule 7 is read as being about that count. After a jump back, a handler can find that its clock reads less than the time that it set a timer for.
 - **How exactly should a replay compare messages?** It uses `==`, and takes any two bodies that hold a NaN to match. So if a changed handler sends `Pose { robot: 2, x: NaN }` where the trace has `Pose { robot: 1, x: NaN }`, the replay doesn't say so, despite rule 1, unless an event or the outcome differs too. Nor does it tell 0.0 from -0.0, or see the order of a Map or a Set. Comparing bodies as bytes would be exact, but then only users whose messages are `Bytes` could replay.
 - **Is a handler's panic a failure to replay?** The spec says "replays any failure". A panic ends the program with no trace, and has to be found again from its seed. Catching it would mean running the user's functions in a task of their own, where `check` and the random numbers couldn't change anything that they capture.
-- **Does a message cross a partition that begins and heals during its flight?** It's delivered, since rule 6 is read as being about the moments when it leaves and arrives. Dropping it would be harsher, but would leave out old messages that turn up after a heal.
 - **Should one random plan undo another's faults?** An episode ends with a plain `:restart`, `:heal` or drift of 0. That also ends an overlapping outage of the same node, a cut that was meant to last, or a drift that the user set. So a joined plan can be milder than its parts, and only the trace shows it. Undoing just the episode's own fault would need new kinds of fault.
 - **Should `Episodes` take more inputs?** `partitions` of a single node plans nothing and says nothing, though the user may have meant to cut it off from nodes that weren't listed. And an `Episodes` whose gap and length both start at 0s panics, because a supply of zeros would never reach `until`.
 
@@ -14,10 +10,10 @@
 1. The same setup and random numbers give me the same events and the same failure, and a trace replays exactly or says where it didn't.
 2. Virtual time never runs backwards, and simultaneous events happen in the order that they were scheduled.
 3. My invariants are checked after every event, and nothing happens after the first violation.
-4. A crash erases all that I didn't mark durable, and nothing that I did.
+4. A crash erases all that I didn't mark durable, and nothing that I did. I mark a value by putting it in `durable`, and a handler's changes to that are saved at once and as a whole.
 5. No queue holds more than its capacity, and no message vanishes without the trace saying why.
-6. No message crosses a partition.
-7. A handler sees only its own state and its own clock, and a timer never fires early by that clock.
+6. No message leaves or arrives on a link that's cut. One survives a partition that begins and heals during its flight.
+7. A handler sees only its own id, state and clock, and its timer or its message and that message's sender. A timer never fires before its time has passed on that clock, not counting jumps.
 
 ## Other rules
 - Every node starts at time 0, in the order of its id, after any faults planned for time 0. One that's crashed at time 0 stays down until it's restarted, and one that's restarted at time 0 starts at that place in the plan.
@@ -27,10 +23,11 @@
 - A setup whose faults or queues name a node that it doesn't have is refused before anything runs.
 - A handler that sends to a node that doesn't exist fails the run, with a trace that names the first such recipient. None of that reaction's messages or timers take effect. If an invariant is broken by the same event, that's the outcome.
 - A message that leaves on a cut link is dropped at that time. Any other is dropped when it would have arrived, and the reason is the first that applies: it was lost, its link is cut, its node is down, or the queue is full.
-- A message in flight outlives a crash of either node, and a partition that begins and heals while it's on its way.
+- A message in flight outlives a crash of either node.
 - A node's messages to itself use the network like any other, but no partition stops them. A `:cut` from the node to itself does.
 - A message keeps its place in the queue until it's handled, so a burst can overflow a queue whose service time is zero.
 - `keeps_order` only orders the messages that were sent while it was set. They can still be lost, and none waits for one that is. Each sender and recipient have an order of their own.
 - Timers don't wait in the queue. Setting one replaces any of the same name on that node, and one for the past fires at once.
+- A jump doesn't move a node's timers. So after a jump back, a handler can find that its clock reads less than the time that it set a timer for.
 - A clock keeps its skew and goes on running through a crash. A change of drift schedules that node's timers again, in the order that they were set.
 - Times are whole microseconds, and stop at the ends of a Duration's range, about 36,000 years.
