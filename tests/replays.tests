@@ -167,3 +167,36 @@ test "a message that holds a NaN replays, and doesn't match a number" {
   expect replay_reading(nan, 1.0) fails Diverged { event: 0 }
   expect replay_reading(1.0, nan) fails Diverged { event: 0 }
 }
+
+data Pose { robot: Int, x: F64 }
+
+type Announcement = faultsim.Reaction<Int, Int, Pose, Int>
+
+fn announce(pose: Pose) -> Announcement {
+  var reaction = Announcement { state: faultsim.State { durable: 0, volatile: 0 } }
+  reaction.send(0, pose)
+  reaction
+}
+
+// The trace of a node that sends a pose when it starts.
+fn trace_of(pose: Pose) -> faultsim.Trace<Int, Pose, Int> {
+  faultsim.run(
+    Setup<Int> { nodes: [0], time_limit: 1s },
+    () => 0,
+    (_, state, _) => Announcement { state },
+    (_, _) => announce(pose),
+    _ => none,
+  ).trace
+}
+
+fn replays_with(trace: faultsim.Trace<Int, Pose, Int>, pose: Pose) -> Bool {
+  faultsim
+    .replay(trace, (_, state, _) => Announcement { state }, (_, _) => announce(pose), _ => none)
+    .passed()
+}
+
+test "a NaN doesn't hide a change to the rest of a message" {
+  trace = trace_of(Pose { robot: 1, x: 0.0 / 0.0 })
+  expect replays_with(trace, Pose { robot: 1, x: 0.0 / 0.0 })
+  expect replays_with(trace, Pose { robot: 2, x: 0.0 / 0.0 }) fails Diverged { event: 0 }
+}
