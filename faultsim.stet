@@ -82,7 +82,7 @@ pub fn run<D: Owned + Copy, V: Owned, M: Owned + Copy, T: Owned + Copy + Key>(
 // before, so it can print the states that led to a failure.
 //
 // It fails with Diverged as soon as an event, a message or the outcome isn't the one in the trace.
-pub fn replay<D: Owned + Copy, V: Owned, M: Owned + Copy + Equal, T: Owned + Copy + Key>(
+pub fn replay<D: Owned + Copy, V: Owned, M: Owned + Copy + Equal + Shown, T: Owned + Copy + Key>(
   trace: Trace<D, M, T>,
   handle: handlers.Handle<D, V, M, T>,
   recover: handlers.Recover<D, V, M, T>,

@@ -17,7 +17,7 @@ Diverged is Shown {
 }
 
 // Whether two traces have the same setup, events, messages and outcome.
-pub spec fn is_same_run<D: Owned, M: Owned + Equal, T: Owned + Equal>(
+pub spec fn is_same_run<D: Owned, M: Owned + Equal + Shown, T: Owned + Equal>(
   a: Trace<D, M, T>,
   b: Trace<D, M, T>,
 ) -> Bool {
@@ -28,12 +28,17 @@ pub spec fn is_same_run<D: Owned, M: Owned + Equal, T: Owned + Equal>(
     and every id, message in a.messages { matches(message, b.messages[id]) }
 }
 
-// Two messages match if they're equal, or would be but for a NaN in each body.
-spec fn matches<M: Owned + Equal>(a: Envelope<M>, b: Envelope<M>) -> Bool {
-  a == b or (a.body != a.body and b.body != b.body and identical(Envelope { ..a, body: b.body }, b))
+// Two messages match if they're equal, or would be but for bodies that each hold a NaN and are
+// written alike.
+spec fn matches<M: Owned + Equal + Shown>(a: Envelope<M>, b: Envelope<M>) -> Bool {
+  a == b
+    or (a.body != a.body
+      and b.body != b.body
+      and "{a.body}" == "{b.body}"
+      and identical(Envelope { ..a, body: b.body }, b))
 }
 
-pub fn replay<D: Owned + Copy, V: Owned, M: Owned + Copy + Equal, T: Owned + Copy + Key>(
+pub fn replay<D: Owned + Copy, V: Owned, M: Owned + Copy + Equal + Shown, T: Owned + Copy + Key>(
   trace: Trace<D, M, T>,
   handle: Handle<D, V, M, T>,
   recover: Recover<D, V, M, T>,
@@ -86,7 +91,7 @@ pub fn replay<D: Owned + Copy, V: Owned, M: Owned + Copy + Equal, T: Owned + Cop
 }
 
 // Compares the latest event, and the messages that it sent, which begin at `first_sent`.
-fn has_same_event<D: Owned + Copy, V: Owned, M: Owned + Copy + Equal, T: Owned + Copy + Key>(
+fn has_same_event<D: Owned + Copy, V: Owned, M: Owned + Copy + Equal + Shown, T: Owned + Copy + Key>(
   simulation: Simulation<D, V, M, T>,
   trace: Trace<D, M, T>,
   position: Size,
@@ -115,7 +120,7 @@ fn has_same_event<D: Owned + Copy, V: Owned, M: Owned + Copy + Equal, T: Owned +
 
 // A body that holds a NaN isn't even equal to itself, so two of those are taken to match. Otherwise
 // a failure that's caused by a NaN could never be replayed.
-fn is_same_message<M: Owned + Equal>(a: Envelope<M>, b: Envelope<M>) -> Bool {
+fn is_same_message<M: Owned + Equal + Shown>(a: Envelope<M>, b: Envelope<M>) -> Bool {
   claim result == matches(a, b)
 
   a.route() == b.route()

@@ -1,4 +1,4 @@
-import bytes
+import bytes { Bytes }
 import faultsim { Context, Diverged, Link, Setup }
 import random
 import ./puppets { Disk, Order, Reaction, State, World, handle, play, recover, setup, with_faults }
@@ -168,7 +168,9 @@ test "a message that holds a NaN replays, and doesn't match a number" {
   expect replay_reading(1.0, nan) fails Diverged { event: 0 }
 }
 
-data Pose { robot: Int, x: F64 }
+data Pose { robot: Int, x: F64, path: List<F64> = [] }
+
+Pose is Bytes
 
 type Announcement = faultsim.Reaction<Int, Int, Pose, Int>
 
@@ -199,4 +201,30 @@ test "a NaN doesn't hide a change to the rest of a message" {
   trace = trace_of(Pose { robot: 1, x: 0.0 / 0.0 })
   expect replays_with(trace, Pose { robot: 1, x: 0.0 / 0.0 })
   expect replays_with(trace, Pose { robot: 2, x: 0.0 / 0.0 }) fails Diverged { event: 0 }
+}
+
+// Saving keeps just one of the bit patterns that a NaN can have.
+fn any_number() -> F64 {
+  each(1.0, 1.0 + F64.epsilon(), 0.0 / 0.0, F64.from_bits(0xfff8_0000_0000_0001))
+}
+
+fn any_pose() -> Pose {
+  Pose { robot: each(1, 2), x: any_number(), path: [any_number()] }
+}
+
+test "a replay succeeds just if its timeline would be the trace's, whether or not that was saved" {
+  (trace, pose) = (trace_of(any_pose()), any_pose())
+  saved = bytes.try_decode<faultsim.Trace<Int, Pose, Int>>(bytes.encode(trace))
+    else panic("it didn't read back")
+  for recorded in [trace, saved] {
+    if trace_of(pose).timeline() == trace.timeline() {
+      expect replays_with(recorded, pose)
+    } else {
+      expect replays_with(recorded, pose) fails Diverged { event: 0 }
+    }
+  }
+}
+
+test "bodies that hold no NaN match if they're equal" {
+  expect replays_with(trace_of(Pose { robot: 1, x: 0.0 }), Pose { robot: 1, x: -0.0 })
 }
