@@ -1,7 +1,6 @@
 # Notes
 
 ## Open questions
-- **How exactly should a replay compare messages?** It uses `==`, and takes any two bodies that hold a NaN to match. So if a changed handler sends `Pose { robot: 2, x: NaN }` where the trace has `Pose { robot: 1, x: NaN }`, the replay doesn't say so, despite rule 1, unless an event or the outcome differs too. Nor does it tell 0.0 from -0.0, or see the order of a Map or a Set. Comparing bodies as bytes would be exact, but then only users whose messages are `Bytes` could replay.
 - **Is a handler's panic a failure to replay?** The spec says "replays any failure". A panic ends the program with no trace, and has to be found again from its seed. Catching it would mean running the user's functions in a task of their own, where `check` and the random numbers couldn't change anything that they capture.
 - **Should one random plan undo another's faults?** An episode ends with a plain `:restart`, `:heal` or drift of 0. That also ends an overlapping outage of the same node, a cut that was meant to last, or a drift that the user set. So a joined plan can be milder than its parts, and only the trace shows it. Undoing just the episode's own fault would need new kinds of fault.
 - **Should `Episodes` take more inputs?** `partitions` of a single node plans nothing and says nothing, though the user may have meant to cut it off from nodes that weren't listed. And an `Episodes` whose gap and length both start at 0s panics, because a supply of zeros would never reach `until`.

@@ -121,6 +121,8 @@ An `Episodes` needs a shortest gap or a shortest length of more than 0s. Its `pa
 ## Traces
 `report.trace` has the setup, the random numbers that were used, every event and message, and the outcome. `trace.timeline(last: 20)` writes the end of it as text. `replay` runs it again, and fails with `Diverged` at the first event, message or outcome that differs. Nodes' states aren't recorded, so to see them, print them from a replay's `check`. If your durable state, messages and timers are `Bytes`, `bytes.encode(trace)` saves it.
 
+A replay needs messages that can be compared and shown. It compares their bodies with `==`, which overlooks the sign of a zero and the order of a Map or a Set. Two bodies that hold a NaN are never equal, so they match if a timeline would write them alike. That overlooks the sign of a zero too, the bits of the NaN, and whatever your own `text` leaves out.
+
 With small messages and a few nodes, a run does about ten million events a second, and its trace takes about 100 bytes for each. Your `check` adds its own cost to every event, and a change of drift takes time for each timer that its node has set.
 
 ## What's proved
@@ -129,7 +131,7 @@ With small messages and a few nodes, a run does about ten million events a secon
 | Setups | A setup is refused exactly when a fault or a queue names a node that it doesn't have, and before anything runs | |
 | Order | A run's events are in time order. The agenda always gives out the job that's due first, the earlier scheduled if two tie, and loses none that's still wanted | That the right jobs are put on the agenda, in the right order, and that the right ones are called off, are only tested |
 | Your `check` | `run` and `replay` call it once for each event, in order, with that event and its time. The first problem that it returns is the outcome, and no event follows. No other violation is reported. Its last call sees the nodes and messages as the report has them | It's proved for a check that writes down what it's shown and may give any answers (proved.stet) |
-| Replay | A replay that succeeds had the trace's setup, events, messages and outcome. Bodies are compared with `==`, except that two which each hold a NaN count as the same, whatever else is in them | This holds because each replay compares them as it goes. That a run's own trace is accepted, and that `Diverged` names the right event, are only tested |
+| Replay | A replay that succeeds had the trace's setup, events, messages and outcome. Bodies are compared with `==`, except that two which each hold a NaN have to be written alike | This holds because each replay compares them as it goes. That a run's own trace is accepted, and that `Diverged` names the right event, are only tested |
 | Handlers | `handle` and `recover` are given their node's id, clock and state, and the node keeps the state that they return. An event changes no other node's state, except by crashing it | That the right node is given the right message or timer is only tested |
 | Crashes | A crash leaves its node's durable state and clock as they were, and leaves it no volatile state, timers or queued messages | That a timer from before the crash stays dead after a restart is only tested |
 | Queues | A queue never holds more than its capacity, and drops and serves the message that its policy says | Service times, and which policy each node gets, are only tested |

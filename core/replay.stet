@@ -118,13 +118,13 @@ fn has_same_event<D: Owned + Copy, V: Owned, M: Owned + Copy + Equal + Shown, T:
   trace.messages.get(messages.size)?.sent_by != position
 }
 
-// A body that holds a NaN isn't even equal to itself, so two of those are taken to match. Otherwise
-// a failure that's caused by a NaN could never be replayed.
+// A body that holds a NaN isn't even equal to itself, so two of those are compared as a timeline
+// writes them. Otherwise a failure that's caused by a NaN could never be replayed.
 fn is_same_message<M: Owned + Equal + Shown>(a: Envelope<M>, b: Envelope<M>) -> Bool {
   claim result == matches(a, b)
 
   a.route() == b.route()
     and a.sent_by == b.sent_by
     and a.is_duplicate == b.is_duplicate
-    and (a.body == b.body or (a.body != a.body and b.body != b.body))
+    and (a.body == b.body or (a.body != a.body and b.body != b.body and "{a.body}" == "{b.body}"))
 }
