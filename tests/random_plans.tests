@@ -98,3 +98,29 @@ test "with too few nodes, nothing is planned" {
   expect often.clock_jumps([], Delay.exactly(1s), () => 0).is_empty()
   expect often.clock_drifts([], 5, () => 0).is_empty()
 }
+
+// A plan of each kind.
+fn all_plans(
+  episodes: Episodes,
+  nodes: [Int],
+  random: faultsim.Supply,
+) -> List<List<PlannedFault>> {
+  [
+    episodes.crashes(nodes, random),
+    episodes.partitions(nodes, random),
+    episodes.clock_jumps(nodes, Delay.exactly(1s), random),
+    episodes.clock_drifts(nodes, 5, random),
+  ]
+}
+
+test "every kind of plan has all of its episodes, for any nodes" (
+  first: Int,
+  others: List<Int>,
+  seed: Int,
+) {
+  var rng = random.new(seed)
+  episodes = Episodes { gap: Delay.exactly(3s), length: Delay.exactly(2s), until: 9s }
+  for plan in all_plans(episodes, [first] + others, () => rng.next()) {
+    expect plan.map(planned => planned.at) == [3s, 5s, 8s, 9s]
+  }
+}
