@@ -21,12 +21,13 @@ pub fn Episodes.crashes(self, nodes: [NodeId], random: Supply) -> List<PlannedFa
   })
 }
 
-// Cuts some of these nodes off for each episode, but never all of them. An episode ends by healing
-// the whole network, including what other plans have cut.
+// Cuts some of these nodes off from all the others for each episode, but never all of them unless
+// there's only one. An episode ends by healing the whole network, including what other plans have
+// cut.
 pub fn Episodes.partitions(self, nodes: [NodeId], random: Supply) -> List<PlannedFault> {
-  if nodes.size < 2 { return [] }
+  if nodes.is_empty() { return [] }
   plan(@periods(random), () => {
-    size = 1 + draw.below(nodes.size - 1, random)
+    size = if nodes.size == 1 { 1 } else { 1 + draw.below(nodes.size - 1, random) }
     var rest = copy nodes, side = List<NodeId>()
     while side.size < size { side.push(rest.swap_remove(draw.below(rest.size, random))) }
     (:partition(side.sorted()), :heal)

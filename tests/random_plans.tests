@@ -93,8 +93,8 @@ test "a clock drifts either way, and then stops drifting" {
   expect drifts == Set.of([-2, -1, 0, 1, 2])
 }
 
-test "with too few nodes, nothing is planned" {
-  expect often.crashes([], () => 0).is_empty() and often.partitions([0], () => 0).is_empty()
+test "with no nodes, nothing is planned" {
+  expect often.crashes([], () => 0).is_empty() and often.partitions([], () => 0).is_empty()
   expect often.clock_jumps([], Delay.exactly(1s), () => 0).is_empty()
   expect often.clock_drifts([], 5, () => 0).is_empty()
 }
