@@ -124,3 +124,16 @@ test "every kind of plan has all of its episodes, for any nodes" (
     expect plan.map(planned => planned.at) == [3s, 5s, 8s, 9s]
   }
 }
+
+test "a gap and a length can both start at 0s" {
+  var rng = random.new(1)
+  episodes = Episodes { gap: Delay.between(0s, 1s), length: Delay.between(0s, 100ms), until: 5s }
+  expect not episodes.crashes([7], () => rng.next()).is_empty()
+}
+
+test "an episode lasts a microsecond if it and its gap are both drawn as 0s" (seed: Int) {
+  var rng = random.new(seed)
+  episodes = Episodes { gap: Delay.exactly(0s), length: Delay.between(0s, 1us), until: 5us }
+  plan = episodes.crashes([7], () => rng.next())
+  expect plan.map(planned => planned.at.micros()) == [0, 1, 1, 2, 2, 3, 3, 4, 4, 5]
+}
