@@ -1,5 +1,7 @@
 import faultsim { Delay, Episodes, Fault, PlannedFault }
 import random
+import sim
+import tasks
 
 const often = Episodes { gap: Delay.between(0s, 20ms), length: Delay.between(1ms, 30ms), until: 5s }
 
@@ -136,4 +138,32 @@ test "an episode lasts a microsecond if it and its gap are both drawn as 0s" (se
   episodes = Episodes { gap: Delay.exactly(0s), length: Delay.between(0s, 1us), until: 5us }
   plan = episodes.crashes([7], () => rng.next())
   expect plan.map(planned => planned.at.micros()) == [0, 1, 1, 2, 2, 3, 3, 4, 4, 5]
+}
+
+fn any_short_delay() -> Delay {
+  shortest = each(0s, 1us)
+  Delay.between(shortest, shortest + each(0s, 2us))
+}
+
+test "episodes are refused only if they can take no time, and otherwise each moves time on" {
+  (gap, length, seed) = (any_short_delay(), any_short_delay(), each(0..5))
+  sim.allow_panics(1)
+  episodes = tasks.isolated(() => Episodes { gap, length, until: 50us }) catch tasks.StopReport(_) {
+    expect gap == Delay.exactly(0s) and length == Delay.exactly(0s)
+    return
+  }
+
+  expect gap.longest > 0s or length.longest > 0s
+
+  // The first seed stands for a supply that only gives zeros.
+  var rng = random.new(seed), now = 0s
+  plan = episodes.crashes([7], () => if seed == 0 { 0 } else { rng.next() })
+  for pair in plan.chunks(2) {
+    (start, end) = (pair[0].at, pair[1].at)
+    expect gap.shortest <= start - now <= gap.longest and now < end <= 50us
+    expect length.shortest <= end - start <= length.longest or (start == now and end - start == 1us)
+    now = end
+  }
+
+  expect now + gap.longest >= 50us
 }
