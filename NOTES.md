@@ -3,7 +3,6 @@
 ## Open questions
 - **Is a handler's panic a failure to replay?** The spec says "replays any failure". A panic ends the program with no trace, and has to be found again from its seed. Catching it would mean running the user's functions in a task of their own, where `check` and the random numbers couldn't change anything that they capture.
 - **Should one random plan undo another's faults?** An episode ends with a plain `:restart`, `:heal` or drift of 0. That also ends an overlapping outage of the same node, a cut that was meant to last, or a drift that the user set. So a joined plan can be milder than its parts, and only the trace shows it. Undoing just the episode's own fault would need new kinds of fault.
-- **Should `Episodes` take more inputs?** An `Episodes` whose gap and length both start at 0s panics, because a supply of zeros would never reach `until`.
 
 ## Rules that must always hold
 1. The same setup and random numbers give me the same events and the same failure, and a trace replays exactly or says where it didn't.

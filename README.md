@@ -116,7 +116,7 @@ Clients and other outside actors are nodes too. A panic in one of your functions
 
 Simultaneous events happen in the order that they were scheduled, which puts faults first.
 
-An `Episodes` needs a shortest gap or a shortest length of more than 0s. Its `partitions` cuts some of the nodes that you list off from all the others, but never the whole list, unless that's a single node. An empty list plans nothing. Each episode ends with a plain `:restart`, `:heal`, jump back or drift of 0, so it can end another plan's outage, cut or drift early.
+An `Episodes` needs a longest gap or a longest length of more than 0s. Where a gap and its episode are both drawn as 0s, the episode lasts one microsecond. Its `partitions` cuts some of the nodes that you list off from all the others, but never the whole list, unless that's a single node. An empty list plans nothing. Each episode ends with a plain `:restart`, `:heal`, jump back or drift of 0, so it can end another plan's outage, cut or drift early.
 
 ## Traces
 `report.trace` has the setup, the random numbers that were used, every event and message, and the outcome. `trace.timeline(last: 20)` writes the end of it as text. `replay` runs it again, and fails with `Diverged` at the first event, message or outcome that differs. Nodes' states aren't recorded, so to see them, print them from a replay's `check`. If your durable state, messages and timers are `Bytes`, `bytes.encode(trace)` saves it.

@@ -9,7 +9,7 @@ import ./time { Span }
 // Trouble that comes and goes: a calm gap, then an episode, and so on. The last episode is over by
 // `until`, so a run that goes on for longer shows whether the system recovers.
 pub data Episodes { gap: Delay, length: Delay, until: Span }
-  where gap.shortest + length.shortest > 0s, "a gap and an episode can't both take no time"
+  where gap.longest + length.longest > 0s, "a gap or an episode has to be able to take some time"
 
 // Crashes one of these nodes for each episode, and restarts it at the end. To have several down at
 // once, join several plans.
@@ -74,7 +74,10 @@ fn Episodes.periods(self, random: Supply) -> List<Period> {
   loop {
     start = now + draw.duration(@gap, random)
     if start >= @until { return periods }
-    now = min(start + draw.duration(@length, random), @until)
+
+    // Time has to move on, even if the gap and the length are both drawn as 0s.
+    end = max(start + draw.duration(@length, random), now + 1us)
+    now = min(end, @until)
     periods.push(Period { start, end: now })
   }
 }
