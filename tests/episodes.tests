@@ -1,13 +1,23 @@
 // What episodes do in a run.
 
-import faultsim { Delay, Episodes, PlannedFault, Setup }
+import faultsim { Delay, Episodes, Fault, PlannedFault, Setup }
 import ./puppets { Order, Report, play, setup }
 
-// This has one episode, from 2s to 2.01s.
+// Each of these has one episode, from 1s to 6s and from 2s to 2.01s.
+const long = Episodes { gap: Delay.exactly(1s), length: Delay.exactly(5s), until: 6s }
 const short = Episodes { gap: Delay.exactly(2s), length: Delay.exactly(10ms), until: 3s }
 
 fn play_plan(scripts: [List<Order>], take faults: List<PlannedFault>) -> Report {
   play(Setup { ..setup(scripts), time_limit: 10s, faults })
+}
+
+fn plain(faults: [(Duration, Fault)]) -> List<PlannedFault> {
+  faults.map(((at, fault)) => PlannedFault { at, fault })
+}
+
+// Keeps a node down until a time, so that it follows its script then.
+fn start_at(at: Duration, id: faultsim.NodeId) -> List<PlannedFault> {
+  plain([(0s, :crash(id)), (at, :restart(id))])
 }
 
 fn has_event(report: Report, kind: faultsim.EventKind<Text>) -> Bool {
@@ -15,12 +25,43 @@ fn has_event(report: Report, kind: faultsim.EventKind<Text>) -> Bool {
 }
 
 test "a partition episode of one node cuts it off from all the others" {
-  // Node 0 is restarted at 2.005s, and then sends to both.
   script: List<Order> = [:send(1, :say("a")), :send(2, :say("a"))]
-  late_start = [
-    PlannedFault { at: 0s, fault: :crash(0) },
-    PlannedFault { at: 2005ms, fault: :restart(0) },
-  ]
-  report = play_plan([script, [], []], short.partitions([1], () => 0) + late_start)
+  report = play_plan([script, [], []], short.partitions([1], () => 0) + start_at(2005ms, 0))
   expect has_event(report, :dropped(0, :partitioned)) and has_event(report, :handled(1))
+}
+
+fn starts(report: Report, id: faultsim.NodeId) -> List<Duration> {
+  report.trace.events.filter(event => event.kind == :started(id)).map(event => event.at)
+}
+
+test "a short outage doesn't end a long one" {
+  (a, b) = (long.crashes([1], () => 0), short.crashes([1], () => 0))
+  report = play_plan([[], []], each(a + b, b + a))
+  expect starts(report, 1) == [0s, 6s]
+  expect report.trace.events[2] == faultsim.Event<Text> { at: 1s, kind: :crashed(1, []) }
+}
+
+test "an episode doesn't undo a plain crash" {
+  report = play_plan([[], []], plain([(1s, :crash(1))]) + short.crashes([1], () => 0))
+  expect starts(report, 1) == [0s] and not report.nodes[1].is_up()
+}
+
+test "an episode that a plain restart has ended doesn't undo a later crash" {
+  faults = long.crashes([1], () => 0) + plain([(3s, :restart(1)), (4s, :crash(1))])
+  expect starts(play_plan([[], []], faults), 1) == [0s, 3s]
+}
+
+test "an episode doesn't heal a plain cut" {
+  faults = plain([(1s, :cut(0, 1))]) + short.partitions([0, 1], () => 0)
+  report = play_plan(
+    [[:send(1, :say("a"))], [:send(0, :say("a"))]],
+    faults + start_at(3s, 0) + start_at(3s, 1),
+  )
+  expect has_event(report, :dropped(0, :partitioned)) and has_event(report, :handled(1))
+}
+
+test "an episode doesn't undo a plain drift" {
+  faults = plain([(0s, :drift_clock(0, 500))]) + short.clock_drifts([0], 100, () => 7)
+  node = play_plan([[]], faults).nodes[0]
+  expect node.clock(5s) - node.clock(3s) == 2001ms
 }
