@@ -2,7 +2,6 @@
 
 ## Open questions
 - **Is a handler's panic a failure to replay?** The spec says "replays any failure". A panic ends the program with no trace, and has to be found again from its seed. Catching it would mean running the user's functions in a task of their own, where `check` and the random numbers couldn't change anything that they capture.
-- **Should one random plan undo another's faults?** An episode ends with a plain `:restart`, `:heal` or drift of 0. That also ends an overlapping outage of the same node, a cut that was meant to last, or a drift that the user set. So a joined plan can be milder than its parts, and only the trace shows it. Undoing just the episode's own fault would need new kinds of fault.
 
 ## Rules that must always hold
 1. The same setup and random numbers give me the same events and the same failure, and a trace replays exactly or says where it didn't.
@@ -12,11 +11,14 @@
 5. No queue holds more than its capacity, and no message vanishes without the trace saying why.
 6. No message leaves or arrives on a link that's cut. One survives a partition that begins and heals during its flight.
 7. A handler sees only its own id, state and clock, and its timer or its message and that message's sender. A timer never fires before its time has passed on that clock, not counting jumps.
+8. An episode's end undoes only what that episode began, so joining another plan of episodes to mine never shortens an outage or a cut.
 
 ## Other rules
 - Every node starts at time 0, in the order of its id, after any faults planned for time 0. One that's crashed at time 0 stays down until it's restarted, and one that's restarted at time 0 starts at that place in the plan.
 - When a node handles a message, the next one in its queue is scheduled first, then the messages that it sends, and then the timers that it sets. That's their order if they're due together.
 - Faults that are planned for the same time happen in the plan's order. Restarting a node that's up, or crashing one that's down, is an event and changes no state.
+- An episode's beginning is the same event as the plain fault. Its end is a start if the node starts, a heal if it was the only partition or cut in force, and a change of drift if the clock was following it. Any other end is an event of its own, `:fault(:end(episode))`.
+- An `:end` belongs to the earliest equal episode that has begun and not ended, and changes nothing if there's none. An episode with no `:end` goes on until a plain fault ends it.
 - An event at exactly the time limit doesn't happen. A run that's idle or reaches its time limit has passed, even if it has had exactly its limit of events.
 - A setup whose faults or queues name a node that it doesn't have is refused before anything runs.
 - A handler that sends to a node that doesn't exist fails the run, with a trace that names the first such recipient. None of that reaction's messages or timers take effect. If an invariant is broken by the same event, that's the outcome.

@@ -107,16 +107,26 @@ Clients and other outside actors are nodes too. A panic in one of your functions
 | Fault | What it does |
 |-|-|
 | `:crash(node)` | Erases the node's volatile state, timers and queue. Messages that arrive while it's down are dropped |
-| `:restart(node)` | Calls `recover` with the durable state |
+| `:restart(node)` | Calls `recover` with the durable state, if the node is down |
 | `:partition(nodes)`, `:cut(from, to)` | Cuts those nodes off from the rest, or cuts one link one way. A message is dropped if its link is cut as it leaves or as it arrives |
 | `:heal` | Undoes every partition and cut |
 | `:set_link(from, to, link)`, `:set_every_link(link)` | Changes how later messages travel |
 | `:jump_clock(node, by)` | Moves the node's clock forward or back, and not its timers |
 | `:drift_clock(node, parts_per_million)` | Makes the node's clock and timers run fast or slow |
+| `:begin(episode)`, `:end(episode)` | Begins a crash, a partition or a drift, and undoes just that. `Episodes` plans these in pairs |
 
 Simultaneous events happen in the order that they were scheduled, which puts faults first.
 
-An `Episodes` needs a longest gap or a longest length of more than 0s. Where a gap and its episode are both drawn as 0s, the episode lasts one microsecond. Its `partitions` cuts some of the nodes that you list off from all the others, but never the whole list, unless that's a single node. An empty list plans nothing. Each episode ends with a plain `:restart`, `:heal`, jump back or drift of 0, so it can end another plan's outage, cut or drift early.
+An `Episodes` needs a longest gap or a longest length of more than 0s. Where a gap and its episode are both drawn as 0s, the episode lasts one microsecond. Its `partitions` cuts some of the nodes that you list off from all the others, but never the whole list, unless that's a single node. An empty list plans nothing.
+
+Join plans with `+`. An episode's end undoes only what that episode began:
+- A node stays down while any crash episode on it lasts. If a plain `:crash` has hit it since it last started, it stays down until a plain `:restart`.
+- A link stays cut while any partition episode, plain `:partition` or plain `:cut` covers it.
+- A clock follows the drift that began last among those still in force, or 0 if there's none. A plain drift is in force until the next plain one.
+- A plain `:restart` ends every outage of its node, and a plain `:heal` every cut, episodes included. Such an episode's own end then changes nothing.
+- An episode of `clock_jumps` is a plain jump and a jump back.
+
+Each beginning and end is an event. A timeline writes it as the plain fault that it acted like, such as `node 1 starts`, or else as in `the episode of 10ms that crashed node 1 ends`.
 
 ## Traces
 `report.trace` has the setup, the random numbers that were used, every event and message, and the outcome. `trace.timeline(last: 20)` writes the end of it as text. `replay` runs it again, and fails with `Diverged` at the first event, message or outcome that differs. Nodes' states aren't recorded, so to see them, print them from a replay's `check`. If your durable state, messages and timers are `Bytes`, `bytes.encode(trace)` saves it.

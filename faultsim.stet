@@ -24,6 +24,8 @@ pub type Setup<D: Owned> = setups.Setup<D>
 pub type UnknownNode = setups.UnknownNode
 pub type Fault = fault.Fault
 pub type PlannedFault = fault.PlannedFault
+pub type Episode = fault.Episode
+pub type Trouble = fault.Trouble
 pub type Episodes = chaos.Episodes
 pub type Drift = local_clock.Drift
 pub type Link = network.Link

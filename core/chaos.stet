@@ -1,7 +1,8 @@
-// Makes random fault plans. They're plain lists, so they can be joined, edited and saved.
+// Makes random fault plans. They're plain lists, so they can be joined, edited and saved. An
+// episode's end only undoes what that episode began, so joining plans never makes one milder.
 
 import ./draw { Delay, Supply }
-import ./fault { Fault, PlannedFault }
+import ./fault { Episode, Fault, PlannedFault, Trouble }
 import ./handler { NodeId }
 import ./local_clock { Drift }
 import ./time { Span }
@@ -11,26 +12,22 @@ import ./time { Span }
 pub data Episodes { gap: Delay, length: Delay, until: Span }
   where gap.longest + length.longest > 0s, "a gap or an episode has to be able to take some time"
 
-// Crashes one of these nodes for each episode, and restarts it at the end. To have several down at
-// once, join several plans.
+// Crashes one of these nodes for each episode, and restarts it at the end unless something else
+// keeps it down. To have several down at once, join several plans.
 pub fn Episodes.crashes(self, nodes: [NodeId], random: Supply) -> List<PlannedFault> {
   if nodes.is_empty() { return [] }
-  plan(@periods(random), () => {
-    id = nodes[draw.below(nodes.size, random)]
-    (:crash(id), :restart(id))
-  })
+  plan(@periods(random), length => lasting(:crash(nodes[draw.below(nodes.size, random)]), length))
 }
 
 // Cuts some of these nodes off from all the others for each episode, but never all of them unless
-// there's only one. An episode ends by healing the whole network, including what other plans have
-// cut.
+// there's only one.
 pub fn Episodes.partitions(self, nodes: [NodeId], random: Supply) -> List<PlannedFault> {
   if nodes.is_empty() { return [] }
-  plan(@periods(random), () => {
+  plan(@periods(random), length => {
     size = if nodes.size == 1 { 1 } else { 1 + draw.below(nodes.size - 1, random) }
     var rest = copy nodes, side = List<NodeId>()
     while side.size < size { side.push(rest.swap_remove(draw.below(rest.size, random))) }
-    (:partition(side.sorted()), :heal)
+    lasting(:partition(side.sorted()), length)
   })
 }
 
@@ -42,7 +39,7 @@ pub fn Episodes.clock_jumps(
   random: Supply,
 ) -> List<PlannedFault> {
   if nodes.is_empty() { return [] }
-  plan(@periods(random), () => {
+  plan(@periods(random), _ => {
     id = nodes[draw.below(nodes.size, random)]
     by = draw.duration(size, random) * draw_sign(random)
     (:jump_clock(id, by), :jump_clock(id, -by))
@@ -50,7 +47,7 @@ pub fn Episodes.clock_jumps(
 }
 
 // Makes one of these nodes' clocks run fast or slow for each episode, by up to `most`. At the end
-// it runs at the true rate again, and keeps what it gained or lost.
+// it follows the latest drift that's still in force, if any, and keeps what it gained or lost.
 pub fn Episodes.clock_drifts(
   self,
   nodes: [NodeId],
@@ -60,10 +57,10 @@ pub fn Episodes.clock_drifts(
   require 0 <= most < 1_000_000
 
   if nodes.is_empty() { return [] }
-  plan(@periods(random), () => {
+  plan(@periods(random), length => {
     id = nodes[draw.below(nodes.size, random)]
     drift = Drift(draw.below(Int(most) + 1, random) * draw_sign(random))
-    (:drift_clock(id, drift), :drift_clock(id, 0))
+    lasting(:drift_clock(id, drift), length)
   })
 }
 
@@ -82,16 +79,21 @@ fn Episodes.periods(self, random: Supply) -> List<Period> {
   }
 }
 
-// `choose` returns the faults that begin and end an episode.
-fn plan(periods: [Period], choose: fn() -> (Fault, Fault)) -> List<PlannedFault> {
+// `choose` is given the length of an episode, and returns the faults that begin and end it.
+fn plan(periods: [Period], choose: fn(Span) -> (Fault, Fault)) -> List<PlannedFault> {
   var faults = List<PlannedFault>()
   for period in periods {
-    (first, last) = choose()
+    (first, last) = choose(period.end - period.start)
     faults.push(PlannedFault { at: period.start, fault: first })
     faults.push(PlannedFault { at: period.end, fault: last })
   }
 
   faults
+}
+
+fn lasting(take trouble: Trouble, length: Span) -> (Fault, Fault) {
+  episode = Episode { trouble, length }
+  (:begin(episode), :end(episode))
 }
 
 fn draw_sign(random: Supply) -> Int {

@@ -2,10 +2,14 @@
 
 import ./agenda { Agenda }
 import ./draw { Supply }
-import ./fault { Fault }
+import ./drifts { Drifts }
+import ./fault { Episode, Fault }
 import ./handler { Handle, NodeId, Recover }
+import ./local_clock { Drift }
 import ./network { Network, Route }
 import ./node { Alarm, Effects, Node, Ticket }
+import ./ongoing { Ongoing }
+import ./outages { Cause, Outages }
 import ./partitions { Partitions }
 import ./setup { Setup }
 import ./trace { DropReason, Envelope, EventKind, MessageId }
@@ -24,6 +28,9 @@ internal type Cluster<D: Owned + Copy, V: Owned, M: Owned + Copy, T: Owned + Cop
   internal messages: List<Envelope<M>> = [],
   network: Network,
   partitions: Partitions = Partitions.new(),
+  outages: Outages = Outages.new(),
+  drifts: Map<NodeId, Drifts> = Map(),
+  ongoing: Ongoing = Ongoing.new(),
   // How many jobs were left on the agenda when it was last swept.
   swept_size: Size = 0,
 }
@@ -142,20 +149,69 @@ fn Cluster.start(edit self, id: NodeId, recover: Recover<D, V, M, T>) -> Done<M,
 
 fn Cluster.inject(edit self, fault: Fault, recover: Recover<D, V, M, T>) -> Done<M, T> {
   match fault {
-    :crash(id) => return Done { kind: :crashed(id, @nodes[id].crash()) }
-    :restart(id) => return @start(id, recover)
+    :crash(id) => return @crash(id, :plain_crash)
+    :restart(id) => {
+      @outages.end_all(id)
+      return @start(id, recover)
+    }
     :partition(side) => @partitions.split(side)
     :cut(from, to) => @partitions.cut(Route { from, to })
     :heal => @partitions.heal()
     :set_link(from, to, link) => @network.set_link(Route { from, to }, link)
     :set_every_link(link) => @network.set_every_link(link)
     :jump_clock(id, by) => @nodes[id].jump_clock(by)
-    :drift_clock(id, drift) => for alarm in @nodes[id].drift_clock(@agenda.now, drift) {
-      @schedule_alarm(id, alarm)
+    :drift_clock(id, drift) => {
+      @drifts[id] = Drifts.new(drift)
+      return @drift_clock(id, drift)
     }
+    :begin(episode) => return @begin(episode)
+    :end(episode) => if @end(episode, recover) is some(done) { return done }
   }
 
   Done { kind: :fault(Box.of(fault)) }
+}
+
+// An episode's beginning is recorded as the plain fault that it acts like.
+fn Cluster.begin(edit self, episode: Episode) -> Done<M, T> {
+  number = @ongoing.begin(episode)
+  match episode.trouble {
+    :crash(id) => @crash(id, :episode(number))
+    :partition(side) => {
+      @partitions.begin(number, side)
+      Done { kind: :fault(Box.of(:partition(side))) }
+    }
+    :drift_clock(id, drift) => {
+      @drifts.get_or_insert_by(id, () => Drifts.new()).begin(number, drift)
+      @drift_clock(id, drift)
+    }
+  }
+}
+
+// So is its end, if it acts like a restart, a heal or a change of drift. Otherwise this returns
+// none.
+fn Cluster.end(edit self, episode: Episode, recover: Recover<D, V, M, T>) -> Done<M, T>? {
+  number = try @ongoing.end(episode)
+  match episode.trouble {
+    :crash(id) => if @outages.end(id, number) { return @start(id, recover) }
+    :partition(side) => if @partitions.end(number, side) {
+      return Done { kind: :fault(Box.of(:heal)) }
+    }
+    :drift_clock(id, _) => if @drifts[id].end(number) is some(drift) {
+      return @drift_clock(id, drift)
+    }
+  }
+
+  none
+}
+
+fn Cluster.crash(edit self, id: NodeId, cause: Cause) -> Done<M, T> {
+  @outages.begin(id, cause)
+  Done { kind: :crashed(id, @nodes[id].crash()) }
+}
+
+fn Cluster.drift_clock(edit self, id: NodeId, drift: Drift) -> Done<M, T> {
+  for alarm in @nodes[id].drift_clock(@agenda.now, drift) { @schedule_alarm(id, alarm) }
+  Done { kind: :fault(Box.of(:drift_clock(id, drift))) }
 }
 
 fn Cluster.arrive(edit self, message: MessageId, random: Supply) -> EventKind<T> {

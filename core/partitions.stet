@@ -2,6 +2,7 @@
 
 import ./handler { NodeId }
 import ./network { Route }
+import ./ongoing { EpisodeId }
 
 // Nodes that no partition has separated. A group is named after the split that made it, and one of
 // the nodes that it had then.
@@ -13,6 +14,10 @@ internal type Partitions {
   groups: Map<NodeId, Group> = Map(),
   split_count: Size = 0,
   cut_routes: Set<Route> = Set(),
+  // Groups can't be put together again, so the episodes that are in force are kept apart from them,
+  // along with those that have each node on their side. A node that's on no side has no entry.
+  episodes: Set<EpisodeId> = Set(),
+  sides: Map<NodeId, Set<EpisodeId>> = Map(),
 }
   claim every _, group in @groups { group.split < @split_count }
 
@@ -23,7 +28,9 @@ internal fn Partitions.new() -> Partitions {
 }
 
 internal fn Partitions.blocks(self, route: Route) -> Bool {
-  @cut_routes.has(route) or @groups.get(route.from) != @groups.get(route.to)
+  @cut_routes.has(route)
+    or @groups.get(route.from) != @groups.get(route.to)
+    or (route.from != route.to and @sides.get(route.from) != @sides.get(route.to))
 }
 
 internal fn Partitions.split(edit self, side: [NodeId]) {
@@ -58,6 +65,23 @@ internal fn Partitions.cut(edit self, cut: Route) {
   claim every route: Route { @blocks(route) == ((old self).blocks(route) or route == cut) }
 
   @cut_routes.add(cut)
+}
+
+internal fn Partitions.begin(edit self, episode: EpisodeId, side: [NodeId]) {
+  @episodes.add(episode)
+  for id in side { @sides.get_or_insert(id, Set()).add(episode) }
+}
+
+// Returns whether the episode was the only partition or cut in force.
+internal fn Partitions.end(edit self, episode: EpisodeId, side: [NodeId]) -> Bool {
+  if not @episodes.swap_remove(episode) { return false }
+  for id in side {
+    edit episodes = @sides.get(id) else continue  // The side names this node twice.
+    _ = episodes.swap_remove(episode)
+    if episodes.is_empty() { _ = @sides.swap_remove(id) }
+  }
+
+  @episodes.is_empty() and @split_count == 0 and @cut_routes.is_empty()
 }
 
 internal fn Partitions.heal(edit self) {

@@ -50,6 +50,10 @@ spec fn names_only_nodes_below(fault: Fault, count: Int) -> Bool {
     :partition(side) => every id in side { 0 <= id < count }
     :cut(from, to) | :set_link(from, to, _) => 0 <= from < count and 0 <= to < count
     :heal | :set_every_link(_) => true
+    :begin(episode) | :end(episode) => match episode.trouble {
+      :crash(id) | :drift_clock(id, _) => 0 <= id < count
+      :partition(side) => every id in side { 0 <= id < count }
+    }
   }
 }
 

@@ -1,6 +1,6 @@
 // Writes a trace for people to read.
 
-import ./fault { Fault }
+import ./fault { Episode, Fault }
 import ./trace { DropReason, EventKind, MessageId, Trace }
 
 // A line for each event from position `from` on, with the messages that it sent, and then the
@@ -79,5 +79,17 @@ fn describe_fault(fault: Fault) -> Text {
     :set_every_link(link) => "every link becomes {link}"
     :jump_clock(id, by) => "node {id}'s clock jumps by {by}"
     :drift_clock(id, drift) => "node {id}'s clock now drifts by {drift} parts per million"
+    :begin(episode) => "{describe_episode(episode)} begins"
+    :end(episode) => "{describe_episode(episode)} ends"
   }
+}
+
+fn describe_episode(episode: Episode) -> Text {
+  trouble = match episode.trouble {
+    :crash(id) => "crashed node {id}"
+    :partition(side) => "cut nodes {side} off"
+    :drift_clock(id, drift) => "made node {id}'s clock drift by {drift} parts per million"
+  }
+
+  "the episode of {episode.length} that {trouble}"
 }

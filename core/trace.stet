@@ -37,7 +37,9 @@ pub type EventKind<T: Owned> =
   | crashed(node: NodeId, dropped: List<MessageId>)
   // A restart was planned for a node that was running, and did nothing.
   | already_up(NodeId)
-  // Any other fault of the plan. Without the Box, every event would be as large as a Link.
+  // Any other fault of the plan. An episode's beginning or end is recorded as the plain fault that
+  // it acted like, or as its `:end` if there's none. Without the Box, every event would be as large
+  // as a Link.
   | fault(Box<Fault>)
 
 pub type DropReason = queue_full | node_down | lost | partitioned

@@ -263,6 +263,7 @@ fn Auditor.follow_fault(edit self, fault: Fault, kind: faultsim.EventKind<Text>)
     :heal => @is_cut = List.filled(size, List.filled(size, false))
     :set_link(from, to, link) => @links[from][to] = link
     :set_every_link(link) => @links = List.filled(size, List.filled(size, link))
+    :begin(_) | :end(_) => panic("episodes aren't audited")
     :jump_clock(id, by) => @machines[id].clock += by.micros() * 1_000_000
     :drift_clock(id, drift) => {
       @machines[id].drift = drift

@@ -65,3 +65,41 @@ test "an episode doesn't undo a plain drift" {
   node = play_plan([[]], faults).nodes[0]
   expect node.clock(5s) - node.clock(3s) == 2001ms
 }
+
+test "the timeline shows each episode's beginning and end" {
+  faults = [long, short].flat_map(episodes => {
+    episodes.crashes([1], () => 0) + episodes.partitions([0], () => 0)
+  })
+    + long.clock_drifts([0], 9, () => 4)
+    + short.clock_drifts([0], 9, () => 6)
+    + plain([(3s, :drift_clock(0, 8))])
+
+  expect play_plan([[], []], faults).trace.timeline() == """
+         0    0.000000s  node 0 starts
+         1    0.000000s  node 1 starts
+         2    1.000000s  node 1 crashes
+         3    1.000000s  nodes [0] are cut off from the rest
+         4    1.000000s  node 0's clock now drifts by 4 parts per million
+         5    2.000000s  node 1 crashes
+         6    2.000000s  nodes [0] are cut off from the rest
+         7    2.000000s  node 0's clock now drifts by 6 parts per million
+         8    2.010000s  the episode of 10ms that crashed node 1 ends
+         9    2.010000s  the episode of 10ms that cut nodes [0] off ends
+        10    2.010000s  node 0's clock now drifts by 4 parts per million
+        11    3.000000s  node 0's clock now drifts by 8 parts per million
+        12    6.000000s  node 1 starts
+        13    6.000000s  every partition and cut heals
+        14    6.000000s  the episode of 5s that made node 0's clock drift by 4 parts per million ends
+    passed: nothing was left to happen
+    """
+}
+
+test "a plan can be shifted, sorted or cut down" {
+  outage = long.crashes([1], () => 0)
+  later = outage.map(planned => PlannedFault { ..planned, at: planned.at + 2s })
+  joined = later + outage + plain([(2s, :restart(1))])
+  expect starts(play_plan([[], []], each(joined, joined.sorted_by(planned => planned.at))), 1)
+    == [0s, 2s, 8s]
+  expect starts(play_plan([[], []], [outage[0]]), 1) == [0s]
+  expect starts(play_plan([[], []], plain([(1s, :crash(1))]) + [outage[1]]), 1) == [0s]
+}

@@ -1,4 +1,4 @@
-import faultsim { Delay, Episodes, Fault, PlannedFault }
+import faultsim { Delay, Episodes, Fault, PlannedFault, Trouble }
 import random
 import sim
 import tasks
@@ -10,10 +10,21 @@ fn pairs(plan: [PlannedFault]) -> List<(Fault, Fault)> {
   List.filled_by(plan.size / 2, n => (plan[2 * n].fault, plan[2 * n + 1].fault))
 }
 
+// Each episode's trouble. Its beginning and its end have to agree, on that and on its length.
+fn troubles(plan: [PlannedFault]) -> List<Trouble> {
+  List.filled_by(plan.size / 2, n => {
+    (first, last) = (plan[2 * n], plan[2 * n + 1])
+    :begin(episode) = first.fault else panic("{first.fault} doesn't begin an episode")
+    expect last.fault == :end(episode) and last.at - first.at == episode.length
+    episode.trouble
+  })
+}
+
 test "episodes take turns with gaps, and the last is cut short" {
   episodes = Episodes { gap: Delay.exactly(3s), length: Delay.exactly(2s), until: 9s }
-  plan = episodes.crashes([7], () => 0).map(planned => (planned.at, planned.fault))
-  expect plan == [(3s, :crash(7)), (5s, :restart(7)), (8s, :crash(7)), (9s, :restart(7))]
+  plan = episodes.crashes([7], () => 0)
+  expect plan.map(planned => planned.at) == [3s, 5s, 8s, 9s]
+  expect troubles(plan) == [:crash(7), :crash(7)]
 }
 
 test "no episode begins at the end" {
@@ -25,7 +36,7 @@ test "gaps and episodes cover their whole ranges" {
   var rng = random.new(1)
   episodes = Episodes { gap: Delay.between(1us, 2us), length: Delay.between(5us, 6us), until: 1ms }
   plan = episodes.crashes([7], () => rng.next())
-  spans = List.filled_by(100, n => (plan[n].fault is :crash(_), plan[n + 1].at - plan[n].at))
+  spans = List.filled_by(100, n => (plan[n].fault is :begin(_), plan[n + 1].at - plan[n].at))
   expect Set.of(spans) == Set.of([(true, 5us), (true, 6us), (false, 1us), (false, 2us)])
 }
 
@@ -33,15 +44,13 @@ test "every crash is mended in time, and any of the nodes may have one" (seed: I
   var rng = random.new(seed)
   plan = often.crashes([2, 5], () => rng.next())
   expect plan.map(planned => planned.at).is_sorted() and plan.all(planned => planned.at <= 5s)
-  expect pairs(plan)
-    .all(pair => pair == (:crash(2), :restart(2)) or pair == (:crash(5), :restart(5)))
-  expect [2, 5].all(id => plan.any(planned => planned.fault == :crash(id)))
+  expect Set.of(troubles(plan)) == Set.of([Trouble.crash(2), :crash(5)])
 }
 
 test "partitions try every way to split the nodes" {
   var rng = random.new(1), sides = Set<List<Int>>()
-  for pair in pairs(often.partitions([0, 1, 2], () => rng.next())) {
-    (:partition(side), :heal) = pair else panic("an episode wasn't a partition")
+  for trouble in troubles(often.partitions([0, 1, 2], () => rng.next())) {
+    :partition(side) = trouble else panic("an episode wasn't a partition")
     sides.add(side)
   }
 
@@ -50,7 +59,7 @@ test "partitions try every way to split the nodes" {
 
 test "two nodes are enough for a partition" {
   var rng = random.new(1)
-  splits = pairs(often.partitions([2, 5], () => rng.next())).map(pair => pair.0)
+  splits = troubles(often.partitions([2, 5], () => rng.next()))
   expect splits.has(:partition([2])) and splits.has(:partition([5]))
   expect splits.all(split => split == :partition([2]) or split == :partition([5]))
 }
@@ -66,8 +75,8 @@ test "any of the nodes may have its clock jump by any of the sizes" {
 
 test "any of the nodes may have its clock drift" {
   var rng = random.new(1), ids = Set<Int>()
-  for pair in pairs(often.clock_drifts([2, 5], 100, () => rng.next())) {
-    if pair.0 is :drift_clock(id, _) { ids.add(id) }
+  for trouble in troubles(often.clock_drifts([2, 5], 100, () => rng.next())) {
+    if trouble is :drift_clock(id, _) { ids.add(id) }
   }
 
   expect ids == Set.of([2, 5])
@@ -86,9 +95,8 @@ test "a clock jumps either way, and then back" {
 
 test "a clock drifts either way, and then stops drifting" {
   var rng = random.new(1), drifts = Set<Int>()
-  for pair in pairs(often.clock_drifts([0, 1], 2, () => rng.next())) {
-    (:drift_clock(id, drift), undo) = pair else panic("an episode wasn't a drift")
-    expect undo == :drift_clock(id, 0)
+  for trouble in troubles(often.clock_drifts([0, 1], 2, () => rng.next())) {
+    :drift_clock(_, drift) = trouble else panic("an episode wasn't a drift")
     drifts.add(Int(drift))
   }
 

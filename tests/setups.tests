@@ -3,7 +3,14 @@ import ./puppets { handle, play, recover, setup, with_faults }
 
 // A fault for each place where one can name a node. Any other node that it names is node 0.
 fn faults_naming(id: NodeId) -> List<Fault> {
-  [
+  troubles: List<faultsim.Trouble> = [
+    :crash(id),
+    :partition([id]),
+    :partition([0, id]),
+    :drift_clock(id, 1),
+  ]
+  episodes = troubles.map(trouble => faultsim.Episode { trouble, length: 1s })
+  episodes.map(Fault.begin) + episodes.map(Fault.end) + [
     :crash(id),
     :restart(id),
     :partition([id]),
