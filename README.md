@@ -133,7 +133,7 @@ Each beginning and end is an event. A timeline writes it as the plain fault that
 
 A replay needs messages that can be compared and shown. It compares their bodies with `==`, which overlooks the sign of a zero and the order of a Map or a Set. Two bodies that hold a NaN are never equal, so they match if a timeline would write them alike. That overlooks the sign of a zero too, the bits of the NaN, and whatever your own `text` leaves out.
 
-With small messages and a few nodes, a run does about ten million events a second, and its trace takes about 100 bytes for each. Your `check` adds its own cost to every event, and a change of drift takes time for each timer that its node has set.
+With small messages and a few nodes, a run does about ten million events a second, and its trace takes about 100 bytes for each. Your `check` adds its own cost to every event, and a change of drift takes time for each timer that its node has set. A message can take time for each partition episode in force that has both of its nodes on the side that's cut off.
 
 ## What's proved
 | About | What's proved | Where the proof stops |

@@ -1,6 +1,6 @@
 // An event shouldn't get slow because much has piled up before it.
 
-import faultsim { Delay, Drift, Fault, Link, NodeId, QueuePolicy, Setup }
+import faultsim { Delay, Drift, Episodes, Fault, Link, NodeId, QueuePolicy, Setup }
 import random
 import tasks
 
@@ -83,6 +83,30 @@ fn faults_keep_pace() -> Bool {
   true
 }
 
+type Plan = crashes | partitions_of_one | partitions_of_three | drifts
+
+// A plan for each idle node, whose episode lasts for all of the burst.
+fn episodes_keep_pace() -> Bool {
+  var rng = random.new(1)
+  once = Episodes { gap: Delay.exactly(0s), length: Delay.exactly(30m), until: 30m }
+  for kind in Plan.all {
+    var setup = burst()
+    setup.nodes.grow_by(10_000, 0)
+    for id in 2..setup.nodes.size {
+      setup.faults += match kind {
+        :crashes => once.crashes([id], () => rng.next())
+        :partitions_of_one => once.partitions([id], () => rng.next())
+        :partitions_of_three => once.partitions([0, 1, id], () => rng.next())
+        :drifts => once.clock_drifts([0], 1000, () => rng.next())
+      }
+    }
+
+    if not keeps_pace("a run with many overlapping {kind}", setup) { return false }
+  }
+
+  true
+}
+
 fn main() -> u8 {
-  if queues_keep_pace() and faults_keep_pace() { 0 } else { 1 }
+  if queues_keep_pace() and faults_keep_pace() and episodes_keep_pace() { 0 } else { 1 }
 }

@@ -24,7 +24,14 @@ data Machine {
   clock: Int = 0,
   timers: Map<Text, Timer> = Map(),
   drift: Int = 0,
+  // Whether a plain crash has hit it since it last started.
+  is_held_down: Bool = false,
+  // The latest plain drift, with the position of its event.
+  plain_drift: (Int, Int) = (-1, 0),
 }
+
+// An episode that has begun, and hasn't come to its own end. A plain fault may have ended it.
+data Spell { episode: faultsim.Episode, began: Duration, position: Int, is_in_force: Bool = true }
 
 // How many picoseconds are left by its node's clock. The two only differ by its jitter.
 data Timer { turn: Turn, least_left: Int, most_left: Int }
@@ -49,9 +56,11 @@ data Due { turn: Turn, earliest: Duration, latest: Duration }
 type Auditor {
   trace: Trace,
   machines: List<Machine>,
-  // links[from][to], and the same for is_cut.
+  // links[from][to].
   links: List<List<Link>>,
-  is_cut: List<List<Bool>>,
+  // The plain partitions and cuts since the last plain heal.
+  cuts: List<Fault> = [],
+  spells: List<Spell> = [],
   faults_left: List<(Turn, faultsim.PlannedFault)>,
   flights: Map<MessageId, Flight> = Map(),
   // When a message that was kept in order last got to the end of each route.
@@ -76,7 +85,6 @@ pub fn audit(report: Report) {
       start_turn: setup.faults.size + id,
     }),
     links: List.filled(size, List.filled(size, setup.link)),
-    is_cut: List.filled(size, List.filled(size, false)),
     faults_left: List
       .filled_by(setup.faults.size, turn => (turn, setup.faults[turn]))
       .sorted_by(((_, planned)) => planned.at),
@@ -233,45 +241,121 @@ fn Auditor.follow_event(edit self, kind: faultsim.EventKind<Text>) {
 }
 
 fn Auditor.follow_fault(edit self, fault: Fault, kind: faultsim.EventKind<Text>) {
-  if fault is not (:crash(_) | :restart(_)) { expect kind == :fault(Box.of(fault)) }
+  if fault is not (:crash(_) | :restart(_) | :begin(_) | :end(_)) {
+    expect kind == :fault(Box.of(fault))
+  }
+
   size = @machines.size
   match fault {
     :crash(id) => {
-      expect kind == :crashed(id, @machines[id].queue)
-      @machines[id] = Machine {
-        ..@machines[id],
-        start_turn: none,
-        memory: none,
-        queue: [],
-        timers: Map(),
+      @crash(id, kind)
+      @machines[id].is_held_down = true
+    }
+    :restart(id) => {
+      @overrule(trouble => trouble == :crash(id))
+      if @machines[id].memory is none {
+        expect kind == :started(id)
+        @start(id)
+      } else {
+        expect kind == :already_up(id)
       }
     }
-    :restart(id) => if @machines[id].memory is none {
-      expect kind == :started(id)
-      @start(id)
-    } else {
-      expect kind == :already_up(id)
+    :partition(_) | :cut(_, _) => @cuts.push(fault)
+    :heal => {
+      @cuts.clear()
+      @overrule(trouble => trouble is :partition(_))
     }
-    :partition(side) => for inside in side {
-      for outside in 0..size {
-        if not side.has(outside) {
-          (@is_cut[inside][outside], @is_cut[outside][inside]) = (true, true)
-        }
-      }
-    }
-    :cut(from, to) => @is_cut[from][to] = true
-    :heal => @is_cut = List.filled(size, List.filled(size, false))
     :set_link(from, to, link) => @links[from][to] = link
     :set_every_link(link) => @links = List.filled(size, List.filled(size, link))
-    :begin(_) | :end(_) => panic("episodes aren't audited")
     :jump_clock(id, by) => @machines[id].clock += by.micros() * 1_000_000
     :drift_clock(id, drift) => {
-      @machines[id].drift = drift
-      for entry in @machines[id].timers.entry_list().sorted_by(entry => entry.value.turn) {
-        turn = @next_turn()
-        @machines[id].timers[entry.key] = Timer { ..entry.value, turn }
-      }
+      @machines[id].plain_drift = (@position, drift)
+      @change_drift(id, kind)
     }
+    :begin(episode) => @begin_episode(episode, kind)
+    :end(episode) => @end_episode(episode, kind)
+  }
+}
+
+fn Auditor.begin_episode(edit self, episode: faultsim.Episode, kind: faultsim.EventKind<Text>) {
+  @spells.push(Spell { episode, began: @now, position: @position })
+  match episode.trouble {
+    :crash(id) => @crash(id, kind)
+    :partition(side) => expect kind == :fault(Box.of(:partition(side)))
+    :drift_clock(id, _) => @change_drift(id, kind)
+  }
+}
+
+fn Auditor.end_episode(edit self, episode: faultsim.Episode, kind: faultsim.EventKind<Text>) {
+  place =
+    @spells.find_where(spell => spell.episode == episode and spell.began + episode.length == @now)
+  spell = @spells.remove(place else panic("an episode ended that hadn't begun"))
+  others = @troubles_in_force()
+  match episode.trouble {
+    :crash(id)
+        if spell.is_in_force and not others.has(:crash(id)) and not @machines[id].is_held_down => {
+      expect kind == :started(id)
+      @start(id)
+    }
+    :partition(_)
+      if spell.is_in_force
+        and @cuts.is_empty()
+        and not others.any(other => other is :partition(_)) => expect kind == :fault(Box.of(:heal))
+    :drift_clock(id, _) if spell.position > @latest_drift(id).0 => @change_drift(id, kind)
+    else => expect kind == :fault(Box.of(:end(episode)))
+  }
+}
+
+// A plain fault ends some of the episodes early.
+fn Auditor.overrule(edit self, is_ended: fn(faultsim.Trouble) -> Bool) {
+  for edit spell in @spells {
+    if is_ended(spell.episode.trouble) { spell.is_in_force = false }
+  }
+}
+
+fn Auditor.troubles_in_force(self) -> List<faultsim.Trouble> {
+  @spells.filter(spell => spell.is_in_force).map(spell => spell.episode.trouble)
+}
+
+fn Auditor.is_cut(self, from: NodeId, to: NodeId) -> Bool {
+  @cuts.has(:cut(from, to))
+    or @cuts.any(cut => cut is :partition(side) and side.has(from) != side.has(to))
+    or @troubles_in_force()
+      .any(trouble => trouble is :partition(side) and side.has(from) != side.has(to))
+}
+
+// Of the drifts in force on a node, the one that began last, with the position of its event.
+fn Auditor.latest_drift(self, id: NodeId) -> (Int, Int) {
+  var latest = @machines[id].plain_drift
+  for spell in @spells {
+    if spell.episode.trouble is :drift_clock(node, drift)
+        and node == id
+        and spell.position > latest.0 {
+      latest = (spell.position, drift)
+    }
+  }
+
+  latest
+}
+
+fn Auditor.change_drift(edit self, id: NodeId, kind: faultsim.EventKind<Text>) {
+  (_, drift) = @latest_drift(id)
+  expect kind == :fault(Box.of(:drift_clock(id, faultsim.Drift(drift))))
+  @machines[id].drift = drift
+  for entry in @machines[id].timers.entry_list().sorted_by(entry => entry.value.turn) {
+    turn = @next_turn()
+    @machines[id].timers[entry.key] = Timer { ..entry.value, turn }
+  }
+}
+
+fn Auditor.crash(edit self, id: NodeId, kind: faultsim.EventKind<Text>) {
+  expect kind == :crashed(id, @machines[id].queue)
+  @machines[id] = Machine {
+    ..@machines[id],
+    start_turn: none,
+    memory: none,
+    queue: [],
+    timers: Map(),
   }
 }
 
@@ -279,6 +363,7 @@ fn Auditor.start(edit self, id: NodeId) {
   expect @machines[id].memory is none
   @machines[id].memory = 0
   @machines[id].start_turn = none
+  @machines[id].is_held_down = false
   @react(id, @trace.setup.nodes[id].script)
 }
 
@@ -341,7 +426,7 @@ fn Auditor.launch(edit self, envelope: faultsim.Envelope<Order>) {
     turn: @next_turn(),
     route: (from, to),
     link,
-    was_cut: @is_cut[from][to],
+    was_cut: @is_cut(from, to),
     earliest: @now,
     latest: @now,
   }
@@ -390,7 +475,7 @@ fn Auditor.land(edit self, message: MessageId, is_lost: Bool = false) -> Flight 
 fn Auditor.cross(edit self, message: MessageId) {
   flight = @land(message)
   (from, to) = flight.route
-  expect not flight.was_cut and not @is_cut[from][to]
+  expect not flight.was_cut and not @is_cut(from, to)
 }
 
 // A message reaches a node that's running.
@@ -418,7 +503,7 @@ fn Auditor.drop(edit self, message: MessageId, reason: DropReason) {
   (from, to) = (@trace.messages[message].from, @trace.messages[message].to)
   match reason {
     :lost => _ = @land(message, is_lost: true)
-    :partitioned => expect @land(message).was_cut or @is_cut[from][to]
+    :partitioned => expect @land(message).was_cut or @is_cut(from, to)
     :node_down => {
       @cross(message)
       expect @machines[to].memory is none

@@ -1,6 +1,6 @@
 // Tries every feature together, on small systems whose times are so short that events often tie.
 
-import faultsim { Delay, Drift, Fault, Link, QueuePolicy, Setup }
+import faultsim { Delay, Drift, Fault, Link, PlannedFault, QueuePolicy, Setup }
 import random { Rng }
 import ./auditor
 import ./puppets { Disk, Order, handle, play, recover }
@@ -61,6 +61,18 @@ fn any_fault(edit rng: Rng, size: Int) -> Fault {
   }
 }
 
+// There are few lengths and drifts, so that episodes are often alike.
+fn any_episode(edit rng: Rng, size: Int) -> faultsim.Episode {
+  id = rng.below(size)
+  trouble: faultsim.Trouble = match rng.below(3) {
+    0 => :crash(id)
+    1 => :partition([id, rng.below(size)])
+    else => :drift_clock(id, Drift(any_of(edit rng, [-900_000, 0, 3_000_000])))
+  }
+
+  faultsim.Episode { trouble, length: any_of(edit rng, [0us, 1us, 5us, 12us]) }
+}
+
 fn any_system(edit rng: Rng) -> Setup<Disk> {
   size = rng.between(1, 4)
   var system = Setup<Disk> {
@@ -74,6 +86,15 @@ fn any_system(edit rng: Rng) -> Setup<Disk> {
 
   system.queues[rng.below(size)] = any_queue(edit rng)
   for _ in 0..rng.below(20) { system.plan(rng.below(30) * 1us, any_fault(edit rng, size)) }
+
+  // Half of the systems also have episodes, anywhere in the plan.
+  for _ in 0..rng.below(12) * rng.below(2) {
+    (at, episode) = (rng.below(30) * 1us, any_episode(edit rng, size))
+    place = rng.below(system.faults.size + 1)
+    system.faults.insert(place, PlannedFault { at: at + episode.length, fault: :end(episode) })
+    system.faults.insert(place, PlannedFault { at, fault: :begin(episode) })
+  }
+
   system
 }
 
