@@ -1,7 +1,7 @@
 # Notes
 
 ## Open questions
-- **Is a handler's panic a failure to replay?** The spec says "replays any failure". A panic ends the program with no trace, and has to be found again from its seed. Catching it would mean running the user's functions in a task of their own, where `check` and the random numbers couldn't change anything that they capture.
+There are none.
 
 ## Rules that must always hold
 1. The same setup and random numbers give me the same events and the same failure, and a trace replays exactly or says where it didn't.
@@ -12,6 +12,8 @@
 6. No message leaves or arrives on a link that's cut. One survives a partition that begins and heals during its flight.
 7. A handler sees only its own id, state and clock, and its timer or its message and that message's sender. A timer never fires before its time has passed on that clock, not counting jumps.
 8. An episode's end undoes only what that episode began, so joining another plan of episodes to mine never shortens an outage or a cut.
+9. Every run's trace replays exactly, saved or not, including one that ends in a panic and one that an earlier version saved.
+10. If I choose to catch panics, one in `handle` or `recover` fails just that run, and a run without one gives the same trace. If I don't, my program needs no grant and no state that can be copied.
 
 ## Other rules
 - Every node starts at time 0, in the order of its id, after any faults planned for time 0. One that's crashed at time 0 stays down until it's restarted, and one that's restarted at time 0 starts at that place in the plan.
@@ -22,6 +24,8 @@
 - An event at exactly the time limit doesn't happen. A run that's idle or reaches its time limit has passed, even if it has had exactly its limit of events.
 - A setup whose faults or queues name a node that it doesn't have is refused before anything runs.
 - A handler that sends to a node that doesn't exist fails the run, with a trace that names the first such recipient. None of that reaction's messages or timers take effect. If an invariant is broken by the same event, that's the outcome.
+- The event whose handler panicked is recorded as usual, so a panic in `recover` is a start, though the node stays down. The message or timer that it was given is used up.
+- Only a panic counts as one. If a handler is stopped for another reason, such as a limit on memory, the call that catches panics fails with that `tasks.StopReport`.
 - A message that leaves on a cut link is dropped at that time. Any other is dropped when it would have arrived, and the reason is the first that applies: it was lost, its link is cut, its node is down, or the queue is full.
 - A message in flight outlives a crash of either node.
 - A node's messages to itself use the network like any other, but no partition stops them. A `:cut` from the node to itself does.
