@@ -94,7 +94,24 @@ failed: the client was charged twice
 - **`check`** sees every node, the virtual time and the latest event, and returns what's wrong or none. A node's `volatile` is none while it's down or hasn't yet started. `check` may print, or keep a history as demo/election does. Start each run and replay with a fresh one.
 - **The random numbers** are any function that returns 64 random bits.
 
-Clients and other outside actors are nodes too. A panic in one of your functions leaves no trace, so report a broken rule through `check`.
+Clients and other outside actors are nodes too.
+
+## Catching panics
+With `run` and `replay`, a panic in one of your functions ends the program. With `run_catching` and `replay_catching`, which take the same arguments, a panic in `handle` or `recover` fails just that run:
+```stet
+report = faultsim.run_catching(setup, () => rng.next(), handle, recover, check)
+if report.trace.outcome is :panicked(node) {
+  again = faultsim.replay_catching(report.trace, handle, recover, check)
+  Console.print("Node {node} panicked with seed {seed}:\n{again.trace.timeline()}")
+}
+```
+The event that called the handler is the trace's last. The node keeps the state that it had, so after a panic in `recover` it's still down. `check` is called after that event, and a violation there is the outcome instead. A run without a panic gives the same trace either way. The panic's message and line aren't in the trace, but are written to standard error. A panic in `check` or in the random numbers still ends the program.
+
+These two need a volatile state that can be copied, and a grant below faultsim's entry in your package.stet:
+```
+  may use tasks
+```
+Each call of a handler gets a task of its own, and its node's whole state is copied in and out. With a small state, a run takes about three times as long, and each megabyte of state adds about 70 microseconds to a call. If that task is stopped by something else, such as a limit on memory, they fail with its `tasks.StopReport`. In a test, call `sim.allow_panics` first. A program that only calls `run` and `replay` needs none of this.
 
 ## What goes wrong
 | In the Setup | It sets |

@@ -5,6 +5,7 @@
 
 pub module
 
+import tasks
 import ./core/chaos
 import ./core/draw
 import ./core/fault
@@ -77,7 +78,13 @@ pub fn run<D: Owned + Copy, V: Owned, M: Owned + Copy, T: Owned + Copy + Key>(
   recover: handlers.Recover<D, V, M, T>,
   check: simulation.Check<D, V, M, T>,
 ) -> Report<D, V, M, T> fails UnknownNode {
-  simulation.run(setup, random, handle, recover, check)
+  simulation.run(
+    setup,
+    random,
+    (edit machine, now, input) => node.react(edit machine, now, input, handle),
+    (edit machine, now) => node.start(edit machine, now, recover),
+    check,
+  )
 }
 
 // Runs a trace again, with its own setup and random numbers. `check` is called after every event as
@@ -90,5 +97,48 @@ pub fn replay<D: Owned + Copy, V: Owned, M: Owned + Copy + Equal + Shown, T: Own
   recover: handlers.Recover<D, V, M, T>,
   check: simulation.Check<D, V, M, T>,
 ) -> Report<D, V, M, T> fails Diverged | UnknownNode {
-  replays.replay(trace, handle, recover, check)
+  replays.replay(
+    trace,
+    (edit machine, now, input) => node.react(edit machine, now, input, handle),
+    (edit machine, now) => node.start(edit machine, now, recover),
+    check,
+  )
+}
+
+// Does as `run` does, except that a panic in `handle` or `recover` only fails this run, with the
+// outcome `:panicked`. The node keeps the state that it had, and `check` is called as usual.
+//
+// Each call of a handler gets a task of its own and a copy of its node's state, so this is slower,
+// and needs the grant `may use tasks`. It fails with a StopReport if that task is stopped for any
+// other reason.
+pub fn run_catching<D: Owned + Copy, V: Owned + Copy, M: Owned + Copy, T: Owned + Copy + Key>(
+  setup: Setup<D>,
+  random: Supply,
+  handle: handlers.Handle<D, V, M, T>,
+  recover: handlers.Recover<D, V, M, T>,
+  check: simulation.Check<D, V, M, T>,
+) -> Report<D, V, M, T> fails UnknownNode | tasks.StopReport uses tasks {
+  simulation.run(
+    setup,
+    random,
+    (edit machine, now, input) => node.react_catching(edit machine, now, input, handle),
+    (edit machine, now) => node.start_catching(edit machine, now, recover),
+    check,
+  )
+}
+
+// Does as `replay` does, and catches panics as `run_catching` does. It takes a trace from either
+// kind of run.
+pub fn replay_catching<D: Owned + Copy, V: Owned + Copy, M: Owned + Copy + Equal + Shown, T: Owned + Copy + Key>(
+  trace: Trace<D, M, T>,
+  handle: handlers.Handle<D, V, M, T>,
+  recover: handlers.Recover<D, V, M, T>,
+  check: simulation.Check<D, V, M, T>,
+) -> Report<D, V, M, T> fails Diverged | UnknownNode | tasks.StopReport uses tasks {
+  replays.replay(
+    trace,
+    (edit machine, now, input) => node.react_catching(edit machine, now, input, handle),
+    (edit machine, now) => node.start_catching(edit machine, now, recover),
+    check,
+  )
 }

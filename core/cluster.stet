@@ -4,10 +4,10 @@ import ./agenda { Agenda }
 import ./draw { Supply }
 import ./drifts { Drifts }
 import ./fault { Episode, Fault }
-import ./handler { Handle, NodeId, Recover }
+import ./handler { NodeId }
 import ./local_clock { Drift }
 import ./network { Network, Route }
-import ./node { Alarm, Effects, Node, Ticket }
+import ./node { Alarm, Effects, Node, React, Start, Ticket }
 import ./ongoing { Ongoing }
 import ./outages { Cause, Outages }
 import ./partitions { Partitions }
@@ -35,10 +35,11 @@ internal type Cluster<D: Owned + Copy, V: Owned, M: Owned + Copy, T: Owned + Cop
   swept_size: Size = 0,
 }
 
-// What a job did. If it ran one of the user's handlers, `reaction` has what the node asked for.
+// What a job did. If it ran one of the user's handlers, `reaction` has what the node asked for, or
+// has none for that if the handler panicked.
 internal data Done<M: Owned, T: Owned> {
   kind: EventKind<T>,
-  reaction: (NodeId, Effects<M, T>)? = none,
+  reaction: (NodeId, Effects<M, T>?)? = none,
 }
 
 // Whether a list has only been added to, at its end.
@@ -91,16 +92,17 @@ fn is_wanted<D: Owned + Copy, V: Owned, T: Owned + Copy + Key>(
   }
 }
 
-internal fn Cluster.perform(
+internal fn Cluster.perform<D, V, M, T, E>(
   edit self,
   job: Job<T>,
   random: Supply,
-  handle: Handle<D, V, M, T>,
-  recover: Recover<D, V, M, T>,
+  react: React<D, V, M, T, E>,
+  start: Start<D, V, M, T, E>,
 ) -> Done<M, T> {
   // A crash erases the volatile state of the node that it names, and keeps the durable one.
   claim if job is :inject(fault) and fault is :crash(id) {
-    result.kind is :crashed(crashed, _)
+    succeeds
+      and result.kind is :crashed(crashed, _)
       and crashed == id
       and result.reaction is none
       and @nodes[id].volatile is none
@@ -109,50 +111,56 @@ internal fn Cluster.perform(
 
   // Apart from that, a node's state only changes when its own handler runs.
   claim @nodes.size == old @nodes.size
-  claim every id, node in @nodes {
-    node.has_state_of((old @nodes)[id])
-      or (result.reaction is some((actor, _)) and actor == id)
-      or (result.kind is :crashed(crashed, _) and crashed == id)
+  claim if succeeds {
+    every id, node in @nodes {
+      node.has_state_of((old @nodes)[id])
+        or (result.reaction is some((actor, some(_))) and actor == id)
+        or (result.kind is :crashed(crashed, _) and crashed == id)
+    }
   }
 
   // No message gets into a queue across a cut, or while its node is down.
-  claim if result.kind is (:queued(message) | :displaced(message, _)) {
+  claim if succeeds and result.kind is (:queued(message) | :displaced(message, _)) {
     Envelope { from, to, .. } = @messages[message]
     not @partitions.blocks(Route { from, to }) and @nodes[to].volatile is not none
   }
 
   now = @agenda.now
   match job {
-    :boot(id) => @start(id, recover)
-    :inject(fault) => @inject(fault, recover)
+    :boot(id) => @start(id, start)
+    :inject(fault) => @inject(fault, start)
     :arrive(message) => Done { kind: @arrive(message, random) }
     :drop(message, reason) => Done { kind: :dropped(message, reason) }
     :serve(id, _) => {
       message = @nodes[id].next_message(random)
       if @nodes[id].queue_size() > 0 { @schedule_service(id, random) }
       Envelope { from, body, .. } = @messages[message]
-      effects = @nodes[id].react(now, :message(from, body), handle)
+      effects = react(edit @nodes[id], now, :message(from, body))
       Done { kind: :handled(message), reaction: (id, effects) }
     }
     :fire(id, timer, _) => {
       @nodes[id].clear_timer(timer)
-      effects = @nodes[id].react(now, :timer(timer), handle)
+      effects = react(edit @nodes[id], now, :timer(timer))
       Done { kind: :fired(id, timer), reaction: (id, effects) }
     }
   }
 }
 
-fn Cluster.start(edit self, id: NodeId, recover: Recover<D, V, M, T>) -> Done<M, T> {
+fn Cluster.start<D, V, M, T, E>(edit self, id: NodeId, start: Start<D, V, M, T, E>) -> Done<M, T> {
   if @nodes[id].is_up() { return Done { kind: :already_up(id) } }
-  Done { kind: :started(id), reaction: (id, @nodes[id].start(@agenda.now, recover)) }
+  Done { kind: :started(id), reaction: (id, start(edit @nodes[id], @agenda.now)) }
 }
 
-fn Cluster.inject(edit self, fault: Fault, recover: Recover<D, V, M, T>) -> Done<M, T> {
+fn Cluster.inject<D, V, M, T, E>(
+  edit self,
+  fault: Fault,
+  start: Start<D, V, M, T, E>,
+) -> Done<M, T> {
   match fault {
     :crash(id) => return @crash(id, :plain_crash)
     :restart(id) => {
       @outages.end_all(id)
-      return @start(id, recover)
+      return @start(id, start)
     }
     :partition(side) => @partitions.split(side)
     :cut(from, to) => @partitions.cut(Route { from, to })
@@ -165,7 +173,7 @@ fn Cluster.inject(edit self, fault: Fault, recover: Recover<D, V, M, T>) -> Done
       return @drift_clock(id, drift)
     }
     :begin(episode) => return @begin(episode)
-    :end(episode) => if @end(episode, recover) is some(done) { return done }
+    :end(episode) => if @end(episode, start) is some(done) { return done }
   }
 
   Done { kind: :fault(Box.of(fault)) }
@@ -189,10 +197,14 @@ fn Cluster.begin(edit self, episode: Episode) -> Done<M, T> {
 
 // So is its end, if it acts like a restart, a heal or a change of drift. Otherwise this returns
 // none.
-fn Cluster.end(edit self, episode: Episode, recover: Recover<D, V, M, T>) -> Done<M, T>? {
+fn Cluster.end<D, V, M, T, E>(
+  edit self,
+  episode: Episode,
+  start: Start<D, V, M, T, E>,
+) -> Done<M, T>? {
   number = try @ongoing.end(episode)
   match episode.trouble {
-    :crash(id) => if @outages.end(id, number) { return @start(id, recover) }
+    :crash(id) => if @outages.end(id, number) { return @start(id, start) }
     :partition(side) => if @partitions.end(number, side) {
       return Done { kind: :fault(Box.of(:heal)) }
     }

@@ -1,5 +1,6 @@
 // One simulated machine. Only this module calls the user's handlers or changes a node's state.
 
+import tasks
 import ./handler { Context, Handle, Input, NodeId, Outgoing, Reaction, Recover, State, TimerChange }
 import ./draw { Supply }
 import ./inbox { Inbox, QueuePolicy }
@@ -34,6 +35,13 @@ internal data Effects<M: Owned, T: Owned> {
   timers: List<TimerChange<T>>,
 }
 
+// The ways in which a run has a node call `handle` and `recover`. They return none if it panicked.
+internal type React<D: Owned + Copy, V: Owned, M: Owned, T: Owned + Copy + Key, E> =
+  fn(edit Node<D, V, T>, Span, Input<M, T>) -> Effects<M, T>? fails E
+
+internal type Start<D: Owned + Copy, V: Owned, M: Owned, T: Owned + Copy + Key, E> =
+  fn(edit Node<D, V, T>, Span) -> Effects<M, T>? fails E
+
 internal fn Node.new(id: NodeId, take durable: D, queue: QueuePolicy) -> Node<D, V, T> {
   Node { id, durable, inbox: Inbox.new(queue) }
 }
@@ -51,17 +59,21 @@ internal spec fn Node.has_state_of(self, other: Node<D, V, T>) -> Bool {
   identical(@durable, other.durable) and identical(@volatile, other.volatile)
 }
 
-internal fn Node.start<D, V, T, M: Owned>(
-  edit self,
+// This and the others that call a handler aren't methods, since users can see a Node's pub methods.
+pub fn start<D: Owned + Copy, V: Owned, M: Owned, T: Owned + Copy + Key>(
+  edit node: Node<D, V, T>,
   now: Span,
   recover: Recover<D, V, M, T>,
 ) -> Effects<M, T> {
   // All that reaches the new life is the durable state, the node's id and its own clock.
-  claim @has_obeyed(recover(Context { id: @id, clock: @clock(now) }, old @durable), result)
+  claim node.has_obeyed(
+    recover(Context { id: node.id, clock: node.clock(now) }, old node.durable),
+    result,
+  )
 
-  Reaction { state, messages, timers } = recover(@context(now), @durable)
-  @durable = state.durable
-  @volatile = state.volatile
+  Reaction { state, messages, timers } = recover(node.context(now), node.durable)
+  node.durable = state.durable
+  node.volatile = state.volatile
   Effects { messages, timers }
 }
 
@@ -78,29 +90,67 @@ internal fn Node.crash(edit self) -> List<MessageId> {
   @inbox.drain()
 }
 
-internal fn Node.react<D, V, T, M: Owned>(
-  edit self,
+pub fn react<D: Owned + Copy, V: Owned, M: Owned, T: Owned + Copy + Key>(
+  edit node: Node<D, V, T>,
   now: Span,
   input: Input<M, T>,
   handle: Handle<D, V, M, T>,
 ) -> Effects<M, T> {
   // The handler is given this node's id, clock and state, and nothing else.
-  claim (old @volatile) is some(memory)
-    and @has_obeyed(
+  claim (old node.volatile) is some(memory)
+    and node.has_obeyed(
       handle(
-        Context { id: @id, clock: @clock(now) },
-        State { durable: old @durable, volatile: memory },
+        Context { id: node.id, clock: node.clock(now) },
+        State { durable: old node.durable, volatile: memory },
         input,
       ),
       result,
     )
 
-  context = @context(now)
-  volatile = @volatile.take() else panic("a node that's down was given an input")
+  context = node.context(now)
+  volatile = node.volatile.take() else panic("a node that's down was given an input")
 
   // The state is moved and not copied, as long as it's assigned back here and not in a helper.
   Reaction { state, messages, timers } =
-    handle(context, State { durable: @durable, volatile }, input)
+    handle(context, State { durable: node.durable, volatile }, input)
+  node.durable = state.durable
+  node.volatile = state.volatile
+  Effects { messages, timers }
+}
+
+// These two do as `start` and `react` do, but give the handler a copy of the state. If it panics,
+// they return none and leave the node as it was.
+pub fn start_catching<D: Owned + Copy, V: Owned + Copy, M: Owned + Copy, T: Owned + Copy + Key>(
+  edit node: Node<D, V, T>,
+  now: Span,
+  recover: Recover<D, V, M, T>,
+) -> Effects<M, T>? {
+  context = node.context(now)
+  node.obey(try unless_it_panics(() => recover(context, node.durable)))
+}
+
+pub fn react_catching<D: Owned + Copy, V: Owned + Copy, M: Owned + Copy, T: Owned + Copy + Key>(
+  edit node: Node<D, V, T>,
+  now: Span,
+  input: Input<M, T>,
+  handle: Handle<D, V, M, T>,
+) -> Effects<M, T>? {
+  context = node.context(now)
+  volatile = node.volatile else panic("a node that's down was given an input")
+  node.obey(
+    try unless_it_panics(() => handle(context, State { durable: node.durable, volatile }, input))
+  )
+}
+
+// A stop for another reason, such as a limit on memory, wouldn't replay. So it's the caller's
+// failure and not the node's.
+fn unless_it_panics<R: Copy + Owned>(call: pure fn() -> R uses nothing) -> R?
+    fails tasks.StopReport {
+  tasks.isolated(() => call()) catch tasks.StopReport { reason: :panic, .. } { none }
+}
+
+fn Node.obey<D, V, T, M: Owned>(edit self, take reaction: Reaction<D, V, M, T>) -> Effects<M, T> {
+  Reaction { state, messages, timers } = take reaction
   @durable = state.durable
   @volatile = state.volatile
   Effects { messages, timers }

@@ -1,7 +1,7 @@
 // Runs a trace again, and holds each event to what was recorded.
 
 import ./cluster { Cluster }
-import ./handler { Handle, Recover }
+import ./node { React, Start }
 import ./setup { UnknownNode }
 import ./simulation { Check, Report, Simulation }
 import ./trace { Envelope, Trace }
@@ -38,10 +38,10 @@ spec fn matches<M: Owned + Equal + Shown>(a: Envelope<M>, b: Envelope<M>) -> Boo
       and identical(Envelope { ..a, body: b.body }, b))
 }
 
-pub fn replay<D: Owned + Copy, V: Owned, M: Owned + Copy + Equal + Shown, T: Owned + Copy + Key>(
+pub fn replay<D: Owned + Copy, V: Owned, M: Owned + Copy + Equal + Shown, T: Owned + Copy + Key, E>(
   trace: Trace<D, M, T>,
-  handle: Handle<D, V, M, T>,
-  recover: Recover<D, V, M, T>,
+  react: React<D, V, M, T, E>,
+  start: Start<D, V, M, T, E>,
   check: Check<D, V, M, T>,
 ) -> Report<D, V, M, T> {
   claim if succeeds { is_same_run(result.trace, trace) }
@@ -70,7 +70,7 @@ pub fn replay<D: Owned + Copy, V: Owned, M: Owned + Copy + Equal + Shown, T: Own
     outcome = simulation.step(() => {
       drawn += 1
       trace.draws.get(drawn - 1) else 0
-    }, handle, recover, check)
+    }, react, start, check)
 
     if drawn > trace.draws.size { fail Diverged { event: position } }
 

@@ -2,9 +2,8 @@
 
 import ./cluster { Cluster, Done, extends }
 import ./draw { Supply }
-import ./handler { Handle, Recover }
-import ./node { Node }
-import ./setup { Setup }
+import ./node { Node, React, Start }
+import ./setup { Setup, UnknownNode }
 import ./time { Span }
 import ./trace { Envelope, Event, Outcome, Trace }
 
@@ -42,15 +41,15 @@ pub spec fn is_in_time_order<T: Owned>(events: [Event<T>]) -> Bool {
   every i in 1..events.size { events[i - 1].at <= events[i].at }
 }
 
-pub fn run<D: Owned + Copy, V: Owned, M: Owned + Copy, T: Owned + Copy + Key>(
+pub fn run<D: Owned + Copy, V: Owned, M: Owned + Copy, T: Owned + Copy + Key, E>(
   setup: Setup<D>,
   random: Supply,
-  handle: Handle<D, V, M, T>,
-  recover: Recover<D, V, M, T>,
+  react: React<D, V, M, T, E>,
+  start: Start<D, V, M, T, E>,
   check: Check<D, V, M, T>,
 ) -> Report<D, V, M, T> {
-  claim succeeds == setup.is_valid()
-  claim if fails { Cluster.perform never called }
+  claim (fails UnknownNode(_)) == not setup.is_valid()
+  claim if fails UnknownNode(_) { Cluster.perform never called }
   claim if succeeds { is_in_time_order(result.trace.events) }
   claim if succeeds {
     Simulation.find_violation.calls.size == result.trace.events.size
@@ -66,7 +65,7 @@ pub fn run<D: Owned + Copy, V: Owned, M: Owned + Copy, T: Owned + Copy + Key>(
 
   var simulation = Simulation<D, V, M, T>.new(setup)
   loop {
-    if simulation.step(random, handle, recover, check) is some(outcome) {
+    if simulation.step(random, react, start, check) is some(outcome) {
       return simulation.finish(outcome)
     }
   }
@@ -78,24 +77,24 @@ internal fn Simulation.new(setup: Setup<D>) -> Simulation<D, V, M, T> {
 }
 
 // Makes the next event happen, if there is one. Returns an outcome if the run has to stop.
-internal fn Simulation.step(
+internal fn Simulation.step<D, V, M, T, E>(
   edit self,
   random: Supply,
-  handle: Handle<D, V, M, T>,
-  recover: Recover<D, V, M, T>,
+  react: React<D, V, M, T, E>,
+  start: Start<D, V, M, T, E>,
   check: Check<D, V, M, T>,
 ) -> Outcome? {
   // A step adds at most one event, with its messages, and never rewrites what's been recorded.
   claim identical(@setup, old @setup)
   claim extends(@events, old @events) and @events.size <= old @events.size + 1
   claim extends(@cluster.messages, old @cluster.messages)
-  claim if @events.size == old @events.size {
+  claim if succeeds and @events.size == old @events.size {
     result is not none and @cluster.messages.size == old @cluster.messages.size
   }
 
   claim Simulation.find_violation.calls.size == @events.size - old @events.size
   claim every Simulation.find_violation(_, _) returned answer {
-    if answer is some(problem) { result == :violated(problem) }
+    if answer is some(problem) { succeeds and result == :violated(problem) }
   }
 
   job = @cluster.next_job() else return :idle
@@ -104,20 +103,23 @@ internal fn Simulation.step(
   if @events.size >= @setup.event_limit { return :event_limit }
 
   position = @events.size
-  Done { kind, reaction } =
-    @cluster.perform(job, () => recorded(random, edit @draws), handle, recover)
+  Done { kind, reaction } = @cluster.perform(job, () => recorded(random, edit @draws), react, start)
   @events.push(Event { at: now, kind })
 
-  var misaddressed: Outcome? = none
-  if take reaction is some((id, effects)) {
-    if effects.messages.first_where(sent => not @setup.has_node(sent.to)) is some(stray) {
-      misaddressed = :unknown_recipient(id, stray.to)
+  var failure: Outcome? = none
+  match take reaction {
+    none => {}
+    some((id, none)) => failure = :panicked(id)
+    some((id, some(effects))) => if effects.messages.first_where(
+      sent => not @setup.has_node(sent.to)
+    ) is some(stray) {
+      failure = :unknown_recipient(id, stray.to)
     } else {
       @cluster.carry_out(id, effects, position, () => recorded(random, edit @draws))
     }
   }
 
-  if @find_violation(check) is some(problem) { :violated(problem) } else { misaddressed }
+  if @find_violation(check) is some(problem) { :violated(problem) } else { failure }
 }
 
 fn Simulation.find_violation(self, check: Check<D, V, M, T>) -> Text? {

@@ -50,6 +50,8 @@ pub type Outcome =
   | violated(Text)
   // In the last event, a node sent a message to an id that no node has.
   | unknown_recipient(from: NodeId, to: NodeId)
+  // In the last event, this node's `handle` or `recover` panicked.
+  | panicked(NodeId)
   | event_limit
   | time_limit
   // Nothing was left to happen.
@@ -62,6 +64,7 @@ Outcome is Shown {
     match self {
       :violated(problem) => "failed: {problem}"
       :unknown_recipient(from, to) => "failed: node {from} sent to node {to}, which doesn't exist"
+      :panicked(id) => "failed: node {id} panicked"
       :event_limit => "unfinished: the run reached its setup's event_limit"
       :time_limit => "passed: the run reached its time limit"
       :idle => "passed: nothing was left to happen"
@@ -74,7 +77,7 @@ Outcome is Shown {
 pub fn Outcome.passed(self) -> Bool {
   match self {
     :idle | :time_limit => true
-    :violated(_) | :unknown_recipient(_, _) | :event_limit => false
+    :violated(_) | :unknown_recipient(_, _) | :panicked(_) | :event_limit => false
   }
 }
 

@@ -124,6 +124,7 @@ fn Auditor.follow_ending(self) {
     :time_limit => expect not left.is_empty() and left.all(due => due.latest >= time_limit)
     :event_limit => expect @position == event_limit and left.any(due => due.earliest < time_limit)
     :unknown_recipient(_, _) => expect @misaddressed is not none
+    :panicked(_) => panic("puppets don't panic")
     // Only the test that passed the check knows when it should have failed.
     :violated(_) => expect @position > 0
   }

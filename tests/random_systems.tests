@@ -1,7 +1,9 @@
 // Tries every feature together, on small systems whose times are so short that events often tie.
 
+import bytes
 import faultsim { Delay, Drift, Fault, Link, PlannedFault, QueuePolicy, Setup }
 import random { Rng }
+import sim
 import ./auditor
 import ./puppets { Disk, Order, handle, play, recover }
 
@@ -155,4 +157,61 @@ test "a random system that's stopped at any event replays exactly" (seed: Int) {
 fn fail_at(last: Int, edit checks: Int) -> Text? {
   checks += 1
   if checks > last { "stop" } else { none }
+}
+
+test "a random system gives the same trace whether or not panics are caught" (seed: Int) {
+  var rng = random.new(seed), again = random.new(seed)
+  system = any_limited_system(edit rng)
+  report = faultsim.run_catching(system, () => again.next(), handle, recover, _ => none)
+  auditor.audit(report)
+  expect report.trace == play(system, seed).trace
+  expect faultsim.replay_catching(report.trace, handle, recover, _ => none).trace == report.trace
+}
+
+// Panics once a reaction is ready, if it's the culprit's and its diary has grown long enough.
+fn sabotage(
+  context: faultsim.Context,
+  take reaction: puppets.Reaction,
+  culprit: Int,
+  limit: Int,
+) -> puppets.Reaction {
+  if context.id == culprit and reaction.state.durable.diary.size >= limit { panic("sabotage") }
+  reaction
+}
+
+test "a random system whose node panics stops at that event, and replays when saved" (seed: Int) {
+  sim.allow_panics(2)
+  var rng = random.new(seed), again = random.new(seed)
+  system = any_system(edit rng)
+  whole = play(system, seed)
+  culprit = rng.below(system.nodes.size)
+  limit = rng.between(0, whole.nodes[culprit].durable.diary.size)
+  if not whole.trace.events.any(event => event.kind == :started(culprit)) { return }
+
+  report = faultsim.run_catching(
+    system,
+    () => again.next(),
+    (context, state, input) => sabotage(context, handle(context, state, input), culprit, limit),
+    (context, disk) => sabotage(context, recover(context, disk), culprit, limit),
+    _ => none,
+  )
+
+  // The event changed no state and sent nothing.
+  count = report.trace.events.size
+  before = play(Setup { ..system, event_limit: count - 1 }, seed)
+  expect report.trace.outcome == :panicked(culprit)
+  expect report.trace.events == whole.trace.events[..count]
+  expect report.trace.messages == before.trace.messages
+  for id, node in report.nodes {
+    expect node.durable == before.nodes[id].durable and node.volatile == before.nodes[id].volatile
+  }
+
+  var saved = List<u8>()
+  bytes.encode_deep_to(report.trace, edit saved)
+  expect faultsim.replay_catching(
+    bytes.try_decode<faultsim.Trace<Disk, Order, Text>>(saved) else panic("it didn't read back"),
+    (context, state, input) => sabotage(context, handle(context, state, input), culprit, limit),
+    (context, disk) => sabotage(context, recover(context, disk), culprit, limit),
+    _ => none,
+  ).trace == report.trace
 }
