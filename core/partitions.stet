@@ -30,7 +30,11 @@ internal fn Partitions.new() -> Partitions {
 internal fn Partitions.blocks(self, route: Route) -> Bool {
   @cut_routes.has(route)
     or @groups.get(route.from) != @groups.get(route.to)
-    or (route.from != route.to and @sides.get(route.from) != @sides.get(route.to))
+    or (not @sides.is_empty() and @has_episode_across(route))
+}
+
+fn Partitions.has_episode_across(self, route: Route) -> Bool {
+  route.from != route.to and @sides.get(route.from) != @sides.get(route.to)
 }
 
 internal fn Partitions.split(edit self, side: [NodeId]) {
