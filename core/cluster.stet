@@ -42,6 +42,20 @@ internal data Done<M: Owned, T: Owned> {
   reaction: (NodeId, Effects<M, T>?)? = none,
 }
 
+// Whether the only node whose state has changed is one that the job crashed, or whose handler
+// returned.
+spec fn Done.accounts_for<M, T: Copy + Key, D: Owned + Copy, V: Owned>(
+  self,
+  before: [Node<D, V, T>],
+  after: [Node<D, V, T>],
+) -> Bool {
+  after.size == before.size and every id, node in after {
+    node.has_state_of(before[id])
+      or (@reaction is some((actor, some(_))) and actor == id)
+      or (@kind is :crashed(crashed, _) and crashed == id)
+  }
+}
+
 // Whether a list has only been added to, at its end.
 internal spec fn extends<Item: Exact>(later: [Item], earlier: [Item]) -> Bool {
   earlier.size <= later.size and every i, item in earlier { identical(later[i], item) }
@@ -111,13 +125,7 @@ internal fn Cluster.perform<D, V, M, T, E>(
 
   // Apart from that, a node's state only changes when its own handler runs.
   claim @nodes.size == old @nodes.size
-  claim if succeeds {
-    every id, node in @nodes {
-      node.has_state_of((old @nodes)[id])
-        or (result.reaction is some((actor, some(_))) and actor == id)
-        or (result.kind is :crashed(crashed, _) and crashed == id)
-    }
-  }
+  claim if succeeds { result.accounts_for(old @nodes, @nodes) }
 
   // No message gets into a queue across a cut, or while its node is down.
   claim if succeeds and result.kind is (:queued(message) | :displaced(message, _)) {
@@ -156,6 +164,9 @@ fn Cluster.inject<D, V, M, T, E>(
   fault: Fault,
   start: Start<D, V, M, T, E>,
 ) -> Done<M, T> {
+  claim if succeeds { result.accounts_for(old @nodes, @nodes) }
+  claim if succeeds { result.kind is not (:queued(_) | :displaced(_, _)) }
+
   match fault {
     :crash(id) => return @crash(id, :plain_crash)
     :restart(id) => {
@@ -222,6 +233,9 @@ fn Cluster.crash(edit self, id: NodeId, cause: Cause) -> Done<M, T> {
 }
 
 fn Cluster.drift_clock(edit self, id: NodeId, drift: Drift) -> Done<M, T> {
+  claim result.kind is :fault(_) and result.reaction is none
+  claim result.accounts_for(old @nodes, @nodes)
+
   for alarm in @nodes[id].drift_clock(@agenda.now, drift) { @schedule_alarm(id, alarm) }
   Done { kind: :fault(Box.of(:drift_clock(id, drift))) }
 }

@@ -59,21 +59,17 @@ internal spec fn Node.has_state_of(self, other: Node<D, V, T>) -> Bool {
   identical(@durable, other.durable) and identical(@volatile, other.volatile)
 }
 
-// This and the others that call a handler aren't methods, since users can see a Node's pub methods.
-pub fn start<D: Owned + Copy, V: Owned, M: Owned, T: Owned + Copy + Key>(
-  edit node: Node<D, V, T>,
+internal fn Node.start<D, V, T, M: Owned>(
+  edit self,
   now: Span,
   recover: Recover<D, V, M, T>,
 ) -> Effects<M, T> {
   // All that reaches the new life is the durable state, the node's id and its own clock.
-  claim node.has_obeyed(
-    recover(Context { id: node.id, clock: node.clock(now) }, old node.durable),
-    result,
-  )
+  claim @has_obeyed(recover(Context { id: @id, clock: @clock(now) }, old @durable), result)
 
-  Reaction { state, messages, timers } = recover(node.context(now), node.durable)
-  node.durable = state.durable
-  node.volatile = state.volatile
+  Reaction { state, messages, timers } = recover(@context(now), @durable)
+  @durable = state.durable
+  @volatile = state.volatile
   Effects { messages, timers }
 }
 
@@ -90,32 +86,51 @@ internal fn Node.crash(edit self) -> List<MessageId> {
   @inbox.drain()
 }
 
+internal fn Node.react<D, V, T, M: Owned>(
+  edit self,
+  now: Span,
+  input: Input<M, T>,
+  handle: Handle<D, V, M, T>,
+) -> Effects<M, T> {
+  // The handler is given this node's id, clock and state, and nothing else.
+  claim (old @volatile) is some(memory)
+    and @has_obeyed(
+      handle(
+        Context { id: @id, clock: @clock(now) },
+        State { durable: old @durable, volatile: memory },
+        input,
+      ),
+      result,
+    )
+
+  context = @context(now)
+  volatile = @volatile.take() else panic("a node that's down was given an input")
+
+  // The state is moved and not copied, as long as it's assigned back here and not in a helper.
+  Reaction { state, messages, timers } =
+    handle(context, State { durable: @durable, volatile }, input)
+  @durable = state.durable
+  @volatile = state.volatile
+  Effects { messages, timers }
+}
+
+// These four are what faultsim.stet chooses between. They aren't methods, since users can see a
+// Node's pub methods.
+pub fn start<D: Owned + Copy, V: Owned, M: Owned, T: Owned + Copy + Key>(
+  edit node: Node<D, V, T>,
+  now: Span,
+  recover: Recover<D, V, M, T>,
+) -> Effects<M, T> {
+  node.start(now, recover)
+}
+
 pub fn react<D: Owned + Copy, V: Owned, M: Owned, T: Owned + Copy + Key>(
   edit node: Node<D, V, T>,
   now: Span,
   input: Input<M, T>,
   handle: Handle<D, V, M, T>,
 ) -> Effects<M, T> {
-  // The handler is given this node's id, clock and state, and nothing else.
-  claim (old node.volatile) is some(memory)
-    and node.has_obeyed(
-      handle(
-        Context { id: node.id, clock: node.clock(now) },
-        State { durable: old node.durable, volatile: memory },
-        input,
-      ),
-      result,
-    )
-
-  context = node.context(now)
-  volatile = node.volatile.take() else panic("a node that's down was given an input")
-
-  // The state is moved and not copied, as long as it's assigned back here and not in a helper.
-  Reaction { state, messages, timers } =
-    handle(context, State { durable: node.durable, volatile }, input)
-  node.durable = state.durable
-  node.volatile = state.volatile
-  Effects { messages, timers }
+  node.react(now, input, handle)
 }
 
 // These two do as `start` and `react` do, but give the handler a copy of the state. If it panics,
