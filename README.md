@@ -159,16 +159,17 @@ With small messages and a few nodes, a run does about ten million events a secon
 | Order | A run's events are in time order. The agenda always gives out the job that's due first, the earlier scheduled if two tie, and loses none that's still wanted | That the right jobs are put on the agenda, in the right order, and that the right ones are called off, are only tested |
 | Your `check` | `run` and `replay` call it once for each event, in order, with that event and its time. The first problem that it returns is the outcome, and no event follows. No other violation is reported. Its last call sees the nodes and messages as the report has them | It's proved for a check that writes down what it's shown and may give any answers (proved.stet) |
 | Replay | A replay that succeeds had the trace's setup, events, messages and outcome. Bodies are compared with `==`, except that two which each hold a NaN have to be written alike | This holds because each replay compares them as it goes. That a run's own trace is accepted, and that `Diverged` names the right event, are only tested |
-| Handlers | `handle` and `recover` are given their node's id, clock and state, and the node keeps the state that they return. An event changes no other node's state, except by crashing it | That the right node is given the right message or timer is only tested |
-| Crashes | A crash leaves its node's durable state and clock as they were, and leaves it no volatile state, timers or queued messages | That a timer from before the crash stays dead after a restart is only tested |
+| Handlers | `handle` and `recover` are given their node's id, clock and state, and the node keeps the state that they return. A call that panics and is caught leaves the node as it was. An event changes no other node's state, except by crashing it | That the right node is given the right message or timer is only tested. So is the rest of catching panics: that one is caught and is the outcome, that `check` sees its event, and that a run without one gives the same trace |
+| Crashes | A crash, whether plain or an episode's, leaves its node's durable state and clock as they were, and leaves it no volatile state, timers or queued messages | That a timer from before the crash stays dead after a restart is only tested |
 | Queues | A queue never holds more than its capacity, and drops and serves the message that its policy says | Service times, and which policy each node gets, are only tested |
 | Partitions | A partition or a cut blocks exactly the links that it names, and healing unblocks all of them. A message that leaves on a blocked link is scheduled to be dropped at that same time. One that arrives on a blocked link, or at a node that's down, is dropped and changes nothing | That a planned partition, cut or heal is applied is only tested |
+| Episodes | In the record of what keeps each node down, an episode's end removes only that episode, and asks for a start exactly if it was the last cause. A link is blocked exactly while a plain fault or a partition episode covers it, and an episode's end changes nothing that the others cover | That each fault is entered in those records, that an end is paired with its own beginning, and which drift a clock follows are only tested. So it's only tested that joining plans never shortens an outage or a cut |
 | Links | When a reaction takes effect, each of its messages is recorded, and is scheduled once to arrive or be dropped. Its flight is within its link's ranges, except that on an ordered link it waits exactly until the one ahead of it is due. A message holds up no other pair of nodes, and a lost one holds up nothing | That chances and ranges are drawn fairly, and that the trace then tells each message's fate, are only tested |
 | Clocks | If a clock doesn't jump or change its drift meanwhile, the wait that's worked out for a timer is never too short by that clock's readings, for times within 9,000 years. A change of drift doesn't make a clock jump | That a clock runs at the rate that its drift says, and that timers really fire on time, with or without changes of skew, are only tested |
 
 The proofs of generic code are checked with the types and functions that this package's own demos and proved.stet pass, and not with yours. They're about calls that return, so they don't rule out a panic. Some indexes and sums are checked at run time, as are the ranges of a `Delay`, a `Chance`, a `Drift` and an `Episodes`, and that a node which is down is never given an input.
 
 ## What's only tested
-The last column is tested, and so is the rest: that the same setup and numbers give the same run, the limits on time and events, random fault plans, timelines and saved traces. Tests also hold a run to its costs: timers that were called off mustn't fill the memory, and a long queue or many faults mustn't make it ten times slower. A script checks that the compiler refuses a handler which isn't pure.
+The last column is tested, and so is the rest: that the same setup and numbers give the same run, the limits on time and events, random fault plans, timelines and saved traces, including one from an earlier version. Tests also hold a run to its costs: timers that were called off mustn't fill the memory, and a long queue or many faults mustn't make it ten times slower. Scripts check that the compiler refuses a handler which isn't pure, and that only catching panics needs a grant or a state that can be copied.
 
 A plain model audits each event of random systems that mix every kind of fault, link, queue and timer. It checks that each event is allowed and comes within its range of times, that simultaneous ones come in the order that they were scheduled, and that every message is accounted for. However a run ends, it checks that nothing due was skipped. It accepts any time in a range, so other tests check that all of each range is used.

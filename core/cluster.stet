@@ -114,7 +114,8 @@ internal fn Cluster.perform<D, V, M, T, E>(
   start: Start<D, V, M, T, E>,
 ) -> Done<M, T> {
   // A crash erases the volatile state of the node that it names, and keeps the durable one.
-  claim if job is :inject(fault) and fault is :crash(id) {
+  claim if job is :inject(fault)
+      and fault is (:crash(id) | :begin(Episode { trouble: :crash(id), .. })) {
     succeeds
       and result.kind is :crashed(crashed, _)
       and crashed == id

@@ -140,6 +140,14 @@ pub fn start_catching<D: Owned + Copy, V: Owned + Copy, M: Owned + Copy, T: Owne
   now: Span,
   recover: Recover<D, V, M, T>,
 ) -> Effects<M, T>? {
+  claim if fails or result is none { identical(node, old node) }
+  claim if succeeds and result is some(effects) {
+    node.has_obeyed(
+      recover(Context { id: node.id, clock: node.clock(now) }, old node.durable),
+      effects,
+    )
+  }
+
   context = node.context(now)
   node.obey(try unless_it_panics(() => recover(context, node.durable)))
 }
@@ -150,6 +158,19 @@ pub fn react_catching<D: Owned + Copy, V: Owned + Copy, M: Owned + Copy, T: Owne
   input: Input<M, T>,
   handle: Handle<D, V, M, T>,
 ) -> Effects<M, T>? {
+  claim if fails or result is none { identical(node, old node) }
+  claim if succeeds and result is some(effects) {
+    (old node.volatile) is some(memory)
+      and node.has_obeyed(
+        handle(
+          Context { id: node.id, clock: node.clock(now) },
+          State { durable: old node.durable, volatile: memory },
+          input,
+        ),
+        effects,
+      )
+  }
+
   context = node.context(now)
   volatile = node.volatile else panic("a node that's down was given an input")
   node.obey(

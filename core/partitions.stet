@@ -20,6 +20,7 @@ internal type Partitions {
   sides: Map<NodeId, Set<EpisodeId>> = Map(),
 }
   claim every _, group in @groups { group.split < @split_count }
+  claim every _, episodes in @sides { not episodes.is_empty() }
 
 internal fn Partitions.new() -> Partitions {
   claim every route: Route { not result.blocks(route) }
@@ -27,7 +28,23 @@ internal fn Partitions.new() -> Partitions {
   Partitions {}
 }
 
+spec fn Partitions.has_on_side(self, episode: EpisodeId, node: NodeId) -> Bool {
+  @sides.get(node) is some(episodes) and episodes.has(episode)
+}
+
+// Whether an episode that's in force has just one end of the route on its side.
+spec fn Partitions.covers(self, episode: EpisodeId, route: Route) -> Bool {
+  @has_on_side(episode, route.from) != @has_on_side(episode, route.to)
+}
+
+spec fn Partitions.has_plain_fault_across(self, route: Route) -> Bool {
+  @cut_routes.has(route) or @groups.get(route.from) != @groups.get(route.to)
+}
+
 internal fn Partitions.blocks(self, route: Route) -> Bool {
+  claim result
+    == (@has_plain_fault_across(route) or any episode: EpisodeId { @covers(episode, route) })
+
   @cut_routes.has(route)
     or @groups.get(route.from) != @groups.get(route.to)
     or (not @sides.is_empty() and @has_episode_across(route))
@@ -72,12 +89,32 @@ internal fn Partitions.cut(edit self, cut: Route) {
 }
 
 internal fn Partitions.begin(edit self, episode: EpisodeId, side: [NodeId]) {
+  claim every route: Route {
+    @has_plain_fault_across(route) == (old self).has_plain_fault_across(route)
+  }
+
+  claim every other: EpisodeId, node: NodeId {
+    @has_on_side(other, node)
+      == ((old self).has_on_side(other, node) or (other == episode and side.has(node)))
+  }
+
   @episodes.add(episode)
   for id in side { @sides.get_or_insert(id, Set()).add(episode) }
 }
 
 // Returns whether the episode was the only partition or cut in force.
 internal fn Partitions.end(edit self, episode: EpisodeId, side: [NodeId]) -> Bool {
+  // It opens no link that a plain fault or another episode has cut.
+  claim every route: Route {
+    @has_plain_fault_across(route) == (old self).has_plain_fault_across(route)
+  }
+
+  claim every other: EpisodeId, node: NodeId {
+    @has_on_side(other, node)
+      == ((old self).has_on_side(other, node)
+        and not (other == episode and (old @episodes).has(episode) and side.has(node)))
+  }
+
   if not @episodes.swap_remove(episode) { return false }
   for id in side {
     edit episodes = @sides.get(id) else continue  // The side names this node twice.
