@@ -111,7 +111,7 @@ These two need a volatile state that can be copied, and a grant below faultsim's
 ```
   may use tasks
 ```
-Each call of a handler gets a task of its own, and its node's whole state is copied in and out. With a small state, a run takes about three times as long, and each megabyte of state adds about 70 microseconds to a call. If that task is stopped by something else, such as a limit on memory, they fail with its `tasks.StopReport`. In a test, call `sim.allow_panics` first. A program that only calls `run` and `replay` needs none of this.
+Each call of a handler gets a task of its own, and its node's whole state is copied in and out. That adds about half a microsecond to a call, which can make a run of small handlers take six times as long, and about 80 microseconds more for each megabyte of state. If that task is stopped by something else, such as a limit on memory, they fail with its `tasks.StopReport`. In a test, call `sim.allow_panics` first. A program that only calls `run` and `replay` needs none of this.
 
 ## What goes wrong
 | In the Setup | It sets |

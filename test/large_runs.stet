@@ -33,11 +33,10 @@ fn handle(
   next
 }
 
-fn run_and_replay(node_count: Int, event_count: Size) {
-  var rng = random.new(1)
+fn busy_system(node_count: Int, event_count: Size, edit rng: random.Rng) -> Setup<Journal> {
   ids: List<NodeId> = List.filled_by(node_count, id => id)
   trouble = Episodes { gap: Delay.between(0s, 100ms), length: Delay.between(1ms, 50ms), until: 1s }
-  setup = Setup<Journal> {
+  Setup<Journal> {
     nodes: List.filled(node_count, Journal()),
     time_limit: 1000h,
     event_limit: event_count,
@@ -46,7 +45,11 @@ fn run_and_replay(node_count: Int, event_count: Size) {
       + trouble.partitions(ids, () => rng.next())
       + trouble.clock_drifts(ids, 1000, () => rng.next()),
   }
+}
 
+fn run_and_replay(node_count: Int, event_count: Size) {
+  var rng = random.new(1)
+  setup = busy_system(node_count, event_count, edit rng)
   began = Clock.monotonic()
   trace = faultsim.run(
     setup,
@@ -69,7 +72,34 @@ fn run_and_replay(node_count: Int, event_count: Size) {
   )
 }
 
+// Catching panics copies one node's state for each call, and mustn't copy the other nodes'.
+fn run_and_replay_catching(node_count: Int, event_count: Size) {
+  var rng = random.new(1)
+  setup = busy_system(node_count, event_count, edit rng)
+  began = Clock.monotonic()
+  trace = faultsim.run_catching(
+    setup,
+    () => rng.next(),
+    (context, state, input) => handle(context, state, input, node_count),
+    recover,
+    _ => none,
+  ).trace
+  ran = Clock.monotonic()
+  if trace.events.size != event_count { panic("the run ended early: {trace.outcome}") }
+
+  _ = faultsim.replay_catching(
+    trace,
+    (context, state, input) => handle(context, state, input, node_count),
+    recover,
+    _ => none,
+  )
+  Console.print(
+    "The same, catching panics: ran in {ran - began}, replayed in {Clock.monotonic() - ran}"
+  )
+}
+
 fn main() {
   run_and_replay(3, 3_000_000)
   run_and_replay(100_000, 3_000_000)
+  run_and_replay_catching(100_000, 3_000_000)
 }
