@@ -80,7 +80,7 @@ pub fn run<D: Owned + Copy, V: Owned, M: Owned + Copy, T: Owned + Copy + Key>(
 ) -> Report<D, V, M, T> fails UnknownNode {
   simulation.run(
     setup,
-    random,
+    (_, _) => random(),
     (edit machine, now, input) => node.react(edit machine, now, input, handle),
     (edit machine, now) => node.start(edit machine, now, recover),
     check,
@@ -120,7 +120,7 @@ pub fn run_catching<D: Owned + Copy, V: Owned + Copy, M: Owned + Copy, T: Owned 
 ) -> Report<D, V, M, T> fails UnknownNode | tasks.StopReport uses tasks {
   simulation.run(
     setup,
-    random,
+    (_, _) => random(),
     (edit machine, now, input) => node.react_catching(edit machine, now, input, handle),
     (edit machine, now) => node.start_catching(edit machine, now, recover),
     check,

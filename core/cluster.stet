@@ -1,7 +1,7 @@
 // The nodes and all that connects them. It decides what each job on the agenda does.
 
 import ./agenda { Agenda }
-import ./draw { Supply }
+import ./choice { Chooser }
 import ./drifts { Drifts }
 import ./fault { Episode, Fault }
 import ./handler { NodeId }
@@ -109,7 +109,7 @@ fn is_wanted<D: Owned + Copy, V: Owned, T: Owned + Copy + Key>(
 internal fn Cluster.perform<D, V, M, T, E>(
   edit self,
   job: Job<T>,
-  random: Supply,
+  choose: Chooser,
   react: React<D, V, M, T, E>,
   start: Start<D, V, M, T, E>,
 ) -> Done<M, T> {
@@ -138,11 +138,11 @@ internal fn Cluster.perform<D, V, M, T, E>(
   match job {
     :boot(id) => @start(id, start)
     :inject(fault) => @inject(fault, start)
-    :arrive(message) => Done { kind: @arrive(message, random) }
+    :arrive(message) => Done { kind: @arrive(message, choose) }
     :drop(message, reason) => Done { kind: :dropped(message, reason) }
     :serve(id, _) => {
-      message = @nodes[id].next_message(random)
-      if @nodes[id].queue_size() > 0 { @schedule_service(id, random) }
+      message = @nodes[id].next_message(choose)
+      if @nodes[id].queue_size() > 0 { @schedule_service(id, choose) }
       Envelope { from, body, .. } = @messages[message]
       effects = react(edit @nodes[id], now, :message(from, body))
       Done { kind: :handled(message), reaction: (id, effects) }
@@ -241,7 +241,7 @@ fn Cluster.drift_clock(edit self, id: NodeId, drift: Drift) -> Done<M, T> {
   Done { kind: :fault(Box.of(:drift_clock(id, drift))) }
 }
 
-fn Cluster.arrive(edit self, message: MessageId, random: Supply) -> EventKind<T> {
+fn Cluster.arrive(edit self, message: MessageId, choose: Chooser) -> EventKind<T> {
   spec envelope = old @messages[message]
 
   // Nothing reaches a node across a cut, or while it's down.
@@ -253,14 +253,14 @@ fn Cluster.arrive(edit self, message: MessageId, random: Supply) -> EventKind<T>
   if @partitions.blocks(@messages[message].route()) { return :dropped(message, :partitioned) }
   if not @nodes[to].is_up() { return :dropped(message, :node_down) }
 
-  if @nodes[to].queue_size() == 0 { @schedule_service(to, random) }
+  if @nodes[to].queue_size() == 0 { @schedule_service(to, choose) }
   dropped = @nodes[to].admit(message) else return :queued(message)
   if dropped == message { :dropped(message, :queue_full) } else { :displaced(message, dropped) }
 }
 
 // A node has one of these jobs on the agenda whenever its queue isn't empty.
-fn Cluster.schedule_service(edit self, id: NodeId, random: Supply) {
-  @agenda.schedule(@nodes[id].service_time(random), :serve(id, @nodes[id].crash_count))
+fn Cluster.schedule_service(edit self, id: NodeId, choose: Chooser) {
+  @agenda.schedule(@nodes[id].service_time(choose), :serve(id, @nodes[id].crash_count))
 }
 
 // Does what a node asked for in the event at position `cause`.
@@ -269,7 +269,7 @@ internal fn Cluster.carry_out(
   id: NodeId,
   take effects: Effects<M, T>,
   cause: Size,
-  random: Supply,
+  choose: Chooser,
 ) {
   // Every message that the node sent is recorded, under its name.
   claim every outgoing in old effects.messages {
@@ -286,13 +286,13 @@ internal fn Cluster.carry_out(
   claim every other, node in @nodes { node.has_state_of((old @nodes)[other]) }
 
   for outgoing in take effects.messages {
-    @send(Envelope { from: id, to: outgoing.to, body: outgoing.body, sent_by: cause }, random)
+    @send(Envelope { from: id, to: outgoing.to, body: outgoing.body, sent_by: cause }, choose)
   }
 
   for change in effects.timers {
     match change {
       :set(timer, delay) => {
-        length = draw.duration(delay, random)
+        length = choice.duration(:timer(id), delay, choose)
         @schedule_alarm(id, @nodes[id].set_timer(@agenda.now, timer, length))
       }
       :cancel(timer) => @nodes[id].clear_timer(timer)
@@ -304,21 +304,22 @@ fn Cluster.schedule_alarm(edit self, id: NodeId, take alarm: Alarm<T>) {
   @agenda.schedule(alarm.wait, :fire(id, alarm.timer, alarm.ticket))
 }
 
-fn Cluster.send(edit self, take envelope: Envelope<M>, random: Supply) {
+fn Cluster.send(edit self, take envelope: Envelope<M>, choose: Chooser) {
   claim extends(@messages, old @messages + [old envelope])
 
   // No message is recorded without being launched.
   claim Cluster.launch.calls.size == @messages.size - old @messages.size
 
-  if draw.happens(@network.link(envelope.route()).duplication, random) {
-    @launch(envelope, random)
-    @launch(Envelope { ..envelope, is_duplicate: true }, random)
+  route = envelope.route()
+  if choice.happens(:duplication(route), @network.link(route).duplication, choose) {
+    @launch(envelope, choose)
+    @launch(Envelope { ..envelope, is_duplicate: true }, choose)
   } else {
-    @launch(envelope, random)
+    @launch(envelope, choose)
   }
 }
 
-fn Cluster.launch(edit self, take envelope: Envelope<M>, random: Supply) {
+fn Cluster.launch(edit self, take envelope: Envelope<M>, choose: Chooser) {
   spec is_cut = (old @partitions).blocks(Route { from: old envelope.from, to: old envelope.to })
 
   // Each message gets one job, which delivers it or says why not. If its link is cut, that's at
@@ -345,7 +346,7 @@ fn Cluster.launch(edit self, take envelope: Envelope<M>, random: Supply) {
   @messages.push(envelope)
   if @partitions.blocks(route) { return @agenda.schedule(0s, :drop(message, :partitioned)) }
 
-  flight = @network.launch(route, @agenda.now, random)
+  flight = @network.launch(route, @agenda.now, choose)
   job: Job<T> = if flight.is_lost { :drop(message, :lost) } else { :arrive(message) }
   @agenda.schedule(flight.length, job)
 }

@@ -1,6 +1,7 @@
 // Decides what becomes of a message on its way from one node to another.
 
-import ./draw { Chance, Delay, Supply }
+import ./choice { Chooser }
+import ./draw { Chance, Delay }
 import ./handler { NodeId }
 import ./time { Span }
 
@@ -51,13 +52,13 @@ internal fn Network.set_every_link(edit self, link: Link) {
   @special_links.clear()
 }
 
-internal fn Network.launch(edit self, route: Route, now: Span, random: Supply) -> Flight {
+internal fn Network.launch(edit self, route: Route, now: Span, choose: Chooser) -> Flight {
   spec is_ordered = (old self).link(route).keeps_order and not result.is_lost
   spec ahead = (old @last_arrivals).get(route) else now
 
   // A message waits just until the one ahead of it on its own route is due, and then takes its
   // place.
-  claim last Link.draw_flight(link, _) returned drawn
+  claim last Link.draw_flight(link, _, _) returned drawn
     and identical(link, (old self).link(route))
     and result.is_lost == drawn.is_lost
     and result.length == if is_ordered { max(drawn.length, ahead - now) } else { drawn.length }
@@ -71,7 +72,7 @@ internal fn Network.launch(edit self, route: Route, now: Span, random: Supply) -
   }
 
   link = @link(route)
-  var flight = link.draw_flight(random)
+  var flight = link.draw_flight(route, choose)
   if link.keeps_order and not flight.is_lost {
     edit last_arrival = @last_arrivals.get_or_insert(route, now)
     flight.length = max(flight.length, last_arrival - now)
@@ -82,15 +83,18 @@ internal fn Network.launch(edit self, route: Route, now: Span, random: Supply) -
 }
 
 // The flight of a message that has the link to itself.
-fn Link.draw_flight(self, random: Supply) -> Flight {
+fn Link.draw_flight(self, route: Route, choose: Chooser) -> Flight {
   spec least_stall = if @stall == 1.0 { @stall_time.shortest } else { 0s }
   spec most_stall = if @stall == 0.0 { 0s } else { @stall_time.longest }
 
   claim @latency.shortest + least_stall <= result.length <= @latency.longest + most_stall
   claim @loss != if result.is_lost { 0.0 } else { 1.0 }
 
-  is_lost = draw.happens(@loss, random)
-  var length = draw.duration(@latency, random)
-  if draw.happens(@stall, random) { length += draw.duration(@stall_time, random) }
+  is_lost = choice.happens(:loss(route), @loss, choose)
+  var length = choice.duration(:latency(route), @latency, choose)
+  if choice.happens(:stall(route), @stall, choose) {
+    length += choice.duration(:stall_time(route), @stall_time, choose)
+  }
+
   Flight { length, is_lost }
 }

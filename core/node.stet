@@ -2,7 +2,7 @@
 
 import tasks
 import ./handler { Context, Handle, Input, NodeId, Outgoing, Reaction, Recover, State, TimerChange }
-import ./draw { Supply }
+import ./choice { Choice, Chooser }
 import ./inbox { Inbox, QueuePolicy }
 import ./local_clock { Drift, LocalClock, Ticks }
 import ./time { Span }
@@ -210,10 +210,12 @@ fn Node.context(self, now: Span) -> Context { Context { id: @id, clock: @clock(n
 // Queues a message, and returns the one that was dropped if there wasn't room.
 internal fn Node.admit(edit self, message: MessageId) -> MessageId? { @inbox.admit(message) }
 
-internal fn Node.next_message(edit self, random: Supply) -> MessageId { @inbox.remove_next(random) }
+internal fn Node.next_message(edit self, choose: Chooser) -> MessageId {
+  @inbox.remove_next(() => choose(Choice { topic: :next_message(@id), range: :place }))
+}
 
-internal fn Node.service_time(self, random: Supply) -> Span {
-  draw.duration(@inbox.policy.service_time, random)
+internal fn Node.service_time(self, choose: Chooser) -> Span {
+  choice.duration(:service_time(@id), @inbox.policy.service_time, choose)
 }
 
 internal fn Node.set_timer(edit self, now: Span, timer: T, length: Span) -> Alarm<T> {

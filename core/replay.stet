@@ -67,7 +67,7 @@ pub fn replay<D: Owned + Copy, V: Owned, M: Owned + Copy + Equal + Shown, T: Own
     first_sent = simulation.cluster.messages.size
 
     // A step that draws more than was recorded gets zeros to finish with, and is refused below.
-    outcome = simulation.step(() => {
+    outcome = simulation.step((_, _) => {
       drawn += 1
       trace.draws.get(drawn - 1) else 0
     }, react, start, check)

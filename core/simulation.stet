@@ -1,7 +1,7 @@
 // Takes a run forward one event at a time, recording each and checking the invariants after it.
 
+import ./choice { TimedChooser }
 import ./cluster { Cluster, Done, extends }
-import ./draw { Supply }
 import ./node { Node, React, Start }
 import ./setup { Setup, UnknownNode }
 import ./time { Span }
@@ -43,7 +43,7 @@ pub spec fn is_in_time_order<T: Owned>(events: [Event<T>]) -> Bool {
 
 pub fn run<D: Owned + Copy, V: Owned, M: Owned + Copy, T: Owned + Copy + Key, E>(
   setup: Setup<D>,
-  random: Supply,
+  choose: TimedChooser,
   react: React<D, V, M, T, E>,
   start: Start<D, V, M, T, E>,
   check: Check<D, V, M, T>,
@@ -65,7 +65,7 @@ pub fn run<D: Owned + Copy, V: Owned, M: Owned + Copy, T: Owned + Copy + Key, E>
 
   var simulation = Simulation<D, V, M, T>.new(setup)
   loop {
-    if simulation.step(random, react, start, check) is some(outcome) {
+    if simulation.step(choose, react, start, check) is some(outcome) {
       return simulation.finish(outcome)
     }
   }
@@ -79,7 +79,7 @@ internal fn Simulation.new(setup: Setup<D>) -> Simulation<D, V, M, T> {
 // Makes the next event happen, if there is one. Returns an outcome if the run has to stop.
 internal fn Simulation.step<D, V, M, T, E>(
   edit self,
-  random: Supply,
+  choose: TimedChooser,
   react: React<D, V, M, T, E>,
   start: Start<D, V, M, T, E>,
   check: Check<D, V, M, T>,
@@ -103,7 +103,8 @@ internal fn Simulation.step<D, V, M, T, E>(
   if @events.size >= @setup.event_limit { return :event_limit }
 
   position = @events.size
-  Done { kind, reaction } = @cluster.perform(job, () => recorded(random, edit @draws), react, start)
+  Done { kind, reaction } =
+    @cluster.perform(job, choice => recorded(choose(now, choice), edit @draws), react, start)
   @events.push(Event { at: now, kind })
 
   var failure: Outcome? = none
@@ -115,7 +116,12 @@ internal fn Simulation.step<D, V, M, T, E>(
     ) is some(stray) {
       failure = :unknown_recipient(id, stray.to)
     } else {
-      @cluster.carry_out(id, effects, position, () => recorded(random, edit @draws))
+      @cluster.carry_out(
+        id,
+        effects,
+        position,
+        choice => recorded(choose(now, choice), edit @draws),
+      )
     }
   }
 
@@ -131,8 +137,7 @@ fn Simulation.find_violation(self, check: Check<D, V, M, T>) -> Text? {
   })
 }
 
-fn recorded(random: Supply, edit draws: List<u64>) -> u64 {
-  number = random()
+fn recorded(number: u64, edit draws: List<u64>) -> u64 {
   draws.push(number)
   number
 }
