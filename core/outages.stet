@@ -13,6 +13,10 @@ spec fn Outages.keeps_down(self, node: NodeId, cause: Cause) -> Bool {
   @causes.get(node) is some(causes) and causes.has(cause)
 }
 
+internal fn Outages.is_down(self, node: NodeId) -> Bool {
+  @causes.get(node) is some(causes) and not causes.is_empty()
+}
+
 internal fn Outages.begin(edit self, node: NodeId, cause: Cause) {
   claim every id: NodeId, other: Cause {
     @keeps_down(id, other) == ((old self).keeps_down(id, other) or (id == node and other == cause))

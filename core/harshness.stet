@@ -1,0 +1,150 @@
+// Tells whether taking faults out of a plan has made it harsher, as taking out a restart can.
+
+import ./fault { Fault }
+import ./handler { NodeId }
+import ./local_clock { Drift }
+import ./network { Link, Route }
+import ./outages { Outages }
+import ./plan { Entry, Group, Plan }
+
+// Whether a fault can end what another began. Taking out any other kind only makes a plan milder.
+// That includes an `:end`, which goes with its beginning.
+internal fn can_relieve(fault: Fault) -> Bool {
+  match fault {
+    :restart(_) | :heal | :drift_clock(_, _) | :set_link(_, _, _) | :set_every_link(_) => true
+    :crash(_) | :partition(_) | :cut(_, _) | :jump_clock(_, _) | :begin(_) | :end(_) => false
+  }
+}
+
+// Whether `plan` ever has a node down, a link cut, or a drift or a link setting in force, when
+// `original` doesn't. Both are taken at their original times, which allows for any move.
+internal fn is_harsher(plan: Plan, original: Plan, node_count: Size, usual_link: Link) -> Bool {
+  kept = Set.of(plan.entries.map(entry => entry.group))
+  if original.entries.all(entry => kept.has(entry.group) or not can_relieve(entry.fault)) {
+    return false
+  }
+
+  var now = InForce { node_count, usual_link }, before = InForce { node_count, usual_link }
+  for moment in original.entries.chunks_by(entry => entry.at) {
+    for entry in moment {
+      before.apply(entry)
+      if kept.has(entry.group) { now.apply(entry) }
+    }
+
+    if moment.any(entry => now.outlasts(before, entry.fault)) { return true }
+  }
+
+  false
+}
+
+// What a plan has in force at one time. A drift of 0 and the setup's usual link count as nothing.
+type InForce {
+  node_count: Size,
+  usual_link: Link,
+  outages: Outages = Outages.new(),
+  cuts: Set<Route> = Set(),
+  sides: Map<Group, Set<NodeId>> = Map(),
+  plain_drifts: Map<NodeId, Drift> = Map(),
+  drift_episodes: Map<(NodeId, Drift), Set<Group>> = Map(),
+  every_link: Link? = none,
+  links: Map<Route, Link> = Map(),
+}
+
+fn InForce.apply(edit self, entry: Entry) {
+  match entry.fault {
+    :crash(id) => @outages.begin(id, :plain_crash)
+    :restart(id) => @outages.end_all(id)
+    :partition(side) => @sides[entry.group] = Set.of(side)
+    :cut(from, to) => @cuts.add(Route { from, to })
+    :heal => {
+      @cuts = Set()
+      @sides = Map()
+    }
+    :set_link(from, to, link) => @links[Route { from, to }] = link
+    :set_every_link(link) => {
+      @every_link = link
+      @links = Map()
+    }
+    :jump_clock(_, _) => {}
+    :drift_clock(id, drift) => @plain_drifts[id] = drift
+    :begin(episode) => match episode.trouble {
+      :crash(id) => @outages.begin(id, :episode(entry.group))
+      :partition(side) => @sides[entry.group] = Set.of(side)
+      :drift_clock(id, drift) => @drift_episodes.get_or_insert((id, drift), Set()).add(entry.group)
+    }
+    :end(episode) => match episode.trouble {
+      :crash(id) => _ = @outages.end(id, entry.group)
+      :partition(_) => _ = @sides.swap_remove(entry.group)
+      :drift_clock(id, drift) => if edit @drift_episodes.get((id, drift)) is some(groups) {
+        _ = groups.swap_remove(entry.group)
+      }
+    }
+  }
+}
+
+// Whether this still has something that `fault` may just have ended in the original. It has no
+// fault that the original doesn't, so that's the only way for it to become harsher.
+fn InForce.outlasts(self, original: InForce, fault: Fault) -> Bool {
+  match fault {
+    :restart(id) => @has_extra_outage(original, id)
+    :heal => @has_extra_cut(original)
+    :drift_clock(id, _) => @has_extra_drift(original, id)
+    :set_link(from, to, _) => @has_extra_setting(original, Route { from, to })
+    :set_every_link(_) => @has_any_extra_setting(original)
+    :end(episode) => match episode.trouble {
+      :crash(id) => @has_extra_outage(original, id)
+      :partition(_) => @has_extra_cut(original)
+      :drift_clock(id, _) => @has_extra_drift(original, id)
+    }
+    :crash(_) | :partition(_) | :cut(_, _) | :jump_clock(_, _) | :begin(_) => false
+  }
+}
+
+fn InForce.has_extra_outage(self, original: InForce, id: NodeId) -> Bool {
+  @outages.is_down(id) and not original.outages.is_down(id)
+}
+
+fn InForce.has_extra_cut(self, original: InForce) -> Bool {
+  @cuts.any(route => not original.blocks(route))
+    or @sides.any((group, side) => not original.sides.has(group) and not original.isolates(side))
+}
+
+fn InForce.blocks(self, route: Route) -> Bool {
+  @cuts.has(route) or @sides.any((_, side) => side.has(route.from) != side.has(route.to))
+}
+
+// Whether every link between these nodes and the rest is cut, both ways. Only a cut can do that for
+// two nodes that are on the same sides, so the pairs that are tried are few.
+fn InForce.isolates(self, side: Set<NodeId>) -> Bool {
+  ids = List.filled_by(@node_count, id => id)
+  ids.group_by(id => @sides.map((_, other) => other.has(id))).all((_, together) => {
+    outside = together.filter(id => not side.has(id))
+    together.filter(id => side.has(id)).all(from => {
+      outside.all(to => @cuts.has(Route { from, to }) and @cuts.has(Route { from: to, to: from }))
+    })
+  })
+}
+
+// Only the plain drift can be extra, since nothing that's taken out makes an episode of drift last
+// longer.
+fn InForce.has_extra_drift(self, original: InForce, id: NodeId) -> Bool {
+  drift = @plain_drifts.get(id) else return false
+  drift != 0
+    and original.plain_drifts.get(id) != drift
+    and not (original.drift_episodes.get((id, drift)) is some(groups) and not groups.is_empty())
+}
+
+fn InForce.has_extra_setting(self, original: InForce, route: Route) -> Bool {
+  @is_extra(@links.get(route) else @every_link, original.links.get(route) else original.every_link)
+}
+
+fn InForce.has_any_extra_setting(self, original: InForce) -> Bool {
+  named = Set.of(@links.keys() + original.links.keys())
+  has_other_routes = named.size < @node_count * @node_count
+  named.any(route => @has_extra_setting(original, route))
+    or (has_other_routes and @is_extra(@every_link, original.every_link))
+}
+
+fn InForce.is_extra(self, setting: Link?, original: Link?) -> Bool {
+  setting is some(link) and link != @usual_link and setting != original
+}

@@ -1,0 +1,58 @@
+import random
+import ./fault { Episode, PlannedFault }
+import /tests/plan_model { any_plan, node_count, usual_link }
+
+// Whether the plan is harsher without the fault at this place.
+fn misses(faults: [(Duration, Fault)], place: Int) -> Bool {
+  original = Plan.new(faults.map(((at, fault)) => PlannedFault { at, fault }))
+  rest = original.without(original.entries.filter(entry => entry.place == place))
+  is_harsher(rest, original, node_count, usual_link)
+}
+
+test "a restart is needed unless its node was up, or is down again at once" {
+  expect misses([(1s, :crash(1)), (2s, :restart(1)), (3s, :crash(1)), (4s, :restart(1))], 1)
+  expect not misses([(1s, :crash(1)), (2s, :restart(1)), (2s, :crash(1)), (4s, :restart(1))], 1)
+  expect not misses([(1s, :crash(1)), (2s, :restart(1)), (3s, :restart(1))], 2)
+
+  outage = Episode { trouble: :crash(1), length: 1s }
+  expect misses([(1s, :crash(1)), (2s, :restart(1)), (2s, :begin(outage)), (3s, :end(outage))], 1)
+}
+
+test "a heal is needed unless the same links are cut again at once" {
+  healed: List<(Duration, Fault)> = [(1s, :partition([0])), (2s, :heal)]
+  cut_again = healed + [(2s, Fault.partition([1])), (2s, :cut(0, 2))]
+  expect not misses(healed + [(2s, Fault.partition([1, 2]))], 1)
+  expect misses(cut_again, 1)
+  expect not misses(cut_again + [(2s, Fault.cut(2, 0))], 1)
+}
+
+test "a drift or a link setting is needed if it replaces another" {
+  expect misses([(1s, :drift_clock(0, 5)), (2s, :drift_clock(0, 0))], 1)
+  expect not misses([(1s, :drift_clock(0, 0)), (2s, :drift_clock(0, 5))], 1)
+
+  lossy = Link { loss: 0.5 }
+  expect misses([(1s, :set_every_link(lossy)), (2s, :set_link(0, 1, usual_link))], 1)
+  expect not misses([(1s, :set_every_link(usual_link)), (2s, :set_link(0, 1, lossy))], 1)
+}
+
+test "a setting for every link is in force nowhere once each link has its own" {
+  original = Plan.new([
+    PlannedFault { at: 1s, fault: :set_every_link(Link { loss: 0.5 }) },
+    PlannedFault { at: 2s, fault: :set_every_link(usual_link) },
+    PlannedFault { at: 2s, fault: :set_link(0, 0, usual_link) },
+  ])
+
+  rest = original.without(original.entries[1..2])
+  expect not is_harsher(rest, original, 1, usual_link) and is_harsher(rest, original, 2, usual_link)
+}
+
+test "a plan is harsher just when a plain model says so" (seed: Int) {
+  var rng = random.new(seed)
+  for _ in 0..5 {
+    faults = any_plan(edit rng)
+    original = Plan.new(faults)
+    rest = original.without(original.beginnings().filter(_ => rng.chance(0.3)))
+    expect is_harsher(rest, original, node_count, usual_link)
+      == plan_model.is_harsher(rest.faults(), faults, 0s)
+  }
+}
