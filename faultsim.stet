@@ -16,6 +16,7 @@ import ./core/network
 import ./core/node
 import ./core/replay as replays
 import ./core/setup as setups
+import ./core/shrink as shrinking
 import ./core/simulation
 import ./core/time
 import ./core/trace as traces
@@ -67,6 +68,12 @@ pub type Envelope<M: Owned> = traces.Envelope<M>
 pub type MessageId = traces.MessageId
 pub type Diverged = replays.Diverged
 
+// Shrinking a failure.
+pub type Shrunk<D: Owned + Copy, V: Owned, M: Owned, T: Owned + Copy + Key> =
+  shrinking.Shrunk<D, V, M, T>
+
+pub type NotAFailure = shrinking.NotAFailure
+
 // Simulates one schedule, which the random numbers choose.
 //
 // `recover` starts each node from its durable state, and `handle` is given each of its messages and
@@ -102,8 +109,37 @@ pub fn replay<D: Owned + Copy, V: Owned, M: Owned + Copy + Equal + Shown, T: Own
     (edit machine, now, input) => node.react(edit machine, now, input, handle),
     (edit machine, now) => node.start(edit machine, now, recover),
     check,
+    (_, _, _) => {},
   )
 }
+
+// Looks for a simpler run that fails as the trace did, in at most `max_tries` runs after replaying
+// it. Simpler means fewer faults, then fewer lost or repeated messages, then fewer events.
+//
+// In each run, `check` is given its own copy of `fresh_history`. A try that fails counts if
+// `counts(its outcome, the trace's outcome)`, which by default is if they're equal.
+pub fn shrink<D: Owned + Copy, V: Owned, M: Owned + Copy + Equal + Shown, T: Owned + Copy + Key, H: Owned + Copy>(
+  trace: Trace<D, M, T>,
+  handle: handlers.Handle<D, V, M, T>,
+  recover: handlers.Recover<D, V, M, T>,
+  check: shrinking.CheckWithHistory<D, V, M, T, H>,
+  fresh_history: H,
+  max_tries: Size,
+  counts: shrinking.Rule = is_same_outcome,
+) -> Shrunk<D, V, M, T> fails Diverged | UnknownNode | NotAFailure {
+  shrinking.shrink(
+    trace,
+    (edit machine, now, input) => node.react(edit machine, now, input, handle),
+    (edit machine, now) => node.start(edit machine, now, recover),
+    check,
+    fresh_history,
+    max_tries,
+    counts,
+  )
+}
+
+// The rule that shrinking uses unless it's given another.
+pub fn is_same_outcome(found: Outcome, original: Outcome) -> Bool { found == original }
 
 // Does as `run` does, except that a panic in `handle` or `recover` only fails this run, with the
 // outcome `:panicked`. The node keeps the state that it had, and `check` is called as usual.
@@ -140,5 +176,6 @@ pub fn replay_catching<D: Owned + Copy, V: Owned + Copy, M: Owned + Copy + Equal
     (edit machine, now, input) => node.react_catching(edit machine, now, input, handle),
     (edit machine, now) => node.start_catching(edit machine, now, recover),
     check,
+    (_, _, _) => {},
   )
 }

@@ -1,9 +1,11 @@
 // Runs a trace again, and holds each event to what was recorded.
 
+import ./choice { Choice }
 import ./cluster { Cluster }
 import ./node { React, Start }
 import ./setup { UnknownNode }
 import ./simulation { Check, Report, Simulation }
+import ./time { Span }
 import ./trace { Envelope, Trace }
 
 // A replay differed from its trace. `event` is the position of the first event that's different or
@@ -38,11 +40,13 @@ spec fn matches<M: Owned + Equal + Shown>(a: Envelope<M>, b: Envelope<M>) -> Boo
       and identical(Envelope { ..a, body: b.body }, b))
 }
 
+// `note` is told of each choice, with its time and its number.
 pub fn replay<D: Owned + Copy, V: Owned, M: Owned + Copy + Equal + Shown, T: Owned + Copy + Key, E>(
   trace: Trace<D, M, T>,
   react: React<D, V, M, T, E>,
   start: Start<D, V, M, T, E>,
   check: Check<D, V, M, T>,
+  note: fn(Span, Choice, u64),
 ) -> Report<D, V, M, T> {
   claim if succeeds { is_same_run(result.trace, trace) }
   claim (fails UnknownNode(_)) == not trace.setup.is_valid()
@@ -67,9 +71,11 @@ pub fn replay<D: Owned + Copy, V: Owned, M: Owned + Copy + Equal + Shown, T: Own
     first_sent = simulation.cluster.messages.size
 
     // A step that draws more than was recorded gets zeros to finish with, and is refused below.
-    outcome = simulation.step((_, _) => {
+    outcome = simulation.step((now, choice) => {
+      number = trace.draws.get(drawn) else 0
       drawn += 1
-      trace.draws.get(drawn - 1) else 0
+      note(now, choice, number)
+      number
     }, react, start, check)
 
     if drawn > trace.draws.size { fail Diverged { event: position } }

@@ -72,7 +72,8 @@ pub fn groups(faults: [PlannedFault]) -> List<List<Int>> {
 }
 
 pub fn without(faults: [PlannedFault], places: [Int]) -> List<PlannedFault> {
-  List.filled_by(faults.size, place => place)
+  List
+    .filled_by(faults.size, place => place)
     .filter(place => not places.has(place))
     .map(place => faults[place])
 }
@@ -115,7 +116,7 @@ fn trouble_of(fault: Fault, later: [Fault], from: NodeId, to: NodeId) -> Text? {
       "{id} is down"
     :drift_clock(id, drift)
       if drift != 0 and not later.any(other => other is :drift_clock(same, _) and same == id) =>
-      "{id} drifts by {drift}"
+        "{id} drifts by {drift}"
     :begin(Episode { trouble: :drift_clock(id, drift), .. }) if drift != 0 =>
       "{id} drifts by {drift}"
     else => none

@@ -1,0 +1,107 @@
+// Looks for a simpler run that fails as a trace did. The search proposes schedules, and this runs
+// each and decides whether it's kept.
+
+import ./node { React, Start }
+import ./replay as replays
+import ./script { Prompter, Script }
+import ./search { Schedule, Search }
+import ./setup { Setup }
+import ./simulation { Report, World }
+import ./trace { Outcome, Trace }
+
+// The simplest failing run that was found, and how many tries were used. If it isn't finished, it
+// ran out of tries.
+pub data Shrunk<D: Owned + Copy, V: Owned, M: Owned, T: Owned + Copy + Key> {
+  report: Report<D, V, M, T>,
+  tries: Size,
+  is_finished: Bool,
+}
+
+// The trace passed or reached its event limit, so it has no failure to shrink.
+pub data NotAFailure { outcome: Outcome }
+
+NotAFailure is Shown {
+  fn text(self) -> Text {
+    "only a failure can be shrunk, and this trace ended as \"{@outcome}\""
+  }
+}
+
+// A check that's given its own run's history, of the user's type H.
+pub type CheckWithHistory<D: Owned + Copy, V: Owned, M: Owned, T: Owned + Copy + Key, H> =
+  fn(World<D, V, M, T>, edit H) -> Text?
+
+// Whether a try's outcome, which is the first, counts as the same failure as the original's.
+pub type Rule = fn(Outcome, Outcome) -> Bool
+
+pub fn shrink<D: Owned + Copy, V: Owned, M: Owned + Copy + Equal + Shown, T: Owned + Copy + Key, H: Owned + Copy, E>(
+  trace: Trace<D, M, T>,
+  react: React<D, V, M, T, E>,
+  start: Start<D, V, M, T, E>,
+  check: CheckWithHistory<D, V, M, T, H>,
+  fresh_history: H,
+  max_tries: Size,
+  counts: Rule,
+) -> Shrunk<D, V, M, T> {
+  var script = Script.new(), history = copy fresh_history
+  var best = replays.replay(
+    trace,
+    react,
+    start,
+    world => check(world, edit history),
+    (now, choice, number) => script.record(now, choice, number),
+  )
+  if not is_failure(trace.outcome) { fail NotAFailure { outcome: trace.outcome } }
+
+  var search = Search.new(trace.setup, script), tries: Size = 0
+  while search.next() is some(schedule) {
+    if tries == max_tries { return Shrunk { report: best, tries, is_finished: false } }
+    tries += 1
+
+    history = fresh_history
+    Attempt { report, script: chosen } =
+      attempt(trace.setup, schedule, react, start, world => check(world, edit history))
+    outcome = report.trace.outcome
+    if is_failure(outcome)
+        and complexity(report.trace) < complexity(best.trace)
+        and counts(outcome, trace.outcome) {
+      search.adopt(Schedule { plan: schedule.plan, script: chosen })
+      best = report
+    }
+  }
+
+  Shrunk { report: best, tries, is_finished: true }
+}
+
+// A try, with the choices that it really made.
+data Attempt<D: Owned + Copy, V: Owned, M: Owned, T: Owned + Copy + Key> {
+  report: Report<D, V, M, T>,
+  script: Script,
+}
+
+// A try is an ordinary run, whose trace has the numbers that it was given. So it replays as any
+// other does.
+fn attempt<D: Owned + Copy, V: Owned, M: Owned + Copy, T: Owned + Copy + Key, E>(
+  setup: Setup<D>,
+  schedule: Schedule,
+  react: React<D, V, M, T, E>,
+  start: Start<D, V, M, T, E>,
+  check: simulation.Check<D, V, M, T>,
+) -> Attempt<D, V, M, T> {
+  var prompter = Prompter.new(schedule.script), script = Script.new()
+  report = simulation.run(Setup { ..setup, faults: schedule.plan.faults() }, (now, choice) => {
+    number = prompter.choose(now, choice)
+    script.record(now, choice, number)
+    number
+  }, react, start, check)
+
+  Attempt { report, script }
+}
+
+fn is_failure(outcome: Outcome) -> Bool { not outcome.passed() and outcome is not :event_limit }
+
+// The number of faults, of lost or repeated messages, and of events. Less is simpler.
+fn complexity<D: Owned, M: Owned, T: Owned>(trace: Trace<D, M, T>) -> (Int, Int, Int) {
+  lost = trace.events.count(event => event.kind is :dropped(_, :lost))
+  repeated = trace.messages.count(message => message.is_duplicate)
+  (trace.setup.faults.size, lost + repeated, trace.events.size)
+}
