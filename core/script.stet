@@ -30,6 +30,18 @@ internal fn Script.record(edit self, now: Span, choice: Choice, number: u64) {
   @decisions.push(Decision { at: now, topic: choice.topic, answer })
 }
 
+// Makes everything earlier by `length`. What's then before 0s is kept, since it can be the nearest
+// to a choice that a node makes as it starts.
+internal fn Script.skipping(self, length: Span) -> Script {
+  Script {
+    decisions: @decisions.map(decision => Decision {
+      at: decision.at - length,
+      topic: decision.topic,
+      answer: if decision.answer is :until(end) { :until(end - length) } else { decision.answer },
+    }),
+  }
+}
+
 // Gives one run its random numbers, from a script.
 internal type Prompter { cues: Map<Topic, List<Cue>> }
 

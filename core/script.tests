@@ -54,3 +54,13 @@ test "a choice that isn't in the script loses nothing, and lets time pass" {
   expect not prompter.loses(1s)
   expect improvise(Choice { topic: :timer(0), range: :delay(Delay.between(0s, 1us)) }) == 1
 }
+
+test "skipping time makes each choice that much earlier" {
+  var script = Script.new()
+  script.record(950ms, timer, 80_000)
+  script.record(2s, loss, 0)
+  script.record(3s, loss, unlucky)
+
+  var prompter = Prompter.new(script.skipping(1s))
+  expect prompter.timer_ends(0s) == 130ms and not prompter.loses(1s) and prompter.loses(2s)
+}

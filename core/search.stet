@@ -1,22 +1,33 @@
 // Decides what shrinking tries next. It knows nothing about the user's system or failure.
 //
-// It changes a stretch of the best schedule so far: first all of it, then each half, and so on down
-// to single items. It's finished when a whole round of that has found nothing simpler.
+// Each pass has a list of items in the best schedule so far, and changes a stretch of them at a
+// time: first all of them, then each half, and so on down to single ones. The search is finished
+// when a whole round of passes has found nothing simpler.
 
 import ./harshness { can_relieve, is_harsher }
 import ./network { Link }
 import ./plan { Entry, Plan }
 import ./script { Script }
-import ./setup { Setup }
+import ./time { Span }
+import ./trace { Trace }
 
 // All that shrinking may change about a run.
 internal data Schedule { plan: Plan, script: Script }
+
+type Pass =
+  // Its items are the plan's groups.
+  | take_out_faults
+  // Its items are the times that a run could start from.
+  | skip_the_start
 
 internal type Search {
   original: Plan,
   node_count: Size,
   usual_link: Link,
   best: Schedule,
+  starts: List<Span>,
+  passes_left: List<Pass> = [],
+  pass: Pass = :take_out_faults,
   // The next stretch is the `width` items before `end`. They're taken from last to first, so that a
   // change doesn't renumber those that are still to come.
   width: Size = 0,
@@ -24,22 +35,45 @@ internal type Search {
   needs_another_round: Bool = true,
 }
 
-// `script` is what a run of this setup chose.
-internal fn Search.new<D: Owned>(setup: Setup<D>, take script: Script) -> Search {
-  plan = Plan.new(setup.faults)
+// `script` is what the trace's run chose.
+internal fn Search.new<D: Owned, M: Owned, T: Owned>(
+  trace: Trace<D, M, T>,
+  take script: Script,
+) -> Search {
+  plan = Plan.new(trace.setup.faults)
   Search {
     original: plan,
-    node_count: setup.nodes.size,
-    usual_link: setup.link,
+    node_count: trace.setup.nodes.size,
+    usual_link: trace.setup.link,
     best: Schedule { plan, script },
+    starts: possible_starts(trace),
   }
 }
 
 // Goes on from a schedule whose run was simpler than any before.
-internal fn Search.adopt(edit self, take schedule: Schedule) {
+internal fn Search.adopt<D: Owned, M: Owned, T: Owned>(
+  edit self,
+  trace: Trace<D, M, T>,
+  take schedule: Schedule,
+) {
   @best = schedule
+  @starts = possible_starts(trace)
   @end = min(@end, @item_count())
   @needs_another_round = true
+}
+
+// The time of each event. A fault at 0s comes before the nodes start, so the moment before each
+// fault is also worth trying.
+fn possible_starts<D: Owned, M: Owned, T: Owned>(trace: Trace<D, M, T>) -> List<Span> {
+  ending = trace.events.last()?.at else 0s
+  var times = trace.events.map(event => event.at)
+  for planned in trace.setup.faults {
+    if 0s < planned.at <= ending { times.push(planned.at - 1us) }
+  }
+
+  times.sort()
+  times.dedup()
+  times.filter(time => time > 0s)
 }
 
 // The next schedule to try, or none if the search is finished.
@@ -51,18 +85,23 @@ internal fn Search.next(edit self) -> Schedule? {
 
     end = @end
     @end = max(end - @width, 0)
-    if @take_out(@best.plan.beginnings()[@end..end]) is some(schedule) { return schedule }
+    if @change(@end, end) is some(schedule) { return schedule }
   }
 }
 
-// Begins again from the last item, with narrower stretches or else a new round. Returns false if
-// neither is needed.
+// Begins again from the last item, with narrower stretches or else the next pass. Returns false if
+// there's none.
 fn Search.start_sweep(edit self) -> Bool {
   @width = min(@width, @item_count())
   if @width > 1 {
     @width = @width.ceil_div(2)
   } else {
-    if not replace(edit @needs_another_round, false) { return false }
+    if @passes_left.is_empty() {
+      if not replace(edit @needs_another_round, false) { return false }
+      @passes_left = copy Pass.all
+    }
+
+    @pass = @passes_left.remove(0)
     @width = @item_count()
   }
 
@@ -70,7 +109,20 @@ fn Search.start_sweep(edit self) -> Bool {
   true
 }
 
-fn Search.item_count(self) -> Size { @best.plan.beginnings().size }
+fn Search.item_count(self) -> Size {
+  match @pass {
+    :take_out_faults => @best.plan.beginnings().size
+    :skip_the_start => @starts.size
+  }
+}
+
+// Returns none if that change isn't allowed.
+fn Search.change(self, from: Size, to: Size) -> Schedule? {
+  match @pass {
+    :take_out_faults => @take_out(@best.plan.beginnings()[from..to])
+    :skip_the_start => @skip(@starts[to - 1])
+  }
+}
 
 // If a restart or the like has to stay, the other faults in its stretch can still go.
 fn Search.take_out(self, groups: [Entry]) -> Schedule? {
@@ -81,6 +133,12 @@ fn Search.take_out(self, groups: [Entry]) -> Schedule? {
 
   if plan.entries.size == @best.plan.entries.size { return none }
   Schedule { plan, script: @best.script }
+}
+
+// Has the nodes start afresh at this time, and follow the rest of the schedule from there.
+fn Search.skip(self, length: Span) -> Schedule? {
+  plan = try @best.plan.skipping(length)
+  if @allows(plan) { Schedule { plan, script: @best.script.skipping(length) } } else { none }
 }
 
 fn Search.allows(self, plan: Plan) -> Bool {

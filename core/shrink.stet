@@ -52,7 +52,7 @@ pub fn shrink<D: Owned + Copy, V: Owned, M: Owned + Copy + Equal + Shown, T: Own
   )
   if not is_failure(trace.outcome) { fail NotAFailure { outcome: trace.outcome } }
 
-  var search = Search.new(trace.setup, script), tries: Size = 0
+  var search = Search.new(trace, script), tries: Size = 0
   while search.next() is some(schedule) {
     if tries == max_tries { return Shrunk { report: best, tries, is_finished: false } }
     tries += 1
@@ -64,7 +64,7 @@ pub fn shrink<D: Owned + Copy, V: Owned, M: Owned + Copy + Equal + Shown, T: Own
     if is_failure(outcome)
         and complexity(report.trace) < complexity(best.trace)
         and counts(outcome, trace.outcome) {
-      search.adopt(Schedule { plan: schedule.plan, script: chosen })
+      search.adopt(report.trace, Schedule { plan: schedule.plan, script: chosen })
       best = report
     }
   }

@@ -183,6 +183,25 @@ fn late_outage() -> Setup<Disk> {
   system(episode(:crash(1), 8s, 8050ms), Disk { alarm: 100ms, repeats: true })
 }
 
+test "a late failure is moved to the start" {
+  trace = run(late_outage(), started_twice)
+  expect trace.events.size == 85
+
+  small = shrink(trace, started_twice).report.trace
+  expect small.events.size == 5 and spacing(small) == episode(:crash(1), 0s, 50ms)
+}
+
+fn started_twice_alone(world: World) -> Text? {
+  if world.nodes[2].crash_count > 0 { started_twice(world) } else { none }
+}
+
+test "a plain fault at 0s stays there while the others move" {
+  var setup = late_outage()
+  setup.plan(0s, :crash(2))
+  small = shrink(run(setup, started_twice_alone), started_twice_alone).report.trace
+  expect small.setup.faults == episode(:crash(1), 1us, 50_001us) + plain([(0s, :crash(2))])
+}
+
 test "a run that passed or reached its event limit is refused" {
   expect shrink(run(four_episodes(), _ => none), _ => none) fails NotAFailure { outcome: :idle }
   expect shrink(run(late_outage(), _ => none), _ => none) fails NotAFailure { outcome: :time_limit }
