@@ -10,7 +10,12 @@ import ./draw { Delay }
 import ./time { Span }
 
 // A wait is kept as the time that it ends, and any other choice as its random number.
-type Answer = until(Duration) | number(u64)
+internal type Answer = until(Duration) | number(u64)
+
+// A wait is brought within its range when it's used.
+internal const no_mishap = Answer.number(0)
+internal const shortest = Answer.until(0s)
+internal const longest = Answer.until(Duration.from_seconds(Int.max_value()))
 
 data Decision { at: Duration, topic: Topic, answer: Answer }
 
@@ -40,6 +45,33 @@ internal fn Script.skipping(self, length: Span) -> Script {
       answer: if decision.answer is :until(end) { :until(end - length) } else { decision.answer },
     }),
   }
+}
+
+// The positions of the decisions that lost, repeated or stalled a message.
+internal fn Script.mishaps(self) -> List<Size> {
+  @positions(decision => {
+    decision.topic is (:loss(_) | :duplication(_) | :stall(_)) and decision.answer != :number(0)
+  })
+}
+
+internal fn Script.waits(self) -> List<Size> {
+  @positions(decision => decision.answer is :until(_))
+}
+
+fn Script.positions(self, is_wanted: fn(Decision) -> Bool) -> List<Size> {
+  var found = List<Size>()
+  for position, decision in @decisions {
+    if is_wanted(decision) { found.push(position) }
+  }
+
+  found
+}
+
+// Gives each of these decisions another answer.
+internal fn Script.answering(self, positions: [Size], answer: Answer) -> Script {
+  var changed = copy self
+  for position in positions { changed.decisions[position].answer = answer }
+  changed
 }
 
 // Gives one run its random numbers, from a script.

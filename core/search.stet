@@ -14,11 +14,19 @@ import ./trace { Trace }
 // All that shrinking may change about a run.
 internal data Schedule { plan: Plan, script: Script }
 
+// A round makes these passes in order.
 type Pass =
   // Its items are the plan's groups.
   | take_out_faults
+  // Its items are the choices that lost, repeated or stalled a message.
+  | avoid_mishaps
   // Its items are the times that a run could start from.
   | skip_the_start
+  // Their items are the latencies, stalls, service times and timers that were left to chance. A
+  // shorter one can bring the failure forward, and a longer one can put an event off until after
+  // it.
+  | shorten_waits
+  | lengthen_waits
 
 internal type Search {
   original: Plan,
@@ -112,7 +120,9 @@ fn Search.start_sweep(edit self) -> Bool {
 fn Search.item_count(self) -> Size {
   match @pass {
     :take_out_faults => @best.plan.beginnings().size
+    :avoid_mishaps => @best.script.mishaps().size
     :skip_the_start => @starts.size
+    :shorten_waits | :lengthen_waits => @best.script.waits().size
   }
 }
 
@@ -120,7 +130,10 @@ fn Search.item_count(self) -> Size {
 fn Search.change(self, from: Size, to: Size) -> Schedule? {
   match @pass {
     :take_out_faults => @take_out(@best.plan.beginnings()[from..to])
+    :avoid_mishaps => @answer(@best.script.mishaps()[from..to], script.no_mishap)
     :skip_the_start => @skip(@starts[to - 1])
+    :shorten_waits => @answer(@best.script.waits()[from..to], script.shortest)
+    :lengthen_waits => @answer(@best.script.waits()[from..to], script.longest)
   }
 }
 
@@ -139,6 +152,10 @@ fn Search.take_out(self, groups: [Entry]) -> Schedule? {
 fn Search.skip(self, length: Span) -> Schedule? {
   plan = try @best.plan.skipping(length)
   if @allows(plan) { Schedule { plan, script: @best.script.skipping(length) } } else { none }
+}
+
+fn Search.answer(self, positions: [Size], answer: script.Answer) -> Schedule {
+  Schedule { plan: @best.plan, script: @best.script.answering(positions, answer) }
 }
 
 fn Search.allows(self, plan: Plan) -> Bool {
