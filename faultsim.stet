@@ -179,3 +179,25 @@ pub fn replay_catching<D: Owned + Copy, V: Owned + Copy, M: Owned + Copy + Equal
     (_, _, _) => {},
   )
 }
+
+// Does as `shrink` does, and catches panics as `run_catching` does. So it can shrink a trace that
+// ends in one, and a try that panics is like any other that fails.
+pub fn shrink_catching<D: Owned + Copy, V: Owned + Copy, M: Owned + Copy + Equal + Shown, T: Owned + Copy + Key, H: Owned + Copy>(
+  trace: Trace<D, M, T>,
+  handle: handlers.Handle<D, V, M, T>,
+  recover: handlers.Recover<D, V, M, T>,
+  check: shrinking.CheckWithHistory<D, V, M, T, H>,
+  fresh_history: H,
+  max_tries: Size,
+  counts: shrinking.Rule = is_same_outcome,
+) -> Shrunk<D, V, M, T> fails Diverged | UnknownNode | NotAFailure | tasks.StopReport uses tasks {
+  shrinking.shrink(
+    trace,
+    (edit machine, now, input) => node.react_catching(edit machine, now, input, handle),
+    (edit machine, now) => node.start_catching(edit machine, now, recover),
+    check,
+    fresh_history,
+    max_tries,
+    counts,
+  )
+}

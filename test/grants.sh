@@ -13,8 +13,8 @@ cp core/*.stet "$work/faultsim/core"
 cp package.stet "$work/user"
 cd "$work/user"
 
-# Writes a program that calls `run$1` and `replay$1`. Its volatile state is declared as a `$2`, and
-# its handler runs the statement $3.
+# Writes a program that calls `run$1`, `replay$1` and `shrink$1`. Its volatile state is declared as
+# a `$2`, and its handler runs the statement $3.
 write() {
   cat > src/main.stet <<STET
 import local/faultsim { Context, Setup }
@@ -41,6 +41,10 @@ fn main() {
     setup = Setup<Int> { nodes: [0], time_limit: 1s }
     trace = faultsim.run$1(setup, () => u64(seed), handle, recover, _ => none).trace
     Console.print("{faultsim.replay$1(trace, handle, recover, _ => none).trace.outcome}")
+
+    failed = faultsim.run$1(setup, () => u64(seed), handle, recover, _ => "wrong").trace
+    shrunk = faultsim.shrink$1(failed, handle, recover, (_, edit _) => "wrong", 0, 10)
+    if shrunk.tries == 0 or shrunk.report.passed() { panic("it wasn't shrunk") }
   }
 }
 STET

@@ -1,9 +1,14 @@
 // Shrinks failures of three nodes that send nothing, and count their starts durably.
 
+import bytes { Bytes }
 import faultsim { Context, Diverged, Episode, NotAFailure, PlannedFault, Setup, Trouble }
+import sim
+import tasks
 
 // Node 0 sets a timer as it starts, if it has an alarm, and again each time if that repeats.
 data Disk { starts: Int = 0, alarm: Duration? = none, repeats: Bool = false }
+
+Disk is Bytes
 
 type State = faultsim.State<Disk, Int>
 type Reaction = faultsim.Reaction<Disk, Int, Int, Int>
@@ -208,4 +213,44 @@ test "a run that passed or reached its event limit is refused" {
 
   cut_short = run(Setup { ..late_outage(), event_limit: 20 }, started_twice)
   expect shrink(cut_short, started_twice) fails NotAFailure { outcome: :event_limit }
+}
+
+fn start_once(context: Context, take disk: Disk) -> Reaction {
+  if context.id == 1 and disk.starts == 1 { panic("a bug in recovery") }
+  recover(context, disk)
+}
+
+test "a panic can be shrunk if panics are caught, and then replays when it's saved" {
+  sim.allow_panics(1000)
+  trace = faultsim.run_catching(four_episodes(), () => 0, handle, start_once, _ => none).trace
+  small =
+    faultsim.shrink_catching(trace, handle, start_once, (_, edit _) => none, 0, 1000).report.trace
+  expect small.events.size == 5 and small.outcome == :panicked(1)
+
+  saved = bytes.try_decode<Trace>(bytes.encode(small)) else panic("it didn't read back")
+  expect faultsim.replay_catching(saved, handle, start_once, _ => none).trace == small
+}
+
+// Node 0's alarm only goes off in a try that has no outage to fail first.
+fn panic_at_alarm(
+  _context: Context,
+  take _state: State,
+  _input: faultsim.Input<Int, Int>,
+) -> Reaction {
+  panic("a handler's bug")
+}
+
+test "a try that panics is just another outcome if panics are caught, and otherwise isn't caught" {
+  sim.allow_panics(1000)
+  trace = run(two_outages(), started_twice)
+  caught = faultsim.shrink_catching(trace, panic_at_alarm, recover, count_starts, 0, 1000)
+  expect caught.report.trace == shrink(trace, started_twice).report.trace
+
+  any_failure =
+    faultsim.shrink_catching(trace, panic_at_alarm, recover, count_starts, 0, 1000, (_, _) => true)
+  expect any_failure.report.trace.outcome == :panicked(0)
+
+  expect tasks.isolated(() => {
+    faultsim.shrink(trace, panic_at_alarm, recover, count_starts, 0, 1000).tries
+  }) fails tasks.StopReport { reason: :panic, .. }
 }
