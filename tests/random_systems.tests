@@ -215,3 +215,60 @@ test "a random system whose node panics stops at that event, and replays when sa
     _ => none,
   ).trace == report.trace
 }
+
+// Fails once the nodes' diaries have this many lines between them.
+fn has_written(world: puppets.World, line_count: Int) -> Text? {
+  if world.nodes.sum(node => node.durable.diary.size) >= line_count { "written" } else { none }
+}
+
+fn complexity(trace: faultsim.Trace<Disk, Order, Text>) -> (Int, Int, Int) {
+  var mishaps = 0
+  for id, message in trace.messages {
+    if message.is_duplicate { mishaps += 1 }
+    if trace.events.any(event => event.kind == :dropped(id, :lost)) { mishaps += 1 }
+  }
+
+  (trace.setup.faults.size, mishaps, trace.events.size)
+}
+
+test "a random system's failure shrinks to a real run, which replays when saved" (seed: Int) {
+  var rng = random.new(seed), again = random.new(seed)
+  system = any_limited_system(edit rng)
+  line_count = rng.between(0, play(system, seed).nodes.sum(node => node.durable.diary.size))
+  trace = faultsim.run(
+    system,
+    () => again.next(),
+    handle,
+    recover,
+    world => has_written(world, line_count),
+  ).trace
+  if trace.events.is_empty() { return }
+
+  max_tries = rng.below(60)
+  results = List.filled_by(2, _ => {
+    faultsim.shrink(
+      trace,
+      handle,
+      recover,
+      (world, edit _) => has_written(world, line_count),
+      0,
+      max_tries,
+    )
+  })
+
+  small = results[0].report.trace
+  auditor.audit(results[0].report)
+  expect small.outcome == trace.outcome and complexity(small) <= complexity(trace)
+  expect Setup { ..small.setup, faults: system.faults } == system
+  expect results[0].tries <= max_tries
+  expect results[1].report.trace == small and results[1].tries == results[0].tries
+
+  var saved = List<u8>()
+  bytes.encode_deep_to(small, edit saved)
+  expect faultsim.replay(
+    bytes.try_decode<faultsim.Trace<Disk, Order, Text>>(saved) else panic("it didn't read back"),
+    handle,
+    recover,
+    world => has_written(world, line_count),
+  ).trace == small
+}
