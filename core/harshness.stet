@@ -17,7 +17,8 @@ internal fn can_relieve(fault: Fault) -> Bool {
 }
 
 // Whether `plan` ever has a node down, a link cut, or a drift or a link setting in force, when
-// `original` doesn't. Both are taken at their original times, which allows for any move.
+// `original` doesn't. Both are taken at their original times, from the time that `plan` has moved
+// to 0s.
 internal fn is_harsher(plan: Plan, original: Plan, node_count: Size, usual_link: Link) -> Bool {
   kept = Set.of(plan.entries.map(entry => entry.group))
   if original.entries.all(entry => kept.has(entry.group) or not can_relieve(entry.fault)) {
@@ -25,7 +26,7 @@ internal fn is_harsher(plan: Plan, original: Plan, node_count: Size, usual_link:
   }
 
   var now = InForce { node_count, usual_link }, before = InForce { node_count, usual_link }
-  for moment in original.entries.chunks_by(entry => entry.at) {
+  for moment in original.entries.chunks_by(entry => max(entry.at, plan.moved_by)) {
     for entry in moment {
       before.apply(entry)
       if kept.has(entry.group) { now.apply(entry) }

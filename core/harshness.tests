@@ -46,6 +46,19 @@ test "a setting for every link is in force nowhere once each link has its own" {
   expect not is_harsher(rest, original, 1, usual_link) and is_harsher(rest, original, 2, usual_link)
 }
 
+test "what a plan does in time that's been skipped doesn't count" {
+  faults: List<(Duration, Fault)> = [
+    (0s, :crash(1)),
+    (0s, Fault.restart(1)),
+    (1s, :crash(1)),
+    (5s, Fault.restart(1)),
+  ]
+  original = Plan.new(faults.map(((at, fault)) => PlannedFault { at, fault }))
+  skipped = each(999ms, 1s)
+  rest = original.without(original.entries[1..3]).skipping(skipped) else panic("it can't move")
+  expect is_harsher(rest, original, node_count, usual_link) == (skipped < 1s)
+}
+
 test "a plan is harsher just when a plain model says so" (seed: Int) {
   var rng = random.new(seed)
   for _ in 0..5 {
@@ -54,5 +67,10 @@ test "a plan is harsher just when a plain model says so" (seed: Int) {
     rest = original.without(original.beginnings().filter(_ => rng.chance(0.3)))
     expect is_harsher(rest, original, node_count, usual_link)
       == plan_model.is_harsher(rest.faults(), faults, 0s)
+
+    by = rng.between(1, 8) * 1us
+    moved = rest.skipping(by) else continue
+    expect is_harsher(moved, original, node_count, usual_link)
+      == plan_model.is_harsher(moved.faults(), faults, by)
   }
 }

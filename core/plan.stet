@@ -13,7 +13,7 @@ internal type Group = Size
 internal data Entry { place: Size, group: Group, at: Span, fault: Fault }
 
 // The entries are in the order that they happen.
-internal type Plan { internal readonly entries: List<Entry>, moved_by: Span = 0s }
+internal type Plan { internal readonly entries: List<Entry>, internal readonly moved_by: Span = 0s }
 
 internal fn Plan.new(faults: [PlannedFault]) -> Plan {
   var entries = List.filled_by(faults.size, place => {

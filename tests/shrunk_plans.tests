@@ -91,6 +91,6 @@ test "a shrunk plan is part of mine, is no harsher, and has nothing to spare" (s
     before = moved_back(plan, by, may_stay)
     is_part_of(before, setup.faults)
       and not is_harsher(plan, setup.faults, by)
-      and spare.all(places => is_harsher(without(before, places), setup.faults, 0s))
+      and spare.all(places => is_harsher(without(plan, places), setup.faults, by))
   }))
 }
