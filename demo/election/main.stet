@@ -1,5 +1,6 @@
 // Tests a leader election like Raft's. A server that doesn't save its vote can vote twice in one
-// term, but only if it crashes at just the wrong time. This finds that schedule and replays it.
+// term, but only if it crashes at just the wrong time. This finds that schedule, shrinks it and
+// replays it.
 
 import faultsim { Context, Delay, Episodes, Link, NodeId, Setup }
 import random
@@ -18,6 +19,8 @@ type Input = faultsim.Input<Message, Timer>
 type Reaction = faultsim.Reaction<Saved, Memory, Message, Timer>
 type World = faultsim.World<Saved, Memory, Message, Timer>
 type Report = faultsim.Report<Saved, Memory, Message, Timer>
+type Trace = faultsim.Trace<Saved, Message, Timer>
+type Shrunk = faultsim.Shrunk<Saved, Memory, Message, Timer>
 
 type Design = forgets_votes | saves_votes
 
@@ -122,17 +125,33 @@ fn try_schedule(design: Design, seed: Int) -> Report {
   )
 }
 
+// The violation names nodes and a term, which may change as it's shrunk. So any violation counts.
+fn shrink(design: Design, trace: Trace) -> Shrunk {
+  faultsim.shrink(
+    trace,
+    (context, state, input) => handle(context, state, input, design),
+    recover,
+    one_leader_per_term,
+    fresh_history: Map<Int, NodeId>(),
+    max_tries: 2000,
+    counts: (found, _) => found is :violated(_),
+  )
+}
+
 fn search(design: Design, schedule_count: Int) {
   for seed in 0..schedule_count {
     trace = try_schedule(design, seed).trace
     if trace.outcome.passed() { continue }
 
-    Console.print("A server that {design.name.replace("_", " ")} fails with seed {seed}:")
-    Console.print(trace.timeline(last: 20))
+    Console.print("A server that {design.name.replace("_", " ")} fails with seed {seed}.")
+    shrunk = shrink(design, trace)
+    small = shrunk.report.trace
+    Console.print("Its {trace.events.size} events shrank to these in {shrunk.tries} tries:")
+    Console.print(small.timeline())
 
     var leaders = Map<Int, NodeId>()
     again = faultsim.replay(
-      trace,
+      small,
       (context, state, input) => handle(context, state, input, design),
       recover,
       world => one_leader_per_term(world, edit leaders),

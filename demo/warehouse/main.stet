@@ -23,6 +23,8 @@ type Input = faultsim.Input<Message, Timer>
 type Reaction = faultsim.Reaction<Nothing, Memory, Message, Timer>
 type World = faultsim.World<Nothing, Memory, Message, Timer>
 type Report = faultsim.Report<Nothing, Memory, Message, Timer>
+type Trace = faultsim.Trace<Nothing, Message, Timer>
+type Shrunk = faultsim.Shrunk<Nothing, Memory, Message, Timer>
 
 // `margin` is how much longer than a lease the dispatcher waits before it gives out another.
 fn recover(context: Context, take durable: Nothing, margin: Duration) -> Reaction {
@@ -102,14 +104,27 @@ fn try_schedule(margin: Duration, seed: Int) -> Report {
   )
 }
 
+// The check keeps no history, so any value will do for one.
+fn shrink(margin: Duration, trace: Trace) -> Shrunk {
+  faultsim.shrink(
+    trace,
+    (context, state, input) => handle(context, state, input, margin),
+    (context, durable) => recover(context, durable, margin),
+    (world, edit _) => no_collision(world),
+    fresh_history: 0,
+    max_tries: 2000,
+  )
+}
+
 fn search(margin: Duration, schedule_count: Int) {
   for seed in 0..schedule_count {
     trace = try_schedule(margin, seed).trace
-    if not trace.outcome.passed() {
-      return Console.print(
-        "A margin of {margin} fails with seed {seed}:\n{trace.timeline(last: 12)}\n"
-      )
-    }
+    if trace.outcome.passed() { continue }
+
+    Console.print("A margin of {margin} fails with seed {seed}.")
+    shrunk = shrink(margin, trace)
+    Console.print("Its {trace.events.size} events shrank to these in {shrunk.tries} tries:")
+    return Console.print("{shrunk.report.trace.timeline()}\n")
   }
 
   Console.print("A margin of {margin} passed {schedule_count} schedules.")
