@@ -1,0 +1,97 @@
+// Shrinks long runs and long plans, and prints how long each took.
+
+import faultsim { Context, Delay, Drift, Episodes, Link, Setup }
+import random
+
+type State = faultsim.State<Int, Int>
+type Reaction = faultsim.Reaction<Int, Int, Int, Int>
+type World = faultsim.World<Int, Int, Int, Int>
+
+// A node whose durable state is 1 keeps sending messages to node 0.
+fn recover(_context: Context, take durable: Int) -> Reaction {
+  var next = Reaction { state: State { durable, volatile: 0 } }
+  if durable == 1 { next.set_timer(0, 0s, jitter: 10ms) }
+  next
+}
+
+fn handle(_context: Context, take state: State, input: faultsim.Input<Int, Int>) -> Reaction {
+  var next = Reaction { state }
+  if input is :timer(_) {
+    next.send(0, 0)
+    next.set_timer(0, 0s, jitter: 10ms)
+  }
+
+  next
+}
+
+// Panics unless the result has at most `most_faults`.
+fn shrink(
+  name: Str,
+  setup: Setup<Int>,
+  check: fn(World) -> Text?,
+  max_tries: Size,
+  most_faults: Int,
+) {
+  var rng = random.new(1)
+  began = Clock.monotonic()
+  trace = faultsim.run(setup, () => rng.next(), handle, recover, check).trace
+  ran = Clock.monotonic()
+  shrunk = faultsim.shrink(trace, handle, recover, (world, edit _) => check(world), 0, max_tries)
+  took = Clock.monotonic() - ran
+
+  small = faultsim.replay(shrunk.report.trace, handle, recover, check).trace
+  Console.print("{name}: {trace.events.size} events ran in {ran - began}")
+  Console.print(
+    "  {small.setup.faults.size} faults and {small.events.size} events after {shrunk.tries} tries in {took}"
+  )
+  if small.setup.faults.size > most_faults { panic("too many faults are left") }
+}
+
+fn has_crashed(world: World) -> Text? {
+  if world.nodes[2].crash_count > 0 { "crashed" } else { none }
+}
+
+fn long_run() {
+  var rng = random.new(1)
+  trouble = Episodes { gap: Delay.between(0s, 100ms), length: Delay.between(1ms, 50ms), until: 15m }
+  var setup = Setup<Int> {
+    nodes: [0, 1, 0],
+    time_limit: 16m,
+    link: Link { loss: 0.05, duplication: 0.05 },
+    faults: trouble.crashes([0], () => rng.next())
+      + trouble.partitions([0, 1, 2], () => rng.next()),
+  }
+
+  setup.plan(15m, :crash(2))
+  shrink("A long run", setup, has_crashed, 1000, most_faults: 1)
+}
+
+fn has_first_drift(world: World) -> Text? {
+  if world.event.kind is :fault(fault) and fault is :drift_clock(_, 1) { "drifting" } else { none }
+}
+
+// Only the first drift can ever go, and the failure needs it. So nearly every change is refused,
+// and those use up no tries.
+fn many_refusals() {
+  var setup = Setup<Int> { nodes: [0, 0, 0], time_limit: 1h }
+  for n in 1..=2000 { setup.plan(n * 1ms, :drift_clock(0, Drift(n))) }
+  shrink("Many refusals", setup, has_first_drift, 100, most_faults: 2000)
+}
+
+fn many_nodes() {
+  var setup = Setup<Int> { nodes: List.filled(100_000, 0), time_limit: 1h }
+  for n in 0..20 {
+    setup.plan(n * 1s, :heal)
+    setup.plan(n * 1s, :partition(List.filled_by(50_000, id => id)))
+  }
+
+  setup.plan(20s, :heal)
+  setup.plan(21s, :crash(2))
+  shrink("Many nodes", setup, has_crashed, 100, most_faults: 1)
+}
+
+fn main() {
+  long_run()
+  many_refusals()
+  many_nodes()
+}
