@@ -103,3 +103,23 @@ pub fn watch_replay(
   report = faultsim.replay(trace, handle, recover, world => witness.check(world))
   Watched { report, witness }
 }
+
+// Unless it's given another rule, shrinking never changes the outcome.
+pub fn shrink_to_the_same_outcome(
+  trace: Trace<Int, Body, Int>,
+  handle: Handle<Int, Int, Body, Int>,
+  recover: Recover<Int, Int, Body, Int>,
+  answers: List<Text?>,
+  max_tries: Size,
+) -> Report {
+  claim if succeeds { result.trace.outcome == trace.outcome }
+
+  faultsim.shrink(
+    trace,
+    handle,
+    recover,
+    (world, edit witness) => witness.check(world),
+    Witness { answers },
+    max_tries,
+  ).report
+}

@@ -2,7 +2,7 @@
 // each and decides whether it's kept.
 
 import ./node { React, Start }
-import ./replay as replays
+import ./replay as replays { is_same_run }
 import ./script { Prompter, Script }
 import ./search { Schedule, Search }
 import ./setup { Setup }
@@ -31,7 +31,27 @@ pub type CheckWithHistory<D: Owned + Copy, V: Owned, M: Owned, T: Owned + Copy +
   fn(World<D, V, M, T>, edit H) -> Text?
 
 // Whether a try's outcome, which is the first, counts as the same failure as the original's.
-pub type Rule = fn(Outcome, Outcome) -> Bool
+pub type Rule = pure fn(Outcome, Outcome) -> Bool uses nothing
+
+spec fn has_failed<D: Owned, M: Owned, T: Owned>(trace: Trace<D, M, T>) -> Bool {
+  trace.outcome is (:violated(_) | :unknown_recipient(_, _) | :panicked(_))
+}
+
+spec fn differs_only_in_faults<D: Owned>(a: Setup<D>, b: Setup<D>) -> Bool {
+  identical(Setup { ..a, faults: b.faults }, b)
+}
+
+// Whether `a` is at least as simple as `b`.
+spec fn is_as_simple<D: Owned, M: Owned, T: Owned>(a: Trace<D, M, T>, b: Trace<D, M, T>) -> Bool {
+  if a.setup.faults.size != b.setup.faults.size { return a.setup.faults.size < b.setup.faults.size }
+  if lost_or_repeated(a) != lost_or_repeated(b) { return lost_or_repeated(a) < lost_or_repeated(b) }
+  a.events.size <= b.events.size
+}
+
+spec fn lost_or_repeated<D: Owned, M: Owned, T: Owned>(trace: Trace<D, M, T>) -> Int {
+  trace.events.count(event => event.kind is :dropped(_, :lost))
+    + trace.messages.count(message => message.is_duplicate)
+}
 
 pub fn shrink<D: Owned + Copy, V: Owned, M: Owned + Copy + Equal + Shown, T: Owned + Copy + Key, H: Owned + Copy, E>(
   trace: Trace<D, M, T>,
@@ -42,6 +62,24 @@ pub fn shrink<D: Owned + Copy, V: Owned, M: Owned + Copy + Equal + Shown, T: Own
   max_tries: Size,
   counts: Rule,
 ) -> Shrunk<D, V, M, T> {
+  // Each try is one run, and it only stops early because it has used all that were allowed.
+  claim attempt.calls.size <= max_tries
+  claim if succeeds { result.tries == attempt.calls.size }
+  claim if succeeds { result.is_finished or result.tries == max_tries }
+  claim if succeeds and max_tries == 0 { is_same_run(result.report.trace, trace) }
+
+  // Only a failure is shrunk, and only to another.
+  claim if succeeds { has_failed(trace) and has_failed(result.report.trace) }
+  claim if fails NotAFailure(_) { not has_failed(trace) }
+  claim if succeeds {
+    is_same_run(result.report.trace, trace) or counts(result.report.trace.outcome, trace.outcome)
+  }
+
+  claim if succeeds { is_as_simple(result.report.trace, trace) }
+  claim if succeeds {
+    differs_only_in_faults(result.report.trace.setup, trace.setup)
+  }
+
   var script = Script.new(), history = copy fresh_history
   var best = replays.replay(
     trace,
@@ -54,6 +92,12 @@ pub fn shrink<D: Owned + Copy, V: Owned, M: Owned + Copy + Equal + Shown, T: Own
 
   var search = Search.new(trace, script), tries: Size = 0
   while search.next() is some(schedule) {
+    invariant tries == attempt.calls.size and tries <= max_tries
+    invariant has_failed(best.trace) and is_as_simple(best.trace, trace)
+    invariant differs_only_in_faults(best.trace.setup, trace.setup)
+    invariant is_same_run(best.trace, trace)
+      or (tries > 0 and counts(best.trace.outcome, trace.outcome))
+
     if tries == max_tries { return Shrunk { report: best, tries, is_finished: false } }
     tries += 1
 
@@ -87,6 +131,8 @@ fn attempt<D: Owned + Copy, V: Owned, M: Owned + Copy, T: Owned + Copy + Key, E>
   start: Start<D, V, M, T, E>,
   check: simulation.Check<D, V, M, T>,
 ) -> Attempt<D, V, M, T> {
+  claim simulation.run.calls.size == 1
+
   var prompter = Prompter.new(schedule.script), script = Script.new()
   report = simulation.run(Setup { ..setup, faults: schedule.plan.faults() }, (now, choice) => {
     number = prompter.choose(now, choice)

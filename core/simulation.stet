@@ -50,6 +50,7 @@ pub fn run<D: Owned + Copy, V: Owned, M: Owned + Copy, T: Owned + Copy + Key, E>
 ) -> Report<D, V, M, T> {
   claim (fails UnknownNode(_)) == not setup.is_valid()
   claim if fails UnknownNode(_) { Cluster.perform never called }
+  claim if succeeds { identical(result.trace.setup, setup) }
   claim if succeeds { is_in_time_order(result.trace.events) }
   claim if succeeds {
     Simulation.find_violation.calls.size == result.trace.events.size

@@ -128,7 +128,11 @@ fn two_outages() -> Setup<Disk> {
   system(episode(:crash(1), 1s, 2s) + episode(:crash(1), 3s, 4s), Disk { alarm: 8s })
 }
 
-fn shrink_by_rule(trace: Trace, check: Check, counts: fn(faultsim.Outcome) -> Bool) -> Trace {
+fn shrink_by_rule(
+  trace: Trace,
+  check: Check,
+  counts: pure fn(faultsim.Outcome) -> Bool uses nothing,
+) -> Trace {
   faultsim.shrink(
     trace,
     handle,
