@@ -1,5 +1,5 @@
 # faultsim
-Runs communicating state machines in virtual time, through queues, delays, losses, crashes, partitions and clock skew. It checks your invariants after every event, and the first violation stops the run with a trace that replays exactly.
+Runs communicating state machines in virtual time, through queues, delays, losses, crashes, partitions and clock skew. It checks your invariants after every event, and the first violation stops the run with a trace that replays exactly, and can be shrunk to what causes the failure.
 
 Add it with `stet add DIR local/faultsim`, where DIR is this folder.
 
@@ -87,7 +87,7 @@ It prints a schedule that ends like this:
 failed: the client was charged twice
 ```
 
-**A run that passes vouches only for that schedule,** so try many seeds. demo/election finds two leaders in a Raft-style election, and demo/warehouse finds two robots in one aisle. Each then passes a mended design.
+**A run that passes vouches only for that schedule,** so try many seeds. demo/election finds two leaders in a Raft-style election, and demo/warehouse finds two robots in one aisle. Each shrinks its failure, and then passes a mended design.
 
 ## What you write
 - **`recover` and `handle`** get a node's id, its own clock and its own state. They return its new state, with messages to send and timers to set or cancel. They have to be pure, so the compiler refuses one that reads the real clock or changes anything outside itself.
@@ -96,8 +96,33 @@ failed: the client was charged twice
 
 Clients and other outside actors are nodes too.
 
+## Shrinking a failure
+Most of a failed run has nothing to do with its failure. `shrink` replays the trace, and then tries simpler runs, up to as many as you allow. In the example's `main`, that's:
+```stet
+shrunk = faultsim.shrink(
+  report.trace,
+  handle,
+  recover,
+  (world, edit _history) => check(world),
+  fresh_history: 0,
+  max_tries: 1000,
+)
+Console.print(shrunk.report.trace.timeline())
+if not shrunk.is_finished { Console.print("It ran out after {shrunk.tries} tries.") }
+```
+- **The check** is also given a history, which starts each run as a copy of `fresh_history`. Keep there whatever your check remembers, as demo/election does. If it remembers nothing, any value will do.
+- **A try counts** if its outcome equals the original's. To use a pure rule of your own, add one such as `counts: (found, _original) => found is :violated(_)`. A try that passes or reaches its event limit never counts. If no simpler try counts, you get your own run back.
+- **Simpler** means fewer faults in the plan, then fewer lost or repeated messages, then fewer events.
+- **It fails** with `Diverged` if the replay does, and with `NotAFailure` if the trace passed or reached its event limit.
+
+It takes faults out, with an episode or a pair of opposite jumps going whole. It moves the rest earlier together, though plain faults at 0s stay there. And it changes random choices to others that the setup allows. Allowing for the move, the plan never has a node down, a link cut, or a drift or a link setting in force when yours didn't, so a restart can be kept even though it comes after the failure. The rest of the setup stays as it was, and the result is an ordinary run that `replay` repeats. It takes no random numbers, so the same arguments give the same result.
+
+**The result may not be the simplest there is,** even if `is_finished`, which only says that none of the changes that it knows still helps. Where nothing is left to chance, a finished result has no single fault, episode or pair of jumps that could be taken out.
+
+Each try is a whole run, which goes on to the time limit or the event limit if it doesn't fail. With small handlers it takes about three times as long as a plain run, and about a kilobyte for each event. A change that would make the plan harsher is refused without a try, but takes time for each fault. So 5,000 plain drifts that all have to stay take about ten seconds, and twice as many would take four times that. With any violation counting, the 83 failures in demo/election's first 500 seeds shrink to medians of 1 episode, no lost or repeated message and 21 events, in about 270 tries and 30 ms each.
+
 ## Catching panics
-With `run` and `replay`, a panic in one of your functions ends the program. With `run_catching` and `replay_catching`, which take the same arguments, a panic in `handle` or `recover` fails just that run:
+With `run`, `replay` and `shrink`, a panic in one of your functions ends the program, even in one of shrinking's tries. With `run_catching`, `replay_catching` and `shrink_catching`, which take the same arguments, a panic in `handle` or `recover` fails just that run:
 ```stet
 report = faultsim.run_catching(setup, () => rng.next(), handle, recover, check)
 if report.trace.outcome is :panicked(node) {
@@ -107,11 +132,11 @@ if report.trace.outcome is :panicked(node) {
 ```
 The event that called the handler is the trace's last. The node keeps the state that it had, so after a panic in `recover` it's still down. `check` is called after that event, and a violation there is the outcome instead. A run without a panic gives the same trace either way. The panic's message and line aren't in the trace, but are written to standard error. A panic in `check` or in the random numbers still ends the program.
 
-These two need a volatile state that can be copied, and a grant below faultsim's entry in your package.stet:
+These three need a volatile state that can be copied, and a grant below faultsim's entry in your package.stet:
 ```
   may use tasks
 ```
-Each call of a handler gets a task of its own, and its node's whole state is copied in and out. That adds about half a microsecond to a call, which can make a run of small handlers take six times as long, and about 80 microseconds more for each megabyte of state. If that task is stopped by something else, such as a limit on memory, they fail with its `tasks.StopReport`. In a test, call `sim.allow_panics` first. A program that only calls `run` and `replay` needs none of this.
+Each call of a handler gets a task of its own, and its node's whole state is copied in and out. That adds about half a microsecond to a call, which can make a run of small handlers take six times as long, and about 80 microseconds more for each megabyte of state. If that task is stopped by something else, such as a limit on memory, they fail with its `tasks.StopReport`. In a test, call `sim.allow_panics` first. A program that only calls `run`, `replay` and `shrink` needs none of this.
 
 ## What goes wrong
 | In the Setup | It sets |
@@ -159,6 +184,7 @@ With small messages and a few nodes, a run does about ten million events a secon
 | Order | A run's events are in time order. The agenda always gives out the job that's due first, the earlier scheduled if two tie, and loses none that's still wanted | That the right jobs are put on the agenda, in the right order, and that the right ones are called off, are only tested |
 | Your `check` | `run` and `replay` call it once for each event, in order, with that event and its time. The first problem that it returns is the outcome, and no event follows. No other violation is reported. Its last call sees the nodes and messages as the report has them | It's proved for a check that writes down what it's shown and may give any answers (proved.stet) |
 | Replay | A replay that succeeds had the trace's setup, events, messages and outcome. Bodies are compared with `==`, except that two which each hold a NaN have to be written alike | This holds because each replay compares them as it goes. That a run's own trace is accepted, and that `Diverged` names the right event, are only tested |
+| Shrinking | It makes no more tries than you allow, says how many it made, and has only run out if it made them all. Only a trace that failed is shrunk. The result is your own run, or one that fails in a way that your rule counts, which by default is with the same outcome. It's never less simple, and its setup differs only in its faults. With 0 tries it's your own run | That the plan only loses whole episodes and pairs, keeps its order and spacing, and never gets harsher is only tested, against a plain model. So is that it finds anything simpler, that a finished result has no fault to spare, that each history is fresh, and that the result replays and is always the same |
 | Handlers | `handle` and `recover` are given their node's id, clock and state, and the node keeps the state that they return. A call that panics and is caught leaves the node as it was. An event changes no other node's state, except by crashing it | That the right node is given the right message or timer is only tested. So is the rest of catching panics: that one is caught and is the outcome, that `check` sees its event, and that a run without one gives the same trace |
 | Crashes | A crash, whether plain or an episode's, leaves its node's durable state and clock as they were, and leaves it no volatile state, timers or queued messages | That a timer from before the crash stays dead after a restart is only tested |
 | Queues | A queue never holds more than its capacity, and drops and serves the message that its policy says | Service times, and which policy each node gets, are only tested |
