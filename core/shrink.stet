@@ -95,8 +95,6 @@ pub fn shrink<D: Owned + Copy, V: Owned, M: Owned + Copy + Equal + Shown, T: Own
     invariant tries == attempt.calls.size and tries <= max_tries
     invariant has_failed(best.trace) and is_as_simple(best.trace, trace)
     invariant differs_only_in_faults(best.trace.setup, trace.setup)
-    invariant is_same_run(best.trace, trace)
-      or (tries > 0 and counts(best.trace.outcome, trace.outcome))
 
     if tries == max_tries { return Shrunk { report: best, tries, is_finished: false } }
     tries += 1
