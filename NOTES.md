@@ -1,8 +1,7 @@
 # Notes
 
 ## Open questions
-1. What should shrinking do if my own rule doesn't count my trace's outcome? The rule is only asked about tries, so I get my run back if no simpler one counts. Refusing the trace would be the other way.
-2. Is a plain drift of 0, or a link setting that equals the setup's own `link`, a "planned drift or link setting"? They're taken as none, so shrinking may leave one in force for longer. Otherwise nothing that's planned after such a reset could be taken out without it.
+1. Should a slack take out a fault that's later than the horizon even where rule 12 forbids it? Rule 12 is kept. So a late fault stays if it completes an episode or a pair of jumps that began by the horizon, or if the plan would be harsher without it, as with the restart of a node that crashed by then. No try is spent on it.
 
 ## Rules that must always hold
 1. The same setup and random numbers give me the same events and the same failure, and a trace replays exactly or says where it didn't.
@@ -18,6 +17,7 @@
 11. A shrunk trace is a real run of its own setup that fails in a way I asked for, and is never less simple than the original. Saved or not, it replays exactly, with the replay that I already have.
 12. Shrinking never makes my plan harsher, and changes nothing else in my setup. It only takes faults out, with an episode or a pair of jumps going whole, and moves the rest earlier together. Allowing for that move, no node is down, no link is cut, and no planned drift or link setting is in force, at a time when my plan didn't have it so.
 13. The same trace, functions and number of tries always shrink to the same result, and shrinking never uses more tries than I allow.
+14. With a slack, shrinking never calls my handlers or my check for an event that's later than the horizon, which is the time of my trace's last event plus the slack.
 
 ## Other rules
 - Every node starts at time 0, in the order of its id, after any faults planned for time 0. One that's crashed at time 0 stays down until it's restarted, and one that's restarted at time 0 starts at that place in the plan.
@@ -40,7 +40,11 @@
 - A clock keeps its skew and goes on running through a crash. A change of drift schedules that node's timers again, in the order that they were set.
 - Times are whole microseconds, and stop at the ends of a Duration's range, about 36,000 years.
 - Shrinking compares two plans at every time, even past the failure or the time limit, once all of that time's faults have happened. Link settings are compared for each sender and recipient. A drift is in force even while its clock follows a later one.
+- A plain drift of 0, or a link setting that equals the setup's own `link`, counts as no drift or setting, so shrinking may leave one in force for longer.
 - Jumps are paired in the order that they happen. A jump, a `:begin` or an `:end` that has no partner may be taken out alone.
 - While a plain fault stays at 0s, no other fault is moved all the way to 0s, where it could overtake that one.
 - A message counts as lost once the trace has dropped it for that reason, so not while it's in flight. A repeat that's also lost counts twice.
 - Shrinking has run out only if it had another run to try. So it can finish on its last try, or with 0 tries if there's nothing to change.
+- My rule for which outcomes count is only asked about tries. If it doesn't count my trace's own outcome, that trace isn't refused.
+- The horizon also holds for the replay that shrinking begins with. If that replay's next event would be later, it has diverged there.
+- A fault that had to stay past the horizon goes, with no try of its own, as soon as the plan is no harsher without it. Of several that would each do, the last stays. One that a move brings to the horizon or before it is like any other.
