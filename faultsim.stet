@@ -118,6 +118,9 @@ pub fn replay<D: Owned + Copy, V: Owned, M: Owned + Copy + Equal + Shown, T: Own
 //
 // In each run, `check` is given its own copy of `fresh_history`. A try that fails counts if
 // `counts(its outcome, the trace's outcome)`, which by default is if they're equal.
+//
+// With a `slack`, the horizon is that long after the trace's last event, and a try is given up
+// rather than go past it.
 pub fn shrink<D: Owned + Copy, V: Owned, M: Owned + Copy + Equal + Shown, T: Owned + Copy + Key, H: Owned + Copy>(
   trace: Trace<D, M, T>,
   handle: handlers.Handle<D, V, M, T>,
@@ -126,6 +129,7 @@ pub fn shrink<D: Owned + Copy, V: Owned, M: Owned + Copy + Equal + Shown, T: Own
   fresh_history: H,
   max_tries: Size,
   counts: shrinking.Rule = is_same_outcome,
+  slack: Span? = none,
 ) -> Shrunk<D, V, M, T> fails Diverged | UnknownNode | NotAFailure {
   shrinking.shrink(
     trace,
@@ -135,6 +139,7 @@ pub fn shrink<D: Owned + Copy, V: Owned, M: Owned + Copy + Equal + Shown, T: Own
     fresh_history,
     max_tries,
     counts,
+    slack,
   )
 }
 
@@ -190,6 +195,7 @@ pub fn shrink_catching<D: Owned + Copy, V: Owned + Copy, M: Owned + Copy + Equal
   fresh_history: H,
   max_tries: Size,
   counts: shrinking.Rule = is_same_outcome,
+  slack: Span? = none,
 ) -> Shrunk<D, V, M, T> fails Diverged | UnknownNode | NotAFailure | tasks.StopReport uses tasks {
   shrinking.shrink(
     trace,
@@ -199,5 +205,6 @@ pub fn shrink_catching<D: Owned + Copy, V: Owned + Copy, M: Owned + Copy + Equal
     fresh_history,
     max_tries,
     counts,
+    slack,
   )
 }

@@ -5,7 +5,7 @@ import ./cluster { Cluster }
 import ./node { React, Start }
 import ./setup { UnknownNode }
 import ./simulation { Check, Report, Simulation }
-import ./time { Span }
+import ./time { Horizon, Span }
 import ./trace { Envelope, Trace }
 
 // A replay differed from its trace. `event` is the position of the first event that's different or
@@ -40,13 +40,15 @@ spec fn matches<M: Owned + Equal + Shown>(a: Envelope<M>, b: Envelope<M>) -> Boo
       and identical(Envelope { ..a, body: b.body }, b))
 }
 
-// `note` is told of each choice, with its time and its number.
+// `note` is told of each choice, with its time and its number. The trace has no event past
+// `horizon`, so a replay that would have one diverges before that happens.
 pub fn replay<D: Owned + Copy, V: Owned, M: Owned + Copy + Equal + Shown, T: Owned + Copy + Key, E>(
   trace: Trace<D, M, T>,
   react: React<D, V, M, T, E>,
   start: Start<D, V, M, T, E>,
   check: Check<D, V, M, T>,
   note: fn(Span, Choice, u64),
+  horizon: Horizon = none,
 ) -> Report<D, V, M, T> {
   claim if succeeds { is_same_run(result.trace, trace) }
   claim (fails UnknownNode(_)) == not trace.setup.is_valid()
@@ -76,7 +78,7 @@ pub fn replay<D: Owned + Copy, V: Owned, M: Owned + Copy + Equal + Shown, T: Own
       drawn += 1
       note(now, choice, number)
       number
-    }, react, start, check)
+    }, react, start, check, horizon)
 
     if drawn > trace.draws.size { fail Diverged { event: position } }
 
@@ -87,7 +89,9 @@ pub fn replay<D: Owned + Copy, V: Owned, M: Owned + Copy + Equal + Shown, T: Own
 
     ending = outcome else continue
     used = (drawn, simulation.events.size, simulation.cluster.messages.size)
-    if ending != trace.outcome
+    was_given_up = ending is :time_limit and simulation.cluster.agenda.now < trace.setup.time_limit
+    if was_given_up
+        or ending != trace.outcome
         or used != (trace.draws.size, trace.events.size, trace.messages.size) {
       fail Diverged { event: simulation.events.size }
     }

@@ -7,6 +7,7 @@ import ./script { Prompter, Script }
 import ./search { Schedule, Search }
 import ./setup { Setup }
 import ./simulation { Report, World }
+import ./time { Horizon, Span }
 import ./trace { Outcome, Trace }
 
 // The simplest failing run that was found, and how many tries were used. If it isn't finished, it
@@ -61,6 +62,7 @@ pub fn shrink<D: Owned + Copy, V: Owned, M: Owned + Copy + Equal + Shown, T: Own
   fresh_history: H,
   max_tries: Size,
   counts: Rule,
+  slack: Span?,
 ) -> Shrunk<D, V, M, T> {
   // Each try is one run, and it only stops early because it has used all that were allowed.
   claim attempt.calls.size <= max_tries
@@ -80,6 +82,9 @@ pub fn shrink<D: Owned + Copy, V: Owned, M: Owned + Copy + Equal + Shown, T: Own
     differs_only_in_faults(result.report.trace.setup, trace.setup)
   }
 
+  ending = trace.events.last()?.at else 0s
+  horizon: Horizon = if slack is some(length) { ending + length } else { none }
+
   var script = Script.new(), history = copy fresh_history
   var best = replays.replay(
     trace,
@@ -87,6 +92,7 @@ pub fn shrink<D: Owned + Copy, V: Owned, M: Owned + Copy + Equal + Shown, T: Own
     start,
     world => check(world, edit history),
     (now, choice, number) => script.record(now, choice, number),
+    horizon,
   )
   if not is_failure(trace.outcome) { fail NotAFailure { outcome: trace.outcome } }
 
@@ -101,7 +107,7 @@ pub fn shrink<D: Owned + Copy, V: Owned, M: Owned + Copy + Equal + Shown, T: Own
 
     history = fresh_history
     Attempt { report, script: chosen } =
-      attempt(trace.setup, schedule, react, start, world => check(world, edit history))
+      attempt(trace.setup, schedule, react, start, world => check(world, edit history), horizon)
     outcome = report.trace.outcome
     if is_failure(outcome)
         and complexity(report.trace) < complexity(best.trace)
@@ -121,13 +127,14 @@ data Attempt<D: Owned + Copy, V: Owned, M: Owned, T: Owned + Copy + Key> {
 }
 
 // A try is an ordinary run, whose trace has the numbers that it was given. So it replays as any
-// other does.
+// other does, unless it's given up at the horizon. That one hasn't failed, and so is never kept.
 fn attempt<D: Owned + Copy, V: Owned, M: Owned + Copy, T: Owned + Copy + Key, E>(
   setup: Setup<D>,
   schedule: Schedule,
   react: React<D, V, M, T, E>,
   start: Start<D, V, M, T, E>,
   check: simulation.Check<D, V, M, T>,
+  horizon: Horizon,
 ) -> Attempt<D, V, M, T> {
   claim simulation.run.calls.size == 1
 
@@ -136,7 +143,7 @@ fn attempt<D: Owned + Copy, V: Owned, M: Owned + Copy, T: Owned + Copy + Key, E>
     number = prompter.choose(now, choice)
     script.record(now, choice, number)
     number
-  }, react, start, check)
+  }, react, start, check, horizon)
 
   Attempt { report, script }
 }

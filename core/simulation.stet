@@ -4,7 +4,7 @@ import ./choice { TimedChooser }
 import ./cluster { Cluster, Done, extends }
 import ./node { Node, React, Start }
 import ./setup { Setup, UnknownNode }
-import ./time { Span }
+import ./time { Horizon, Span, is_past }
 import ./trace { Envelope, Event, Outcome, Trace }
 
 // What an invariant sees, which unlike a handler is everything. `event` has just happened.
@@ -41,12 +41,14 @@ pub spec fn is_in_time_order<T: Owned>(events: [Event<T>]) -> Bool {
   every i in 1..events.size { events[i - 1].at <= events[i].at }
 }
 
+// A run that's given up at the horizon ends as if that were its time limit.
 pub fn run<D: Owned + Copy, V: Owned, M: Owned + Copy, T: Owned + Copy + Key, E>(
   setup: Setup<D>,
   choose: TimedChooser,
   react: React<D, V, M, T, E>,
   start: Start<D, V, M, T, E>,
   check: Check<D, V, M, T>,
+  horizon: Horizon = none,
 ) -> Report<D, V, M, T> {
   claim (fails UnknownNode(_)) == not setup.is_valid()
   claim if fails UnknownNode(_) { Cluster.perform never called }
@@ -66,7 +68,7 @@ pub fn run<D: Owned + Copy, V: Owned, M: Owned + Copy, T: Owned + Copy + Key, E>
 
   var simulation = Simulation<D, V, M, T>.new(setup)
   loop {
-    if simulation.step(choose, react, start, check) is some(outcome) {
+    if simulation.step(choose, react, start, check, horizon) is some(outcome) {
       return simulation.finish(outcome)
     }
   }
@@ -84,6 +86,7 @@ internal fn Simulation.step<D, V, M, T, E>(
   react: React<D, V, M, T, E>,
   start: Start<D, V, M, T, E>,
   check: Check<D, V, M, T>,
+  horizon: Horizon,
 ) -> Outcome? {
   // A step adds at most one event, with its messages, and never rewrites what's been recorded.
   claim identical(@setup, old @setup)
@@ -102,6 +105,7 @@ internal fn Simulation.step<D, V, M, T, E>(
   now = @cluster.agenda.now
   if now >= @setup.time_limit { return :time_limit }
   if @events.size >= @setup.event_limit { return :event_limit }
+  if is_past(now, horizon) { return :time_limit }
 
   position = @events.size
   Done { kind, reaction } =

@@ -47,8 +47,16 @@ fn run(setup: Setup<Disk>, check: Check) -> Trace {
   faultsim.run(setup, () => 0, handle, recover, check).trace
 }
 
-fn shrink(trace: Trace, check: Check, max_tries: Size = 1000) -> Shrunk {
-  faultsim.shrink(trace, handle, recover, (world, edit _) => check(world), 0, max_tries)
+fn shrink(trace: Trace, check: Check, max_tries: Size = 1000, slack: Duration? = none) -> Shrunk {
+  faultsim.shrink(
+    trace,
+    handle,
+    recover,
+    (world, edit _) => check(world),
+    0,
+    max_tries,
+    slack: slack,
+  )
 }
 
 // The plan, with its first fault moved to 0s.
@@ -132,6 +140,7 @@ fn shrink_by_rule(
   trace: Trace,
   check: Check,
   counts: pure fn(faultsim.Outcome) -> Bool uses nothing,
+  slack: Duration? = none,
 ) -> Trace {
   faultsim.shrink(
     trace,
@@ -141,6 +150,7 @@ fn shrink_by_rule(
     0,
     1000,
     (found, _) => counts(found),
+    slack,
   ).report.trace
 }
 
@@ -257,4 +267,133 @@ test "a try that panics is just another outcome if panics are caught, and otherw
   expect tasks.isolated(() => {
     faultsim.shrink(trace, panic_at_alarm, recover, count_starts, 0, 1000).tries
   }) fails tasks.StopReport { reason: :panic, .. }
+}
+
+// The rest of these tests give a slack.
+
+fn one_outage(first: Disk = Disk {}) -> Setup<Disk> { system(episode(:crash(1), 1s, 2s), first) }
+
+fn soak() -> Setup<Disk> {
+  var setup = Setup { ..one_outage(Disk { alarm: 100ms, repeats: true }), time_limit: 1h }
+  for n in 1..=359 { setup.faults += episode(:crash(2), n * 10s, n * 10s + 1s) }
+  setup
+}
+
+fn note_time(world: World, edit latest: Duration) -> Text? {
+  latest = max(latest, world.now)
+  started_twice(world)
+}
+
+test "with a slack, the check sees nothing past the horizon" {
+  trace = run(soak(), started_twice)
+  expect trace.events.size == 24 and trace.events.last()?.at == 2s
+
+  var latest = 0s
+  shrunk = shrink(trace, world => note_time(world, edit latest), slack: 1s)
+  small = shrunk.report.trace
+  expect shrunk.is_finished and spacing(small) == episode(:crash(1), 0s, 1s) and latest == 3s
+  expect small.setup.time_limit == 1h
+}
+
+test "without a slack, a try goes on to the time limit" {
+  var latest = 0s
+  _ = shrink(run(soak(), started_twice), world => note_time(world, edit latest))
+  expect latest == 3_599_900ms
+}
+
+test "an event at exactly the horizon happens, and a later one doesn't" {
+  trace = run(two_outages(), thrice_or_late)
+  at = shrink_by_rule(trace, thrice_or_late, found => found is :violated(_), slack: 4s)
+  expect at.setup.faults == [] and at.events.size == 4 and at.outcome == :violated("late")
+
+  past = shrink_by_rule(trace, thrice_or_late, found => found is :violated(_), slack: 4s - 1us)
+  expect spacing(past) == spacing(trace) and past.outcome == :violated("thrice")
+}
+
+fn twice_or_late(world: World) -> Text? {
+  if world.event.kind is :fired(_, _) { "late" } else { started_twice(world) }
+}
+
+test "the time limit still stops a try before the horizon" {
+  trace = run(one_outage(Disk { alarm: 10s }), twice_or_late)
+  slack = each(8s, 1h, Duration.from_seconds(Int.max_value()))
+  small = shrink_by_rule(trace, twice_or_late, found => found is :violated(_), slack)
+  expect spacing(small) == spacing(trace) and small.outcome == :violated("twice")
+}
+
+test "a try that's given up uses a try, and doesn't count whatever my rule says" {
+  trace = run(one_outage(Disk { alarm: 5s }), twice_or_late)
+  shrunk = faultsim.shrink(
+    trace,
+    handle,
+    recover,
+    (world, edit _) => twice_or_late(world),
+    0,
+    1,
+    (_, _) => true,
+    1s,
+  )
+  expect shrunk.report.trace == trace and shrunk.tries == 1 and not shrunk.is_finished
+}
+
+test "a handler isn't called past the horizon, whether or not panics are caught" {
+  trace = run(one_outage(Disk { alarm: 5s }), started_twice)
+  shrunk = faultsim.shrink(trace, panic_at_alarm, recover, count_starts, 0, 1000, slack: 1s)
+  small = shrunk.report.trace
+  expect shrunk.is_finished and spacing(small) == spacing(trace) and small.events.size == 5
+
+  caught = faultsim.shrink_catching(
+    trace,
+    panic_at_alarm,
+    recover,
+    count_starts,
+    0,
+    1000,
+    (_, _) => true,
+    1s,
+  )
+  expect caught.report.trace == small
+}
+
+test "a panic at the horizon can be caught and counted" {
+  sim.allow_panics(1000)
+  trace = run(one_outage(Disk { alarm: 5s }), started_twice)
+  small = faultsim.shrink_catching(
+    trace,
+    panic_at_alarm,
+    recover,
+    count_starts,
+    0,
+    1000,
+    (_, _) => true,
+    3s,
+  ).report.trace
+  expect small.setup.faults == [] and small.events.size == 4 and small.outcome == :panicked(0)
+}
+
+test "a replay that no longer fails diverges without going past the horizon" {
+  trace = run(one_outage(Disk { alarm: 5s }), started_twice)
+  expect faultsim.shrink(
+    trace,
+    panic_at_alarm,
+    recover,
+    (_, edit _) => none,
+    0,
+    1000,
+    slack: 1s,
+  ) fails Diverged { event: 5 }
+
+  // Being given up isn't taken for reaching the time limit.
+  passed = Trace { ..trace, outcome: :time_limit }
+  expect shrink(passed, _ => none, slack: each(1s, 1h)) fails Diverged { event: 5 }
+}
+
+test "a run that reached one of its limits is still refused, though its next event is past the horizon" {
+  ticking = one_outage(Disk { alarm: 3s, repeats: true })
+  expect shrink(run(ticking, _ => none), _ => none, slack: 0s) fails NotAFailure {
+    outcome: :time_limit,
+  }
+
+  cut_short = run(Setup { ..ticking, event_limit: each(0, 4) }, started_twice)
+  expect shrink(cut_short, started_twice, slack: 0s) fails NotAFailure { outcome: :event_limit }
 }
