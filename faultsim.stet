@@ -120,7 +120,8 @@ pub fn replay<D: Owned + Copy, V: Owned, M: Owned + Copy + Equal + Shown, T: Own
 // `counts(its outcome, the trace's outcome)`, which by default is if they're equal.
 //
 // With a `slack`, the horizon is that long after the trace's last event, and a try is given up
-// rather than go past it.
+// rather than go past it. Later faults are taken out with no try, unless they're needed to end what
+// began by then.
 pub fn shrink<D: Owned + Copy, V: Owned, M: Owned + Copy + Equal + Shown, T: Owned + Copy + Key, H: Owned + Copy>(
   trace: Trace<D, M, T>,
   handle: handlers.Handle<D, V, M, T>,

@@ -6,6 +6,7 @@ import ./local_clock { Drift }
 import ./network { Link, Route }
 import ./outages { Outages }
 import ./plan { Entry, Group, Plan }
+import ./time { Horizon, Span }
 
 // Whether a fault can end what another began. Taking out any other kind only makes a plan milder.
 // That includes an `:end`, which goes with its beginning.
@@ -25,14 +26,61 @@ internal fn is_harsher(plan: Plan, original: Plan, node_count: Size, usual_link:
     return false
   }
 
+  nothing = InForce { node_count, usual_link }
+  becomes_harsher(nothing, nothing, original.entries, kept, plan.moved_by)
+}
+
+// Takes out each group that begins past the horizon, unless the plan would then be harsher than
+// `original`. It mustn't be harsher to begin with.
+//
+// They're decided from first to last, since a drift or a link setting can be needed just to replace
+// the one before it.
+internal fn without_late_faults(
+  plan: Plan,
+  original: Plan,
+  horizon: Horizon,
+  node_count: Size,
+  usual_link: Link,
+) -> Plan {
+  late = plan.late_beginnings(horizon)
+  if late.is_empty() { return plan }
+
+  relievers = Set.of(late.filter(first => can_relieve(first.fault)).map(first => first.group))
+  var kept = Set.of(plan.beginnings(horizon).map(first => first.group)).union(relievers)
   var now = InForce { node_count, usual_link }, before = InForce { node_count, usual_link }
-  for moment in original.entries.chunks_by(entry => max(entry.at, plan.moved_by)) {
-    for entry in moment {
-      before.apply(entry)
-      if kept.has(entry.group) { now.apply(entry) }
+  for position, entry in original.entries {
+    if relievers.has(entry.group) {
+      kept.swap_remove(entry.group)
+      if now.is_relieved_by(entry)
+          and becomes_harsher(now, before, original.entries[position..], kept, plan.moved_by) {
+        kept.add(entry.group)
+      }
     }
 
-    if moment.any(entry => now.outlasts(before, entry.fault)) { return true }
+    before.apply(entry)
+    if kept.has(entry.group) { now.apply(entry) }
+  }
+
+  plan.without(late.filter(first => not kept.has(first.group)))
+}
+
+// Goes on through the `rest` of the original's entries, from what the plan and the original have in
+// force so far. They're compared once all of a time's faults have happened.
+fn becomes_harsher(
+  take plan: InForce,
+  take original: InForce,
+  rest: [Entry],
+  kept: Set<Group>,
+  moved_by: Span,
+) -> Bool {
+  var now = plan, before = original, compared = 0
+  for position, entry in rest {
+    before.apply(entry)
+    if kept.has(entry.group) { now.apply(entry) }
+    if rest.get(position + 1) is some(next) and next.at <= max(entry.at, moved_by) { continue }
+
+    if rest[compared..position + 1].any(done => now.outlasts(before, done.fault)) { return true }
+    compared = position + 1
   }
 
   false
@@ -81,6 +129,13 @@ fn InForce.apply(edit self, entry: Entry) {
       }
     }
   }
+}
+
+// Whether the entry would end anything that's in force. If not, it can go whatever follows it.
+fn InForce.is_relieved_by(self, entry: Entry) -> Bool {
+  var alone = InForce { node_count: @node_count, usual_link: @usual_link }
+  alone.apply(entry)
+  @outlasts(alone, entry.fault)
 }
 
 // Whether this still has something that `fault` may just have ended in the original. It has no

@@ -3,7 +3,7 @@
 
 import ./fault { Episode, Fault, PlannedFault }
 import ./handler { NodeId }
-import ./time { Span }
+import ./time { Horizon, Span, is_past }
 
 // Faults that can only be taken out together: an episode, a pair of jumps, or else a single fault.
 // A group is named after the place of the first of them to happen.
@@ -63,9 +63,18 @@ internal fn Plan.faults(self) -> List<PlannedFault> {
     .map(entry => PlannedFault { at: max(entry.at - @moved_by, 0s), fault: entry.fault })
 }
 
-// The first entry of each group.
-internal fn Plan.beginnings(self) -> List<Entry> {
-  @entries.filter(entry => entry.group == entry.place)
+// The first entry of each group that begins by the horizon.
+internal fn Plan.beginnings(self, horizon: Horizon = none) -> List<Entry> {
+  @entries.filter(entry => entry.group == entry.place and not @is_late(entry, horizon))
+}
+
+// The first entry of each of the other groups.
+internal fn Plan.late_beginnings(self, horizon: Horizon) -> List<Entry> {
+  @entries.filter(entry => entry.group == entry.place and @is_late(entry, horizon))
+}
+
+fn Plan.is_late(self, entry: Entry, horizon: Horizon) -> Bool {
+  is_past(entry.at - @moved_by, horizon)
 }
 
 // Takes out the whole group of each of these entries.

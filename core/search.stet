@@ -4,11 +4,12 @@
 // time: first all of them, then each half, and so on down to single ones. The search is finished
 // when a whole round of passes has found nothing simpler.
 
-import ./harshness { can_relieve, is_harsher }
+import ./fault { PlannedFault }
+import ./harshness { can_relieve, is_harsher, without_late_faults }
 import ./network { Link }
 import ./plan { Entry, Plan }
 import ./script { Script }
-import ./time { Span }
+import ./time { Horizon, Span }
 import ./trace { Trace }
 
 // All that shrinking may change about a run.
@@ -16,7 +17,7 @@ internal data Schedule { plan: Plan, script: Script }
 
 // A round makes these passes in order.
 type Pass =
-  // Its items are the plan's groups.
+  // Its items are the plan's groups that begin by the horizon.
   | take_out_faults
   // Its items are the choices that lost, repeated or stalled a message.
   | avoid_mishaps
@@ -32,6 +33,8 @@ internal type Search {
   original: Plan,
   node_count: Size,
   usual_link: Link,
+  horizon: Horizon,
+  // Its plan has no fault past the horizon that could be taken out.
   best: Schedule,
   starts: List<Span>,
   passes_left: List<Pass> = [],
@@ -47,15 +50,20 @@ internal type Search {
 internal fn Search.new<D: Owned, M: Owned, T: Owned>(
   trace: Trace<D, M, T>,
   take script: Script,
+  horizon: Horizon,
 ) -> Search {
   plan = Plan.new(trace.setup.faults)
-  Search {
+  var search = Search {
     original: plan,
     node_count: trace.setup.nodes.size,
     usual_link: trace.setup.link,
+    horizon,
     best: Schedule { plan, script },
     starts: possible_starts(trace),
   }
+
+  search.take_out_late_faults()
+  search
 }
 
 // Goes on from a schedule whose run was simpler than any before.
@@ -65,10 +73,19 @@ internal fn Search.adopt<D: Owned, M: Owned, T: Owned>(
   take schedule: Schedule,
 ) {
   @best = schedule
+  @take_out_late_faults()
   @starts = possible_starts(trace)
   @end = min(@end, @item_count())
   @needs_another_round = true
 }
+
+// This needs no try, since the best run ended before any of them was due.
+fn Search.take_out_late_faults(edit self) {
+  @best.plan = without_late_faults(@best.plan, @original, @horizon, @node_count, @usual_link)
+}
+
+// The best schedule's plan.
+internal fn Search.faults(self) -> List<PlannedFault> { @best.plan.faults() }
 
 // The time of each event. A fault at 0s comes before the nodes start, so the moment before each
 // fault is also worth trying.
@@ -119,7 +136,7 @@ fn Search.start_sweep(edit self) -> Bool {
 
 fn Search.item_count(self) -> Size {
   match @pass {
-    :take_out_faults => @best.plan.beginnings().size
+    :take_out_faults => @best.plan.beginnings(@horizon).size
     :avoid_mishaps => @best.script.mishaps().size
     :skip_the_start => @starts.size
     :shorten_waits | :lengthen_waits => @best.script.waits().size
@@ -129,7 +146,7 @@ fn Search.item_count(self) -> Size {
 // Returns none if that change isn't allowed.
 fn Search.change(self, from: Size, to: Size) -> Schedule? {
   match @pass {
-    :take_out_faults => @take_out(@best.plan.beginnings()[from..to])
+    :take_out_faults => @take_out(@best.plan.beginnings(@horizon)[from..to])
     :avoid_mishaps => @answer(@best.script.mishaps()[from..to], script.no_mishap)
     :skip_the_start => @skip(@starts[to - 1])
     :shorten_waits => @answer(@best.script.waits()[from..to], script.shortest)

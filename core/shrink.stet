@@ -96,7 +96,10 @@ pub fn shrink<D: Owned + Copy, V: Owned, M: Owned + Copy + Equal + Shown, T: Own
   )
   if not is_failure(trace.outcome) { fail NotAFailure { outcome: trace.outcome } }
 
-  var search = Search.new(trace, script), tries: Size = 0
+  // The search takes late faults out of each plan that it starts from, which leaves the run as it
+  // was.
+  var search = Search.new(trace, script, horizon), tries: Size = 0
+  if horizon is not none { best.trace.setup.faults = search.faults() }
   while search.next() is some(schedule) {
     invariant tries == attempt.calls.size and tries <= max_tries
     invariant has_failed(best.trace) and is_as_simple(best.trace, trace)
@@ -114,6 +117,7 @@ pub fn shrink<D: Owned + Copy, V: Owned, M: Owned + Copy + Equal + Shown, T: Own
         and counts(outcome, trace.outcome) {
       search.adopt(report.trace, Schedule { plan: schedule.plan, script: chosen })
       best = report
+      if horizon is not none { best.trace.setup.faults = search.faults() }
     }
   }
 

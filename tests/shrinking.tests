@@ -397,3 +397,92 @@ test "a run that reached one of its limits is still refused, though its next eve
   cut_short = run(Setup { ..ticking, event_limit: each(0, 4) }, started_twice)
   expect shrink(cut_short, started_twice, slack: 0s) fails NotAFailure { outcome: :event_limit }
 }
+
+test "faults past the horizon are taken out with no try, and the result replays when it's saved" {
+  trace = run(soak(), started_twice)
+  shrunk = shrink(trace, started_twice, 0, slack: 1s)
+  small = shrunk.report.trace
+  expect shrunk.tries == 0 and small.events.size == 24
+  expect small == Trace { ..trace, setup: Setup { ..soak(), faults: episode(:crash(1), 1s, 2s) } }
+  expect faultsim.shrink_catching(
+    trace,
+    handle,
+    recover,
+    count_starts,
+    0,
+    0,
+    slack: 1s,
+  ).report.trace == small
+
+  saved = bytes.try_decode<Trace>(bytes.encode(small)) else panic("it didn't read back")
+  expect faultsim.replay(saved, handle, recover, started_twice).trace == small
+}
+
+// What's left of these faults with no tries, when they're planned after an outage that fails at 2s.
+fn left_of(faults: [PlannedFault], slack: Duration) -> List<PlannedFault> {
+  trace = run(system(one_outage().faults + faults), started_twice)
+  plan = shrink(trace, started_twice, 0, slack).report.trace.setup.faults
+  expect plan[..2] == one_outage().faults
+  plan[2..]
+}
+
+test "a fault at exactly the horizon isn't late" {
+  faults = jumps([(3s, 1ms), (3s + 1us, 2ms)])
+  expect left_of(faults, 1s) == faults[..1]
+  expect left_of(faults, 0s) == []
+}
+
+test "an episode or a pair of jumps that begins by the horizon stays whole" {
+  faults = episode(:crash(2), 3s, 9s) + jumps([(3s, 1ms), (8s, -1ms)])
+  expect left_of(faults + jumps([(4s, 1ms), (9s, -1ms)]), 1s) == faults
+  expect left_of(faults, 1s - 1us) == []
+}
+
+fn plain_outages(id: Int, from: Duration, count: Int) -> List<PlannedFault> {
+  List
+    .filled_by(count, n => from + n * 2s)
+    .flat_map(at => plain([(at, :crash(id)), (at + 1s, :restart(id))]))
+}
+
+test "a late fault only stays if the plan would be harsher without it" {
+  expect left_of(plain_outages(2, 3s, 50) + plain_outages(0, 4s, 50), 1s) == plain_outages(2, 3s, 1)
+
+  cuts = plain([(1s, :cut(0, 2)), (5s, :heal), (6s, :partition([0])), (7s, :heal)])
+  expect left_of(cuts, 1s) == cuts[..2]
+
+  // Each of the first three drifts needs the next to end it.
+  drifts = List.filled_by(6, n => PlannedFault {
+    at: 3s + n * 1s,
+    fault: :drift_clock(0, faultsim.Drift([5, 7, 9, 0, 5, 7][n])),
+  })
+
+  expect left_of(drifts, 1s) == drifts[..4]
+
+  // The node was never up again in my plan.
+  expect left_of(plain([(1s, :crash(2)), (5s, :restart(2)), (5s, :crash(2))]), 1s)
+    == plain([(1s, :crash(2))])
+}
+
+test "a late fault that had to stay goes with what it ended, and no try is spent on it" {
+  max_tries = each(0..=40)
+  crashed = one_outage().faults + plain([(500ms, :crash(2))])
+  restarted = crashed + plain([(5s, :restart(2))]) + plain_outages(2, 6s, 50)
+  without = shrink(run(system(crashed), started_twice), started_twice, max_tries, 1s)
+  shrunk = shrink(run(system(restarted), started_twice), started_twice, max_tries, 1s)
+  expect shrunk.tries == without.tries and shrunk.is_finished == without.is_finished
+
+  (plan, shortest) = (shrunk.report.trace.setup.faults, without.report.trace.setup.faults)
+  expect plan == if shortest == crashed { restarted[..4] } else { shortest }
+  if max_tries == 40 { expect shrunk.is_finished and plan.size == 2 }
+}
+
+test "the horizon stays where it was when the plan is moved earlier" {
+  var latest = 0s
+  trace = run(late_outage(), started_twice)
+  shrunk = faultsim.shrink(trace, handle, recover, (world, edit is_new) => {
+    if replace(edit is_new, false) { latest = 0s }
+    note_time(world, edit latest)
+  }, true, 1000, slack: 950ms)
+
+  expect shrunk.report.trace.events.size == 5 and latest == 9s
+}
