@@ -245,6 +245,7 @@ test "a random system's failure shrinks to a real run, which replays when saved"
   if trace.events.is_empty() { return }
 
   max_tries = rng.below(60)
+  slack: Duration? = each(none, rng.below(20) * 1us)
   results = List.filled_by(2, _ => {
     faultsim.shrink(
       trace,
@@ -253,6 +254,7 @@ test "a random system's failure shrinks to a real run, which replays when saved"
       (world, edit _) => has_written(world, line_count),
       0,
       max_tries,
+      slack: slack,
     )
   })
 

@@ -67,14 +67,25 @@ fn is_part_of(plan: [PlannedFault], original: [PlannedFault]) -> Bool {
     )
 }
 
-test "a shrunk plan is part of mine, is no harsher, and has nothing to spare" (seed: Int) {
-  var rng = random.new(seed)
+// A random system, and a few kinds of event that it has.
+fn any_failure(edit rng: Rng) -> (Setup<Disk>, List<EventKind<Text>>) {
   setup = any_system(edit rng)
   var kinds = puppets.play(setup).trace.events.map(event => event.kind)
   rng.shuffle(edit kinds)
   kinds.truncate(rng.between(1, 4))
+  (setup, kinds)
+}
 
-  shrunk = faultsim.shrink(run(setup, kinds), handle, recover, sees_all, kinds, 10_000)
+fn ending(trace: Trace) -> Duration { trace.events[trace.events.size - 1].at }
+
+fn expect_nothing_to_spare(setup: Setup<Disk>, kinds: List<EventKind<Text>>, slack: Duration?) {
+  trace = run(setup, kinds)
+  horizon = ending(trace) + (slack else setup.time_limit)
+  shrunk = faultsim.shrink(trace, handle, recover, (world, edit awaited) => {
+    expect world.now <= horizon
+    sees_all(world, edit awaited)
+  }, kinds, 10_000, slack: slack)
+
   small = shrunk.report.trace
   plan = small.setup.faults
   expect shrunk.is_finished and small.outcome == :violated("seen")
@@ -83,7 +94,8 @@ test "a shrunk plan is part of mine, is no harsher, and has nothing to spare" (s
 
   // These are the groups that the failure doesn't need, so taking any out has to be harsher.
   spare = groups(plan).filter(places => {
-    run(Setup { ..setup, faults: without(plan, places) }, kinds).outcome == small.outcome
+    other = run(Setup { ..setup, faults: without(plan, places) }, kinds)
+    other.outcome == small.outcome and ending(other) <= horizon
   })
 
   moves = List.filled_by(plan_model.horizon.micros(), micros => micros * 1us)
@@ -93,4 +105,37 @@ test "a shrunk plan is part of mine, is no harsher, and has nothing to spare" (s
       and not is_harsher(plan, setup.faults, by)
       and spare.all(places => is_harsher(without(plan, places), setup.faults, by))
   }))
+}
+
+test "a shrunk plan is part of mine, is no harsher, and has nothing to spare" (seed: Int) {
+  var rng = random.new(seed)
+  (setup, kinds) = any_failure(edit rng)
+  expect_nothing_to_spare(setup, kinds, none)
+}
+
+test "with a slack, it has nothing to spare for a failure by the horizon" (seed: Int) {
+  var rng = random.new(seed)
+  (setup, kinds) = any_failure(edit rng)
+  expect_nothing_to_spare(setup, kinds, rng.below(4) * 1us)
+}
+
+test "with no tries, just the late groups go that the plan is no harsher without" (seed: Int) {
+  var rng = random.new(seed)
+  (setup, kinds) = any_failure(edit rng)
+  slack = rng.below(3) * 1us
+  trace = run(setup, kinds[..1])
+  horizon = ending(trace) + slack
+
+  var gone = List<Int>()
+  for places in groups(setup.faults) {
+    if setup.faults[places[0]].at > horizon
+        and not is_harsher(without(setup.faults, gone + places), setup.faults, 0s) {
+      gone += places
+    }
+  }
+
+  small =
+    faultsim.shrink(trace, handle, recover, sees_all, copy kinds[..1], 0, slack: slack).report.trace
+  expect small == Trace { ..trace, setup: Setup { ..setup, faults: without(setup.faults, gone) } }
+  expect small == run(small.setup, kinds[..1])
 }
