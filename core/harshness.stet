@@ -52,7 +52,13 @@ internal fn without_late_faults(
     if relievers.has(entry.group) {
       kept.swap_remove(entry.group)
       if now.is_relieved_by(entry)
-          and becomes_harsher(now, before, original.entries[position..], kept, plan.moved_by) {
+          and becomes_harsher(
+            copy now,
+            copy before,
+            original.entries[position..],
+            kept,
+            plan.moved_by,
+          ) {
         kept.add(entry.group)
       }
     }

@@ -7,10 +7,11 @@ type State = faultsim.State<Int, Int>
 type Reaction = faultsim.Reaction<Int, Int, Int, Int>
 type World = faultsim.World<Int, Int, Int, Int>
 
-// A node whose durable state is 1 keeps sending messages to node 0.
+// A node whose durable state is 1 or 2 keeps sending messages to node 0. With 2 it always pauses
+// between them, so that no try can keep time from passing.
 fn recover(_context: Context, take durable: Int) -> Reaction {
   var next = Reaction { state: State { durable, volatile: 0 } }
-  if durable == 1 { next.set_timer(0, 0s, jitter: 10ms) }
+  if durable > 0 { next.set_timer(0, 0s, jitter: 10ms) }
   next
 }
 
@@ -18,7 +19,7 @@ fn handle(_context: Context, take state: State, input: faultsim.Input<Int, Int>)
   var next = Reaction { state }
   if input is :timer(_) {
     next.send(0, 0)
-    next.set_timer(0, 0s, jitter: 10ms)
+    next.set_timer(0, if state.durable == 2 { 50ms } else { 0s }, jitter: 10ms)
   }
 
   next
@@ -31,12 +32,21 @@ fn shrink(
   check: fn(World) -> Text?,
   max_tries: Size,
   most_faults: Int,
+  slack: Duration? = none,
 ) {
   var rng = random.new(1)
   began = Clock.monotonic()
   trace = faultsim.run(setup, () => rng.next(), handle, recover, check).trace
   ran = Clock.monotonic()
-  shrunk = faultsim.shrink(trace, handle, recover, (world, edit _) => check(world), 0, max_tries)
+  shrunk = faultsim.shrink(
+    trace,
+    handle,
+    recover,
+    (world, edit _) => check(world),
+    0,
+    max_tries,
+    slack: slack,
+  )
   took = Clock.monotonic() - ran
 
   small = faultsim.replay(shrunk.report.trace, handle, recover, check).trace
@@ -90,8 +100,44 @@ fn many_nodes() {
   shrink("Many nodes", setup, has_crashed, 100, most_faults: 1)
 }
 
+fn has_restarted(world: World) -> Text? {
+  if world.now > 2s and world.event.kind == :started(2) { "restarted" } else { none }
+}
+
+// It fails within seconds, and has hours of faults still to come.
+fn soak() {
+  var rng = random.new(1)
+  trouble = Episodes { gap: Delay.between(0s, 3s), length: Delay.between(1ms, 1s), until: 20_000s }
+  var setup = Setup<Int> {
+    nodes: [0, 2, 0],
+    time_limit: 20_000s,
+    link: Link { loss: 0.05, duplication: 0.05 },
+    faults: trouble.crashes([0, 2], () => rng.next()),
+  }
+
+  for n in 1..10_000 {
+    setup.plan(n * 2s, :cut(1, 0))
+    setup.plan(n * 2s + 500ms, :heal)
+  }
+
+  shrink("A soak run", setup, has_restarted, 1000, most_faults: 2, slack: 1s)
+}
+
+// Each of node 0's late drifts has to stay, to end the one before it. Node 1's can all go.
+fn many_late_drifts() {
+  var setup = Setup<Int> { nodes: [0, 0, 0], time_limit: 1h }
+  for n in 1..=100_000 {
+    setup.plan(n * 1ms, :drift_clock(0, Drift(n)))
+    setup.plan(n * 1ms + 1ms, :drift_clock(1, Drift(n)))
+  }
+
+  shrink("Many late drifts", setup, has_first_drift, 100, most_faults: 100_000, slack: 0s)
+}
+
 fn main() {
   long_run()
   many_refusals()
   many_nodes()
+  soak()
+  many_late_drifts()
 }
