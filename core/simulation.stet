@@ -80,7 +80,9 @@ internal fn Simulation.new(setup: Setup<D>) -> Simulation<D, V, M, T> {
 }
 
 // Makes the next event happen, if there is one. Returns an outcome if the run has to stop.
-internal fn Simulation.step<D, V, M, T, E>(
+//
+// It's inline so that a run with no horizon doesn't pay to test for one.
+internal inline fn Simulation.step<D, V, M, T, E>(
   edit self,
   choose: TimedChooser,
   react: React<D, V, M, T, E>,
