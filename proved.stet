@@ -4,8 +4,9 @@
 // This file is only here for its proofs, and users can't import it.
 
 import ./core/handler { Handle, Recover }
+import ./core/node
 import ./core/replay { is_same_run }
-import ./faultsim { Envelope, Event, Node, Setup, Supply, Trace }
+import ./faultsim { Envelope, Event, Node, Setup, Span, Supply, Trace }
 
 // Generic code is proved for the types that it's given. With a float in each message, that covers
 // how a replay treats a NaN.
@@ -111,6 +112,7 @@ pub fn shrink_to_the_same_outcome(
   recover: Recover<Int, Int, Body, Int>,
   answers: List<Text?>,
   max_tries: Size,
+  slack: Span?,
 ) -> Report {
   claim if succeeds { result.trace.outcome == trace.outcome }
 
@@ -121,5 +123,59 @@ pub fn shrink_to_the_same_outcome(
     (world, edit witness) => witness.check(world),
     Witness { answers },
     max_tries,
+    slack: slack,
+  ).report
+}
+
+spec fn is_by_the_horizon(time: Span, trace: Trace<Int, Body, Int>, slack: Span) -> Bool {
+  time <= slack + if trace.events.size == 0 { 0s } else { trace.events[trace.events.size - 1].at }
+}
+
+// With a slack, neither the handlers nor the check are called past the horizon, in the replay or in
+// any try. Handlers are only called through these functions of `node`.
+pub fn shrink_with_a_slack(
+  trace: Trace<Int, Body, Int>,
+  handle: Handle<Int, Int, Body, Int>,
+  recover: Recover<Int, Int, Body, Int>,
+  answers: List<Text?>,
+  max_tries: Size,
+  slack: Span,
+) -> Report {
+  claim before node.react(_, now, _, _) { is_by_the_horizon(now, trace, slack) }
+  claim before node.start(_, now, _) { is_by_the_horizon(now, trace, slack) }
+  claim before Witness.check(_, world) { is_by_the_horizon(world.event.at, trace, slack) }
+
+  faultsim.shrink(
+    trace,
+    handle,
+    recover,
+    (world, edit witness) => witness.check(world),
+    Witness { answers },
+    max_tries,
+    slack: slack,
+  ).report
+}
+
+// The same holds when panics are caught.
+pub fn shrink_catching_with_a_slack(
+  trace: Trace<Int, Body, Int>,
+  handle: Handle<Int, Int, Body, Int>,
+  recover: Recover<Int, Int, Body, Int>,
+  answers: List<Text?>,
+  max_tries: Size,
+  slack: Span,
+) -> Report {
+  claim before node.react_catching(_, now, _, _) { is_by_the_horizon(now, trace, slack) }
+  claim before node.start_catching(_, now, _) { is_by_the_horizon(now, trace, slack) }
+  claim before Witness.check(_, world) { is_by_the_horizon(world.event.at, trace, slack) }
+
+  faultsim.shrink_catching(
+    trace,
+    handle,
+    recover,
+    (world, edit witness) => witness.check(world),
+    Witness { answers },
+    max_tries,
+    slack: slack,
   ).report
 }

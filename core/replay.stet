@@ -23,8 +23,14 @@ pub spec fn is_same_run<D: Owned, M: Owned + Equal + Shown, T: Owned + Equal>(
   a: Trace<D, M, T>,
   b: Trace<D, M, T>,
 ) -> Bool {
-  identical(a.setup, b.setup)
-    and a.events == b.events
+  identical(a.setup, b.setup) and has_same_history(a, b)
+}
+
+pub spec fn has_same_history<D: Owned, M: Owned + Equal + Shown, T: Owned + Equal>(
+  a: Trace<D, M, T>,
+  b: Trace<D, M, T>,
+) -> Bool {
+  a.events == b.events
     and a.outcome == b.outcome
     and a.messages.size == b.messages.size
     and every id, message in a.messages { matches(message, b.messages[id]) }

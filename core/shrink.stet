@@ -2,7 +2,7 @@
 // each and decides whether it's kept.
 
 import ./node { React, Start }
-import ./replay as replays { is_same_run }
+import ./replay as replays { has_same_history, is_same_run }
 import ./script { Prompter, Script }
 import ./search { Schedule, Search }
 import ./setup { Setup }
@@ -42,6 +42,19 @@ spec fn differs_only_in_faults<D: Owned>(a: Setup<D>, b: Setup<D>) -> Bool {
   identical(Setup { ..a, faults: b.faults }, b)
 }
 
+// Whether `a` is the same run as `b`. With a slack, its plan may differ.
+spec fn is_own_run<D: Owned, M: Owned + Equal + Shown, T: Owned + Equal>(
+  a: Trace<D, M, T>,
+  b: Trace<D, M, T>,
+  slack: Span?,
+) -> Bool {
+  if slack is none {
+    is_same_run(a, b)
+  } else {
+    differs_only_in_faults(a.setup, b.setup) and has_same_history(a, b)
+  }
+}
+
 // Whether `a` is at least as simple as `b`.
 spec fn is_as_simple<D: Owned, M: Owned, T: Owned>(a: Trace<D, M, T>, b: Trace<D, M, T>) -> Bool {
   if a.setup.faults.size != b.setup.faults.size { return a.setup.faults.size < b.setup.faults.size }
@@ -68,13 +81,14 @@ pub fn shrink<D: Owned + Copy, V: Owned, M: Owned + Copy + Equal + Shown, T: Own
   claim attempt.calls.size <= max_tries
   claim if succeeds { result.tries == attempt.calls.size }
   claim if succeeds { result.is_finished or result.tries == max_tries }
-  claim if succeeds and max_tries == 0 { is_same_run(result.report.trace, trace) }
+  claim if succeeds and max_tries == 0 { is_own_run(result.report.trace, trace, slack) }
 
   // Only a failure is shrunk, and only to another.
   claim if succeeds { has_failed(trace) and has_failed(result.report.trace) }
   claim if fails NotAFailure(_) { not has_failed(trace) }
   claim if succeeds {
-    is_same_run(result.report.trace, trace) or counts(result.report.trace.outcome, trace.outcome)
+    is_own_run(result.report.trace, trace, slack)
+      or counts(result.report.trace.outcome, trace.outcome)
   }
 
   claim if succeeds { is_as_simple(result.report.trace, trace) }
@@ -96,10 +110,8 @@ pub fn shrink<D: Owned + Copy, V: Owned, M: Owned + Copy + Equal + Shown, T: Own
   )
   if not is_failure(trace.outcome) { fail NotAFailure { outcome: trace.outcome } }
 
-  // The search takes late faults out of each plan that it starts from, which leaves the run as it
-  // was.
   var search = Search.new(trace, script, horizon), tries: Size = 0
-  if horizon is not none { best.trace.setup.faults = search.faults() }
+  if horizon is not none { shorten_plan(edit best.trace.setup, search) }
   while search.next() is some(schedule) {
     invariant tries == attempt.calls.size and tries <= max_tries
     invariant has_failed(best.trace) and is_as_simple(best.trace, trace)
@@ -117,11 +129,20 @@ pub fn shrink<D: Owned + Copy, V: Owned, M: Owned + Copy + Equal + Shown, T: Own
         and counts(outcome, trace.outcome) {
       search.adopt(report.trace, Schedule { plan: schedule.plan, script: chosen })
       best = report
-      if horizon is not none { best.trace.setup.faults = search.faults() }
+      if horizon is not none { shorten_plan(edit best.trace.setup, search) }
     }
   }
 
   Shrunk { report: best, tries, is_finished: true }
+}
+
+// Takes out the late faults that the search has. None of them had happened, so the setup's run is
+// as it was.
+fn shorten_plan<D: Owned>(edit setup: Setup<D>, search: Search) {
+  claim differs_only_in_faults(setup, old setup) and setup.faults.size <= old setup.faults.size
+
+  faults = search.faults()
+  if faults.size < setup.faults.size { setup.faults = faults }
 }
 
 // A try, with the choices that it really made.
