@@ -117,9 +117,31 @@ if not shrunk.is_finished { Console.print("It ran out after {shrunk.tries} tries
 
 It takes faults out, with an episode or a pair of opposite jumps going whole. It moves the rest earlier together, though plain faults at 0s stay there. And it changes random choices to others that the setup allows. Allowing for the move, the plan never has a node down, a link cut, or a drift or a link setting in force when yours didn't, so a restart can be kept even though it comes after the failure. The rest of the setup stays as it was, and the result is an ordinary run that `replay` repeats. It takes no random numbers, so the same arguments give the same result.
 
-**The result may not be the simplest there is,** even if `is_finished`, which only says that none of the changes that it knows still helps. Where nothing is left to chance, a finished result has no single fault, episode or pair of jumps that could be taken out.
+**The result may not be the simplest there is,** even if `is_finished`, which only says that none of the changes that it knows still helps. Where nothing is left to chance, a finished result has no single fault, episode or pair of jumps that could be taken out. With a slack, that's none whose removal would keep the failure by the horizon.
 
-Each try is a whole run, which goes on to the time limit or the event limit if it doesn't fail. With small handlers it takes about three times as long as a plain run, and about a kilobyte for each event. A change that would make the plan harsher is refused without a try, but takes time for each fault. So 5,000 plain drifts that all have to stay take about ten seconds, and twice as many would take four times that. With any violation counting, the 83 failures in demo/election's first 500 seeds shrink to medians of 1 episode, no lost or repeated message and 21 events, in about 270 tries and 30 ms each.
+Without a slack, each try is a whole run, which goes on to the time limit or the event limit if it doesn't fail. With small handlers it takes about three times as long as a plain run, and about a kilobyte for each event. A change that would make the plan harsher is refused without a try, but takes time for each fault. So 5,000 plain drifts that all have to stay take about ten seconds, and twice as many would take four times that. With any violation counting, the 83 failures in demo/election's first 500 seeds shrink to medians of 1 episode, no lost or repeated message and 21 events, in about 270 tries and 30 ms each.
+
+### Stopping soon after the failure
+If your time limit is far past the failure, give `shrink` or `shrink_catching` a slack of 0s or more:
+```stet
+shrunk = faultsim.shrink(
+  report.trace,
+  handle,
+  recover,
+  (world, edit _history) => check(world),
+  fresh_history: 0,
+  max_tries: 1000,
+  slack: 1s,
+)
+```
+The *horizon* is the time of your trace's last event plus the slack, and is the same virtual time in every try. Your handlers and your check are never called for a later event.
+- **A try is given up** when its next event would be later than the horizon. It uses up a try and never counts. An event at exactly the horizon still happens, unless your own limits stop it.
+- **Faults that are planned for later are taken out** before the first try, and that uses none. So with 0 tries you get your own events, messages and outcome, with the shorter plan.
+- **A late fault stays** if it ends an episode or a pair of jumps that began by the horizon, or if the plan would be harsher without it. So a node that crashed before the horizon keeps its restart for as long as it keeps the crash. No try is spent on such a fault.
+
+**A small slack can miss a simpler run that fails later.** If a run without your faults would also fail, but only five seconds later, a slack of 1s keeps the faults.
+
+A soak run of 20,000 s and 40,000 faults, which fails after 251 events, takes half a second for 1,000 tries with a slack of 1s, and a minute without. A try whose handlers keep each other busy without letting time pass still goes on to the event limit. Taking out the late faults takes time for each of them, or at worst for each two, as when 6,000 heals are each followed at once by the same partition. That takes about a second.
 
 ## Catching panics
 With `run`, `replay` and `shrink`, a panic in one of your functions ends the program, even in one of shrinking's tries. With `run_catching`, `replay_catching` and `shrink_catching`, which take the same arguments, a panic in `handle` or `recover` fails just that run:
@@ -184,7 +206,7 @@ With small messages and a few nodes, a run does about ten million events a secon
 | Order | A run's events are in time order. The agenda always gives out the job that's due first, the earlier scheduled if two tie, and loses none that's still wanted | That the right jobs are put on the agenda, in the right order, and that the right ones are called off, are only tested |
 | Your `check` | `run` and `replay` call it once for each event, in order, with that event and its time. The first problem that it returns is the outcome, and no event follows. No other violation is reported. Its last call sees the nodes and messages as the report has them | It's proved for a check that writes down what it's shown and may give any answers (proved.stet) |
 | Replay | A replay that succeeds had the trace's setup, events, messages and outcome. Bodies are compared with `==`, except that two which each hold a NaN have to be written alike | This holds because each replay compares them as it goes. That a run's own trace is accepted, and that `Diverged` names the right event, are only tested |
-| Shrinking | It makes no more tries than you allow, says how many it made, and has only run out if it made them all. Only a trace that failed is shrunk. The result is your own run, or one that fails in a way that your rule counts, which by default is with the same outcome. It's never less simple, and its setup differs only in its faults. With 0 tries it's your own run | That the plan only loses whole episodes and pairs, keeps its order and spacing, and never gets harsher is only tested, against a plain model. So is that it finds anything simpler, that a finished result has no fault to spare, that each history is fresh, and that the result replays and is always the same |
+| Shrinking | It makes no more tries than you allow, says how many it made, and has only run out if it made them all. Only a trace that failed is shrunk. The result is your own run, or one that fails in a way that your rule counts, which by default is with the same outcome. It's never less simple, and its setup differs only in its faults. With 0 tries it's your own run. With a slack, your own run may come with a shorter plan, and neither your handlers nor your check are called past the horizon, whether or not panics are caught | That the plan only loses whole episodes and pairs, keeps its order and spacing, and never gets harsher is only tested, against a plain model. So is that it finds anything simpler, that a finished result has no fault to spare, that each history is fresh, that a try does go on as far as the horizon, which late faults are taken out, and that the result replays and is always the same. The horizon is proved for a check that writes down what it's shown (proved.stet) |
 | Handlers | `handle` and `recover` are given their node's id, clock and state, and the node keeps the state that they return. A call that panics and is caught leaves the node as it was. An event changes no other node's state, except by crashing it | That the right node is given the right message or timer is only tested. So is the rest of catching panics: that one is caught and is the outcome, that `check` sees its event, and that a run without one gives the same trace |
 | Crashes | A crash, whether plain or an episode's, leaves its node's durable state and clock as they were, and leaves it no volatile state, timers or queued messages | That a timer from before the crash stays dead after a restart is only tested |
 | Queues | A queue never holds more than its capacity, and drops and serves the message that its policy says | Service times, and which policy each node gets, are only tested |

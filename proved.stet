@@ -1,5 +1,5 @@
 // Laws about the user's own `check`. A claim can't name the calls of a function that it's given, so
-// these call the public `run` and `replay` with a check that writes down all that it's shown.
+// these call the public functions with a check that writes down all that it's shown.
 //
 // This file is only here for its proofs, and users can't import it.
 
