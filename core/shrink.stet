@@ -136,8 +136,8 @@ pub fn shrink<D: Owned + Copy, V: Owned, M: Owned + Copy + Equal + Shown, T: Own
   Shrunk { report: best, tries, is_finished: true }
 }
 
-// Takes out the late faults that the search has. None of them had happened, so the setup's run is
-// as it was.
+// Gives the setup the search's plan, if late faults have been taken out of that. None of them had
+// happened, so the setup's run is as it was.
 fn shorten_plan<D: Owned>(edit setup: Setup<D>, search: Search) {
   claim differs_only_in_faults(setup, old setup) and setup.faults.size <= old setup.faults.size
 
