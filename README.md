@@ -200,18 +200,21 @@ A replay needs messages that can be compared and shown. It compares their bodies
 With small messages and a few nodes, a run does about ten million events a second, and its trace takes about 100 bytes for each. Your `check` adds its own cost to every event, and a change of drift takes time for each timer that its node has set. A message can take time for each partition episode in force that has both of its nodes on the side that's cut off.
 
 ## What's proved
+Most of these proofs are about one part of the simulator, such as a queue, a link or a clock. **It's only tested that each part is given what you asked for:** your link settings, your queue policies, your limit on tries, and each planned fault at its time.
+
 | About | What's proved | Where the proof stops |
 |-|-|-|
 | Setups | A setup is refused exactly when a fault or a queue names a node that it doesn't have, and before anything runs | |
-| Order | A run's events are in time order. The agenda always gives out the job that's due first, the earlier scheduled if two tie, and loses none that's still wanted | That the right jobs are put on the agenda, in the right order, and that the right ones are called off, are only tested |
+| Order | A run's events are in time order. Of all that's scheduled, what's due first comes next, and the earlier scheduled if two tie. Nothing that's waiting is lost unless it's called off | It's only tested that the right things are scheduled, in the right order, and that the right ones are called off |
 | Your `check` | `run` and `replay` call it once for each event, in order, with that event and its time. The first problem that it returns is the outcome, and no event follows. No other violation is reported. Its last call sees the nodes and messages as the report has them | It's proved for a check that writes down what it's shown and may give any answers (proved.stet) |
 | Replay | A replay that succeeds had the trace's setup, events, messages and outcome. Bodies are compared with `==`, except that two which each hold a NaN have to be written alike | This holds because each replay compares them as it goes. That a run's own trace is accepted, and that `Diverged` names the right event, are only tested |
-| Shrinking | It makes no more tries than you allow, says how many it made, and has only run out if it made them all. Only a trace that failed is shrunk. The result is your own run, or one that fails in a way that your rule counts, which by default is with the same outcome. It's never less simple, and its setup differs only in its faults. With 0 tries it's your own run. With a slack, your own run may come with a shorter plan, and neither your handlers nor your check are called past the horizon, whether or not panics are caught | That the plan only loses whole episodes and pairs, keeps its order and spacing, and never gets harsher is only tested, against a plain model. So is that it finds anything simpler, that a finished result has no fault to spare, that each history is fresh, that a try does go on as far as the horizon, which late faults are taken out, and that the result replays and is always the same. The horizon is proved for a check that writes down what it's shown (proved.stet) |
-| Handlers | `handle` and `recover` are given their node's id, clock and state, and the node keeps the state that they return. A call that panics and is caught leaves the node as it was. An event changes no other node's state, except by crashing it | That the right node is given the right message or timer is only tested. So is the rest of catching panics: that one is caught and is the outcome, that `check` sees its event, and that a run without one gives the same trace |
-| Crashes | A crash, whether plain or an episode's, leaves its node's durable state and clock as they were, and leaves it no volatile state, timers or queued messages | That a timer from before the crash stays dead after a restart is only tested |
-| Queues | A queue never holds more than its capacity, and drops and serves the message that its policy says | Service times, and which policy each node gets, are only tested |
-| Partitions | A partition or a cut blocks exactly the links that it names, and healing unblocks all of them. A message that leaves on a blocked link is scheduled to be dropped at that same time. One that arrives on a blocked link, or at a node that's down, is dropped and changes nothing | That a planned partition, cut or heal is applied is only tested |
-| Episodes | In the record of what keeps each node down, an episode's end removes only that episode, and asks for a start exactly if it was the last cause. A link is blocked exactly while a plain fault or a partition episode covers it, and an episode's end changes nothing that the others cover | That each fault is entered in those records, that an end is paired with its own beginning, and which drift a clock follows are only tested. So it's only tested that joining plans never shortens an outage or a cut |
+| Shrinking | It keeps to its limit on tries, says how many it made, and has only run out if it made them all. Only a trace that failed is shrunk. The result is your own run, or one that fails in a way that your rule counts, which by default is with the same outcome. With 0 tries it's your own run. It's never less simple, and its setup differs only in its faults | It's only tested that the plan never gets harsher, keeps its order and spacing, and loses episodes and pairs whole. It's also only tested that shrinking finds anything simpler, gives each run a fresh history and leaves no fault to spare when it finishes, and that its result replays and is always the same |
+| A slack | Neither your handlers nor your check are called past the horizon, whether or not panics are caught. The row above still holds, except that your own run may come back with a shorter plan | It's only tested that the right faults are taken out, so that the shorter plan still gives your run, and that a try does go on as far as the horizon. The proof uses the same kind of check as for `run` |
+| Handlers | `handle` and `recover` are given their node's id, clock and state, and the node keeps the state that they return. A call that panics and is caught leaves the node as it was. An event changes no other node's state, except by crashing it | It's only tested that the right node is given the right message or timer, and that its clock is read at the event's time. So is the rest of catching panics: that one is caught and is the outcome, that `check` sees its event, and that a run without one gives the same trace |
+| Crashes | A crash, whether plain or an episode's, leaves its node's durable state and clock as they were, and leaves it no volatile state, timers or queued messages | The two states are proved for the whole event, and the clock, timers and queue just for the step that wipes the node. It's only tested that the rest of the event leaves those alone, and that a timer from before the crash stays dead after a restart |
+| Queues | A queue never holds more than its capacity, and drops and serves the message that its policy says | Service times are only tested |
+| Partitions | A partition or a cut blocks exactly the links that it names, and healing unblocks all of them. A message that leaves on a blocked link is scheduled to be dropped at that same time. One that arrives on a blocked link, or at a node that's down, is dropped and changes nothing | |
+| Episodes | Of the things that keep a node down, an episode's end removes only that episode, and asks for a start exactly if it was the last. A link is blocked exactly while a plain fault or a partition episode covers it, and an episode's end changes nothing that the others cover | That an end is paired with its own beginning, and which drift a clock follows, are only tested. So it's only tested that joining plans never shortens an outage or a cut |
 | Links | When a reaction takes effect, each of its messages is recorded, and is scheduled once to arrive or be dropped. Its flight is within its link's ranges, except that on an ordered link it waits exactly until the one ahead of it is due. A message holds up no other pair of nodes, and a lost one holds up nothing | That chances and ranges are drawn fairly, and that the trace then tells each message's fate, are only tested |
 | Clocks | If a clock doesn't jump or change its drift meanwhile, the wait that's worked out for a timer is never too short by that clock's readings, for times within 9,000 years. A change of drift doesn't make a clock jump | That a clock runs at the rate that its drift says, and that timers really fire on time, with or without changes of skew, are only tested |
 
