@@ -41,3 +41,39 @@ I made seven slips together in a copy, and `stet prove` still passed. The tests 
 - The setup's `link` was ignored, `:set_link` set the opposite direction, and a clock jumped the wrong way.
 - A timer's handler was given its clock as it read at 0s, and a crash moved its node's clock.
 - `shrink` passed on a higher limit of tries than it was given, and a slack emptied the whole plan.
+
+## 2027-01-07, at 3a2b4f8
+The code is as it was at the review above, so that one's bugs are still open. It looked at the slack, so I looked at replay, saved traces, catching panics, drawn plans and the rest of shrinking. I read faultsim.stet and core/, and called the package from a separate project, built with `stet build`. These went right:
+- README.md's example prints what it shows, and the election's 83 failures shrink to its medians of episodes, events and tries. Both mended demos passed 50,000 seeds, and `stet prove deps` passes in a user's project.
+- Saved traces replayed with Sets and Maps out of order, odd names for timers, and a NaN in a Map or a Frozen. No trace that was cut short could be read. Of 200,000 with one byte overwritten, none made reading, the timeline or shrinking panic.
+- 50,000 caught panics took 2 MB, a handler that overflows its stack is caught as a panic, and 2,000 runs in parallel tasks gave the same timelines as one at a time.
+- A run and a replay of 900,000 events, whose durable logs grew to 100,000 entries, each took under half a second.
+
+I found four bugs. Three take minutes where seconds would do, and none gives a trace that isn't a real run.
+
+### Bugs, worst first
+The numbers come from `random.new(1)`. Unless one says otherwise, shrinking has no slack and the default rule.
+
+1. **Shrinking a late failure takes minutes if a node joins late.** There are three nodes, and a time limit of 20,001 s. The plan has `crashes([2], …)` with a gap and a length of exactly 500 ms until 20,000 s, and then a plain `:crash(1)` at 0s and `:restart(1)` at 1 s. Node 0 has a timer every 100 ms. The check fails once that has fired 200,000 times, if node 1 first started after 0s. The run has 240,004 events, and 100 tries are allowed.
+   - Right: seconds. With an episode from 0 to 1 s in place of the plain crash and restart, all 100 tries take 2.4 s, and leave as many faults and events. README.md warns of thousands of faults that all have to stay, but only two stay here.
+   - Seen: **270 s** for 73 tries, and 240 s with a slack of 1s. A run a fifth as long takes 8 s.
+
+2. **A short run can't be replayed in any useful time if its messages share their history,** as the blocks of a consensus protocol on a graph do. The message is a `Frozen<Block>`, with `data Block { round: Int, parents: List<Frozen<Block>> }`. Every 100 ms, each of three nodes makes a block whose parents are those that it has received since its last, and sends it to all three. The check fails at node 0's 21st block. The run has 424 events, and takes 0.2 ms.
+   - Right: a replay in about the time of the run. SPEC.md says that any failure replays, and Frozen is how Stet shares such a value. README.md says that bodies are compared with `==`, but not that this can cost more than the run.
+   - Seen: **166 s.** Failing at the 19th block takes 12 s, and at the 17th 1.8 s, so each round about triples it. Shrinking begins with the same replay. With a plain chain of 50,000 blocks that have one parent each, the run takes 19 ms and its replay 26 s.
+
+3. **One plain crash and restart make shrinking 35 times slower, if the plan has many cuts and partition episodes.** There are 500 nodes in a line, made by `:cut(a, b)` at 0s for every pair more than 1 apart. They send nothing, and count their starts durably. The time limit is 20,000 s, and the plan has `partitions` of all the nodes, with a gap and a length of exactly 500 ms until then. A crash episode hits node 1 from 1 to 2 s, and the check fails when its count is 2. After that failure, there's a plain `:crash(2)` at 3 s and `:restart(2)` at 4 s. 1,000 tries are allowed.
+   - Right: about the 3 s that it takes without those last two faults, to reach the episode alone in the same 52 tries.
+   - Seen: **111 s.** With a slack of 1s it's 4.5 s.
+
+4. **`partitions` can cut nothing if its list names a node twice,** as it may when two lists are joined. Call `partitions([0, 0, 1, 2], …)` with a gap and a length of exactly 500 ms until 1,000 s.
+   - Right: no episode has all of 0, 1 and 2 on its side, since README.md says "never the whole list".
+   - Seen: **199 of the 1,000 episodes** do. In a cluster of those three nodes they cut no link, and nothing says so.
+
+The first review's bug 1 also happens with no timer. Keep its three nodes and its episode, with no slack, give the link a latency of 0s to 10 ms, and have node 0 send itself a message when it starts and whenever it handles one. Shrinking the 801 events takes 62 s, against 0.2 s if the latency starts at `1us`.
+
+### For the owner to decide
+These fit the letter of rule 12 or of README.md, but could hurt a user.
+- **Shrinking takes out a fault that mends the network, and then blames the wrong thing.** The setup's `link` loses every message, and the plan has `:set_every_link(Link {})` at 1 s. Node 0 sends to node 1 at 3 s, and at its timer at 5 s the check fails if that was never handled. This passes. Add a crash episode on node 1 from 2.5 to 3.5 s, and it fails. Shrinking returns **an empty plan,** in which the network never recovers and loses the message, and the crash that caused the failure is gone. "Bad until some time, and then good" is the usual way to test that a protocol makes progress. Should the setup's own link count as harsher where the plan had replaced it?
+- **It does the same with a plain drift that stops an episode's.** An episode of 500,000 parts per million begins on node 1 at 1 s, and `:drift_clock(1, 0)` stops it at 2 s. Node 0 has timers at 3 s and 5 s, and the check fails when node 1's clock is over 1 s ahead. This passes. Add a jump of 2 s at 4 s, and it fails. Shrinking drops the jump and the plain drift, and fails by letting the clock run fast for 3 s, where the plan allowed 1 s. That's so whether the episode ends at 9 s or has no `:end`, though NOTES.md says that a plain fault ends one that has none. With a plain drift in place of the episode, it keeps just the jump. Should a drift still count as in force once a plain one has replaced it?
+- **Catching panics costs far more than README.md's 80 microseconds a megabyte, if the state is in small pieces.** Here a megabyte in one Text adds 0.2 ms to each call, and in Texts of 32 bytes it adds 1.2 ms. Three nodes whose durable logs and indexes grow to 12,000 short entries replay 108,000 events in 0.05 s, and in **40 s** with `replay_catching`. A run half as long takes 8 s. Is a warning enough?
