@@ -34,12 +34,12 @@ fn system(take faults: List<PlannedFault>, first: Disk = Disk {}) -> Setup<Disk>
   Setup { nodes: [first, Disk {}, Disk {}], time_limit: 10s, faults }
 }
 
-fn episode(take trouble: Trouble, from: Duration, until: Duration) -> List<PlannedFault> {
+pub fn episode(take trouble: Trouble, from: Duration, until: Duration) -> List<PlannedFault> {
   whole = Episode { trouble, length: until - from }
   plain([(from, :begin(whole)), (until, :end(whole))])
 }
 
-fn plain(faults: [(Duration, faultsim.Fault)]) -> List<PlannedFault> {
+pub fn plain(faults: [(Duration, faultsim.Fault)]) -> List<PlannedFault> {
   faults.map(((at, fault)) => PlannedFault { at, fault })
 }
 
