@@ -93,6 +93,32 @@ fn troubles(faults: [PlannedFault], now: Duration) -> Set<Text> {
     }
   }
 
+  // So the setup's own link can only stand where the original had one that's as bad.
+  for from in 0..node_count {
+    for to in 0..node_count {
+      link = past.filter_map(planned => link_set_by(planned.fault, from, to)).last() else usual_link
+      if hazards(link).has_all(hazards(usual_link)) {
+        found.add("{from} to {to} is as bad as the setup's link")
+      }
+    }
+  }
+
+  found
+}
+
+// All that a link can do to a message, in words. It's only exact for chances in tenths, and for
+// times of a few microseconds.
+pub fn hazards(link: Link) -> Set<Text> {
+  var found = Set<Text>()
+  for n in 1..=10 {
+    if link.loss >= F64(n) / 10.0 { found.add("lose {n} in 10") }
+    if link.duplication >= F64(n) / 10.0 { found.add("repeat {n} in 10") }
+    if link.stall >= F64(n) / 10.0 { found.add("stall {n} in 10") }
+    if link.latency.longest >= n * 1us { found.add("take {n}us") }
+    if link.stall > 0.0 and link.stall_time.longest >= n * 1us { found.add("stall for {n}us") }
+  }
+
+  if not link.keeps_order { found.add("reorder") }
   found
 }
 
@@ -114,11 +140,9 @@ fn trouble_of(fault: Fault, later: [Fault], from: NodeId, to: NodeId) -> Text? {
   match fault {
     :crash(id) | :begin(Episode { trouble: :crash(id), .. }) if not later.has(:restart(id)) =>
       "{id} is down"
-    :drift_clock(id, drift)
+    :drift_clock(id, drift) | :begin(Episode { trouble: :drift_clock(id, drift), .. })
       if drift != 0 and not later.any(other => other is :drift_clock(same, _) and same == id) =>
         "{id} drifts by {drift}"
-    :begin(Episode { trouble: :drift_clock(id, drift), .. }) if drift != 0 =>
-      "{id} drifts by {drift}"
     else => none
   }
 }

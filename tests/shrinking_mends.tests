@@ -1,7 +1,8 @@
 // Shrinks failures whose plans put an end to a bad link or a drift.
 
 import faultsim { Context, Delay, Link, PlannedFault, Setup }
-import random
+import random { Rng }
+import ./plan_model { hazards }
 import ./shrinking { episode, plain }
 
 type State = faultsim.State<Bool, Int>
@@ -75,6 +76,39 @@ test "a setting that's worse than the setup's link can go" {
   expect kinds(shrink(trace, started_again).setup.faults) == kinds(outage)
 }
 
+fn any_delay(edit rng: Rng) -> Delay {
+  longest = rng.between(1, 3)
+  Delay.between(rng.between(0, longest) * 1us, longest * 1us)
+}
+
+fn any_link(edit rng: Rng) -> Link {
+  chances = List.filled_by(3, _ => [0.0, 0.5, 1.0][rng.below(3)])
+  Link {
+    latency: any_delay(edit rng),
+    loss: chances[0],
+    duplication: chances[1],
+    stall: chances[2],
+    stall_time: any_delay(edit rng),
+    keeps_order: rng.chance(0.5),
+  }
+}
+
+test "a needless setting stays just if the setup's link could do something worse" (seed: Int) {
+  var rng = random.new(seed)
+  for _ in 0..20 {
+    (usual, setting) = (any_link(edit rng), any_link(edit rng))
+    fault: faultsim.Fault = if rng.chance(0.5) {
+      :set_every_link(setting)
+    } else {
+      :set_link(0, 1, setting)
+    }
+
+    trace = run(episode(:crash(1), 1s, 2s) + plain([(500ms, fault)]), started_again, usual)
+    expect kinds(shrink(trace, started_again).setup.faults).has(fault)
+      == not hazards(setting).has_all(hazards(usual))
+  }
+}
+
 fn far_ahead(world: World) -> Text? {
   if world.nodes[1].clock(world.now) > world.now + 1s { "ahead" } else { none }
 }
@@ -86,4 +120,46 @@ test "an episode's drift isn't let past the plain drift that stopped it, so the 
 
   trace = run(stopped + plain([(4s, :jump_clock(1, 2s))]), far_ahead)
   expect kinds(shrink(trace, far_ahead).setup.faults) == [:jump_clock(1, 2s)]
+}
+
+// Over each second, how much node 1's clock gains in a real run of the plan.
+fn gains(faults: [PlannedFault]) -> List<Duration> {
+  var leads = List<Duration>()
+  ticks = List.filled_by(10, n => PlannedFault { at: n * 1s, fault: :heal })
+  _ = run(ticks + faults, world => {
+    if world.event.kind is :fault(fault) and fault is :heal {
+      leads.push(world.nodes[1].clock(world.now) - world.now)
+    }
+
+    none
+  })
+
+  List.filled_by(9, n => leads[n + 1] - leads[n])
+}
+
+// The failure needs the time of the crash, so that the plan can't move.
+fn drifted_and_crashed(world: World) -> Text? {
+  is_ahead = world.nodes[1].clock(world.now) > world.now
+  if world.now == 9s and world.event.kind is :crashed(_, _) and is_ahead { "ahead" } else { none }
+}
+
+// An episode of no drift is left out, since it only hides another for a while.
+test "a clock only runs fast in the shrunk plan when it did in mine" (seed: Int) {
+  var rng = random.new(seed), faults = plain([(9s, :crash(2))])
+  for _ in 0..rng.between(1, 6) {
+    (at, drift) = (rng.below(8) * 1s, faultsim.Drift(rng.below(3) * 250_000))
+    faults += if drift != 0 and rng.chance(0.7) {
+      episode(:drift_clock(1, drift), at, at + rng.below(8) * 1s)[..rng.between(1, 2)]
+    } else {
+      plain([(at, :drift_clock(1, drift))])
+    }
+  }
+
+  trace = run(faults, drifted_and_crashed)
+  if trace.outcome.passed() { return }
+
+  mine = gains(faults)
+  for n, gain in gains(shrink(trace, drifted_and_crashed).setup.faults) {
+    expect gain == 0s or mine[n] > 0s
+  }
 }
