@@ -15,7 +15,7 @@
 9. Every run's trace replays exactly, saved or not, including one that ends in a panic and one that an earlier version saved.
 10. If I choose to catch panics, one in `handle` or `recover` fails just that run, and a run without one gives the same trace. If I don't, my program needs no grant and no state that can be copied.
 11. A shrunk trace is a real run of its own setup that fails in a way I asked for, and is never less simple than the original. Saved or not, it replays exactly, with the replay that I already have.
-12. Shrinking never makes my plan harsher, and changes nothing else in my setup. It only takes faults out, with an episode or a pair of jumps going whole, and moves the rest earlier together. Allowing for that move, no node is down, no link is cut, and no planned drift or link setting is in force, at a time when my plan didn't have it so.
+12. Shrinking never makes my plan harsher, and changes nothing else in my setup. It only takes faults out, with an episode or a pair of jumps going whole, and moves the rest earlier together. Allowing for that move, no node is down, no link is cut, and no planned drift or link setting is in force, at a time when my plan didn't have it so. Where my plan had another setting in force, the setup's own link may stand only if it's no worse. A plain drift ends every earlier drift of its node, episodes included.
 13. The same trace, functions and number of tries always shrink to the same result, and shrinking never uses more tries than I allow.
 14. With a slack, shrinking never calls my handlers or my check for an event that's later than the horizon, which is the time of my trace's last event plus the slack.
 
@@ -39,8 +39,8 @@
 - A jump doesn't move a node's timers. So after a jump back, a handler can find that its clock reads less than the time that it set a timer for.
 - A clock keeps its skew and goes on running through a crash. A change of drift schedules that node's timers again, in the order that they were set.
 - Times are whole microseconds, and stop at the ends of a Duration's range, about 36,000 years.
-- Shrinking compares two plans at every time, even past the failure or the time limit, once all of that time's faults have happened. Link settings are compared for each sender and recipient. A drift is in force even while its clock follows a later one.
-- A plain drift of 0, or a link setting that equals the setup's own `link`, counts as no drift or setting, so shrinking may leave one in force for longer.
+- Shrinking compares two plans at every time, even past the failure or the time limit, once all of that time's faults have happened. Link settings are compared for each sender and recipient. A drift is in force even while its clock follows a later episode's.
+- A drift of 0 counts as no drift, so shrinking may leave one in force for longer. A link setting that equals the setup's own `link` counts as that link.
 - Jumps are paired in the order that they happen. A jump, a `:begin` or an `:end` that has no partner may be taken out alone.
 - While a plain fault stays at 0s, no other fault is moved all the way to 0s, where it could overtake that one.
 - A message counts as lost once the trace has dropped it for that reason, so not while it's in flight. A repeat that's also lost counts twice.

@@ -117,6 +117,10 @@ if not shrunk.is_finished { Console.print("It ran out after {shrunk.tries} tries
 
 It takes faults out, with an episode or a pair of opposite jumps going whole. It moves the rest earlier together, though plain faults at 0s stay there. And it changes random choices to others that the setup allows. Allowing for the move, the plan never has a node down, a link cut, or a drift or a link setting in force when yours didn't, so a restart can be kept even though it comes after the failure. The rest of the setup stays as it was, and the result is an ordinary run that `replay` repeats. It takes no random numbers, so the same arguments give the same result.
 
+Nor does it bring back what your plan had put an end to:
+- **The setup's own link** only stands in for one of your settings if it's no worse. That means no greater chance of loss, duplication or a stall, no longer a longest latency, no longer a longest stall if it can stall, and keeping order if the setting did.
+- **A plain drift** ends every earlier drift of its node, episodes included. So it stays for as long as they would otherwise run on.
+
 **The result may not be the simplest there is,** even if `is_finished`, which only says that none of the changes that it knows still helps. Where nothing is left to chance, a finished result has no single fault, episode or pair of jumps that could be taken out. With a slack, that's none whose removal would keep the failure by the horizon.
 
 Without a slack, each try is a whole run, which goes on to the time limit or the event limit if it doesn't fail. With small handlers it takes about three times as long as a plain run, and about a kilobyte for each event. A change that would make the plan harsher is refused without a try, but takes time for each fault. So 5,000 plain drifts that all have to stay take about ten seconds, and twice as many would take four times that. With any violation counting, the 83 failures in demo/election's first 500 seeds shrink to medians of 1 episode, no lost or repeated message and 21 events, in about 270 tries and 30 ms each.
@@ -186,7 +190,7 @@ An `Episodes` needs a longest gap or a longest length of more than 0s. Where a g
 Join plans with `+`. An episode's end undoes only what that episode began:
 - A node stays down while any crash episode on it lasts. If a plain `:crash` has hit it since it last started, it stays down until a plain `:restart`.
 - A link stays cut while any partition episode, plain `:partition` or plain `:cut` covers it.
-- A clock follows the drift that began last among those still in force, or 0 if there's none. A plain drift is in force until the next plain one.
+- A clock follows the drift that began last among those still in force, or 0 if there's none. A plain drift ends every earlier drift of its node, and is in force until the next plain one.
 - A plain `:restart` ends every outage of its node, and a plain `:heal` every cut, episodes included. Such an episode's own end then changes nothing.
 - An episode of `clock_jumps` is a plain jump and a jump back.
 

@@ -18,8 +18,8 @@ internal fn can_relieve(fault: Fault) -> Bool {
 }
 
 // Whether `plan` ever has a node down, a link cut, or a drift or a link setting in force, when
-// `original` doesn't. Both are taken at their original times, from the time that `plan` has moved
-// to 0s.
+// `original` doesn't, or has the setup's usual link where that's worse than the original's. Both
+// are taken at their original times, from the time that `plan` has moved to 0s.
 internal fn is_harsher(plan: Plan, original: Plan, node_count: Size, usual_link: Link) -> Bool {
   kept = Set.of(plan.entries.map(entry => entry.group))
   if original.entries.all(entry => kept.has(entry.group) or not can_relieve(entry.fault)) {
@@ -92,15 +92,15 @@ fn becomes_harsher(
   false
 }
 
-// What a plan has in force at one time. A drift of 0 and the setup's usual link count as nothing.
+// What a plan has in force at one time.
 type InForce {
   node_count: Size,
   usual_link: Link,
   outages: Outages = Outages.new(),
   cuts: Set<Route> = Set(),
   sides: Map<Group, Set<NodeId>> = Map(),
-  plain_drifts: Map<NodeId, Drift> = Map(),
-  drift_episodes: Map<(NodeId, Drift), Set<Group>> = Map(),
+  // Each node's drifts, with the plain fault or the episodes that keep each in force.
+  drifts: Map<NodeId, Map<Drift, Set<Group>>> = Map(),
   every_link: Link? = none,
   links: Map<Route, Link> = Map(),
 }
@@ -121,20 +121,35 @@ fn InForce.apply(edit self, entry: Entry) {
       @links = Map()
     }
     :jump_clock(_, _) => {}
-    :drift_clock(id, drift) => @plain_drifts[id] = drift
+    :drift_clock(id, drift) => {
+      @drifts[id] = Map()
+      @begin_drift(id, drift, entry.group)
+    }
     :begin(episode) => match episode.trouble {
       :crash(id) => @outages.begin(id, :episode(entry.group))
       :partition(side) => @sides[entry.group] = Set.of(side)
-      :drift_clock(id, drift) => @drift_episodes.get_or_insert((id, drift), Set()).add(entry.group)
+      :drift_clock(id, drift) => @begin_drift(id, drift, entry.group)
     }
     :end(episode) => match episode.trouble {
       :crash(id) => _ = @outages.end(id, entry.group)
       :partition(_) => _ = @sides.swap_remove(entry.group)
-      :drift_clock(id, drift) => if edit @drift_episodes.get((id, drift)) is some(groups) {
-        _ = groups.swap_remove(entry.group)
-      }
+      :drift_clock(id, drift) => @end_drift(id, drift, entry.group)
     }
   }
+}
+
+// A drift of 0 counts as none.
+fn InForce.begin_drift(edit self, id: NodeId, drift: Drift, group: Group) {
+  if drift != 0 {
+    @drifts.get_or_insert(id, Map()).get_or_insert(drift, Set()).add(group)
+  }
+}
+
+fn InForce.end_drift(edit self, id: NodeId, drift: Drift, group: Group) {
+  edit drifts = @drifts.get(id) else return
+  edit groups = drifts.get(drift) else return
+  _ = groups.swap_remove(group)
+  if groups.is_empty() { _ = drifts.swap_remove(drift) }
 }
 
 // Whether the entry would end anything that's in force. If not, it can go whatever follows it.
@@ -156,7 +171,7 @@ fn InForce.outlasts(self, original: InForce, fault: Fault) -> Bool {
     :end(episode) => match episode.trouble {
       :crash(id) => @has_extra_outage(original, id)
       :partition(_) => @has_extra_cut(original)
-      :drift_clock(id, _) => @has_extra_drift(original, id)
+      :drift_clock(id, drift) => @has_drift(id, drift) and not original.has_drift(id, drift)
     }
     :crash(_) | :partition(_) | :cut(_, _) | :jump_clock(_, _) | :begin(_) => false
   }
@@ -187,13 +202,12 @@ fn InForce.isolates(self, side: Set<NodeId>) -> Bool {
   })
 }
 
-// Only the plain drift can be extra, since nothing that's taken out makes an episode of drift last
-// longer.
+fn InForce.has_drift(self, id: NodeId, drift: Drift) -> Bool {
+  @drifts.get(id) is some(drifts) and drifts.has(drift)
+}
+
 fn InForce.has_extra_drift(self, original: InForce, id: NodeId) -> Bool {
-  drift = @plain_drifts.get(id) else return false
-  drift != 0
-    and original.plain_drifts.get(id) != drift
-    and not (original.drift_episodes.get((id, drift)) is some(groups) and not groups.is_empty())
+  @drifts.get(id) is some(drifts) and drifts.any((drift, _) => not original.has_drift(id, drift))
 }
 
 fn InForce.has_extra_setting(self, original: InForce, route: Route) -> Bool {
@@ -207,6 +221,18 @@ fn InForce.has_any_extra_setting(self, original: InForce) -> Bool {
     or (has_other_routes and @is_extra(@every_link, original.every_link))
 }
 
+// Only the usual link may stand in for another, and only if it's no worse.
 fn InForce.is_extra(self, setting: Link?, original: Link?) -> Bool {
-  setting is some(link) and link != @usual_link and setting != original
+  (link, before) = (setting else @usual_link, original else @usual_link)
+  link != before and (link != @usual_link or is_worse(link, than: before))
+}
+
+// Whether the link is worse in any one way, however much better it is in the others.
+fn is_worse(link: Link, than: Link) -> Bool {
+  link.loss > than.loss
+    or link.duplication > than.duplication
+    or link.stall > than.stall
+    or link.latency.longest > than.latency.longest
+    or (link.stall > 0.0 and link.stall_time.longest > than.stall_time.longest)
+    or (than.keeps_order and not link.keeps_order)
 }
