@@ -64,3 +64,22 @@ test "skipping time makes each choice that much earlier" {
   var prompter = Prompter.new(script.skipping(1s))
   expect prompter.timer_ends(0s) == 130ms and not prompter.loses(1s) and prompter.loses(2s)
 }
+
+test "whatever the script says, it lets time pass once it has used its answers" (
+  steps: List<(Bool, u8)>,
+  asked_at: u8,
+  is_shortened: Bool,
+) {
+  delay = Delay.between(0s, 3us)
+  choice = Choice { topic: :timer(0), range: :delay(delay) }
+  var now: Span = 0s, script = Script.new()
+  for (is_later, number) in steps {
+    if is_later { now += 1us }
+    script.record(now, choice, number)
+  }
+
+  if is_shortened { script = script.answering(script.waits(), shortest) }
+  var prompter = Prompter.new(script)
+  for _ in steps { _ = prompter.choose(Int(asked_at) * 1us, choice) }
+  expect draw.duration(delay, () => prompter.choose(Int(asked_at) * 1us, choice)) > 0s
+}

@@ -2,7 +2,7 @@
 
 import faultsim { Context, Delay, Link, Setup }
 import random
-import ./shrinking { episode }
+import ./shrinking { episode, plain }
 
 // A node sets an alarm once, and a timer again and again, and may keep sending to itself.
 data Disk { starts: Int = 0, alarm: Duration? = none, timer: Delay? = none, echoes: Bool = false }
@@ -104,4 +104,51 @@ test "a repeating timer from 0s doesn't hide a simpler run that fails later" {
 
   small = shrink(trace, thrice_or_late, 4s).trace
   expect small.setup.faults == [] and small.outcome == :violated("late")
+}
+
+// The waits that can be all that lets time pass.
+type Wait = timer | latency | stall | service_time
+
+// Node 0 keeps busy, and only waits in one way.
+fn busy_with(wait: Wait, delay: Delay) -> Setup<Disk> {
+  first = if wait is :timer { Disk { timer: delay } } else { Disk { echoes: true } }
+  var setup = Setup { ..one_outage(first), link: Link { latency: Delay.exactly(0s) } }
+  match wait {
+    :timer => {}
+    :latency => setup.link.latency = delay
+    :stall => setup.link = Link { ..setup.link, stall: 1.0, stall_time: delay }
+    :service_time => setup.queue.service_time = delay
+  }
+
+  setup
+}
+
+test "any wait from 0s shrinks as far as one from 1us, in tries about as long" (seed: Int) {
+  var rng = random.new(seed)
+  (wait, longest) = (each(Wait.all), rng.between(100, 1000) * 1ms)
+  drift = faultsim.Drift(rng.between(-500_000, 500_000))
+  needless = [faultsim.Trouble.crash(0), :crash(2), :drift_clock(0, drift)].flat_map(trouble => {
+    at = rng.below(3000) * 1ms
+    if rng.chance(0.5) { episode(trouble, at, at + rng.below(500) * 1ms) } else { [] }
+  })
+
+  [zero, tiny] = [0s, 1us].map(shortest => {
+    var setup = busy_with(wait, Delay.between(shortest, longest))
+    setup.faults += needless
+    shrink(run(setup, started_twice, seed), started_twice, 1s, 200)
+  }) else {
+    panic("there are two results")
+  }
+
+  expect zero.trace.setup.faults.size == 2 and tiny.trace.setup.faults.size == 2
+  expect zero.trace.events.size <= 2 * tiny.trace.events.size
+  expect zero.longest_try <= 3 * tiny.longest_try
+}
+
+test "a try whose handlers leave time no way to pass still goes on to the event limit" {
+  // The cut drops node 0's first message, so it only gets busy in a try without that.
+  stuck = Setup { ..busy_with(:latency, Delay.exactly(0s)), event_limit: 500 }
+  setup = Setup { ..stuck, faults: stuck.faults + plain([(0s, :cut(0, 0))]) }
+  shrunk = shrink(run(setup, started_twice), started_twice, 1s)
+  expect shrunk.longest_try == 500 and shrunk.trace.setup.faults.size == 3
 }
