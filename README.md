@@ -145,7 +145,7 @@ The *horizon* is the time of your trace's last event plus the slack, and is the 
 
 **A small slack can miss a simpler run that fails later.** If a run without your faults would also fail, but only five seconds later, a slack of 1s keeps the faults.
 
-A soak run of 20,000 s and 40,000 faults, which fails after 251 events, takes half a second for 1,000 tries with a slack of 1s, and a minute without. A try whose handlers keep each other busy without letting time pass still goes on to the event limit. Taking out the late faults is quick, unless thousands of them are undone as they happen: 6,000 heals that are each followed at once by the same partition take about a second, and twice as many would take four times that.
+A soak run of 20,000 s and 40,000 faults, which fails after 251 events, takes half a second for 1,000 tries with a slack of 1s, and a minute without. A timer, latency, stall or service time whose range starts at 0s lets time pass in every try. But if your handlers keep each other busy with no wait at all, or with only a stall that needn't happen, a try still goes on to the event limit. Taking out the late faults is quick, unless thousands of them are undone as they happen: 6,000 heals that are each followed at once by the same partition take about a second, and twice as many would take four times that.
 
 ## Catching panics
 With `run`, `replay` and `shrink`, a panic in one of your functions ends the program, even in one of shrinking's tries. With `run_catching`, `replay_catching` and `shrink_catching`, which take the same arguments, a panic in `handle` or `recover` fails just that run:

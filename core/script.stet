@@ -99,9 +99,11 @@ internal fn Prompter.choose(edit self, now: Span, choice: Choice) -> u64 {
 
   match (cue.answers[cue.used - 1], choice.range) {
     (:number(number), _) if is_spare => number
-    // A timer that's set once more than in the script should still fire when it did there.
-    (:until(end), :delay(delay)) if is_spare or delay.shortest <= end - now <= delay.longest =>
-      number_for(end - now, delay)
+    // A timer that's set once more than in the script should still fire when it did there. But not
+    // if that's now, or one that repeats would keep time from passing.
+    (:until(end), :delay(delay))
+      if is_spare or (end > now and delay.shortest <= end - now <= delay.longest) =>
+        number_for(end - now, delay)
     else => improvise(choice)
   }
 }

@@ -7,8 +7,8 @@ type State = faultsim.State<Int, Int>
 type Reaction = faultsim.Reaction<Int, Int, Int, Int>
 type World = faultsim.World<Int, Int, Int, Int>
 
-// A node whose durable state is 1 or 2 keeps sending messages to node 0. With 2 it always pauses
-// between them, so that no try can keep time from passing.
+// A node whose durable state is 1 or 2 keeps sending messages to node 0. With 2 it pauses for
+// longer between them.
 fn recover(_context: Context, take durable: Int) -> Reaction {
   var next = Reaction { state: State { durable, volatile: 0 } }
   if durable > 0 { next.set_timer(0, 0s, jitter: 10ms) }
