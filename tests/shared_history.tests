@@ -75,3 +75,65 @@ test "a block that differs diverges at the event that sends it" {
     world => has_made(world, 21),
   ) fails Diverged { event: sent.sent_by }
 }
+
+// Each node passes on a new block whenever it's given one. Its parents are that one, and others
+// from all that the node has received. Its durable state says which.
+fn gossip(context: Context, take state: State, input: Input, odd_one: Int?) -> Reaction {
+  var next = Reaction { state }, rng = random.new(state.durable + state.volatile.made)
+  edit memory = next.state.volatile
+  var parents = List<Frozen<Block>>()
+  if input is :message(_, block) {
+    memory.received.push(block)
+    parents = [block, block]
+    for _ in 0..rng.below(3) {
+      parents.push(memory.received[rng.below(memory.received.size)])
+    }
+  }
+
+  memory.made += 1
+
+  // The difference is in a block that's never sent by itself, and comes after all that's shared.
+  round = if context.id == 0 and memory.made == odd_one { -1 } else { 0 }
+  parents.push(Frozen.of(Block { round, parents: [] }))
+  block = Frozen.of(Block { round: memory.made, parents })
+  for _ in 0..rng.between(1, 2) { next.send(rng.below(3), block) }
+  next
+}
+
+fn gossip_again(trace: Trace, odd_one: Int?) -> Trace {
+  faultsim.replay(
+    trace,
+    (context, state, input) => gossip(context, state, input, odd_one),
+    recover,
+    _ => none,
+  ).trace
+}
+
+test "any history that's shared replays, again and again, and diverges where it differs" (
+  seed: Int,
+) {
+  var rng = random.new(seed)
+  setup = Setup<Int> {
+    nodes: List.filled_by(3, _ => rng.below(1_000_000)),
+    time_limit: 100s,
+    event_limit: 400,
+    link: faultsim.Link { loss: 0.1, duplication: 0.2 },
+    queue: faultsim.QueuePolicy { capacity: 2, service_time: faultsim.Delay.exactly(20ms) },
+  }
+
+  trace = faultsim.run(
+    setup,
+    () => rng.next(),
+    (context, state, input) => gossip(context, state, input, none),
+    recover,
+    _ => none,
+  ).trace
+
+  var again = copy trace
+  for _ in 0..10 { again = gossip_again(again, none) }
+  expect again == trace
+
+  own = trace.messages.filter(message => message.from == 0)
+  odd = own[rng.below(own.size)]
+  expect gossip_again(trace, odd.body.round) fails Diverged { event: odd.sent_by }
+}
