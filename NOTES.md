@@ -2,6 +2,7 @@
 
 ## Open questions
 1. Should a slack take out a fault that's later than the horizon even where rule 12 forbids it? Rule 12 is kept. So a late fault stays if it completes an episode or a pair of jumps that began by the horizon, or if the plan would be harsher without it, as with the restart of a node that crashed by then. No try is spent on it.
+2. Should a replay notice a change to a body that `==` overlooks, such as the order of a Set or the sign of a zero? It doesn't, since the recipient is given the trace's body. That's what makes a shared history quick to replay, and a package can't tell which types need it. So it also matters if a type's own `equals` overlooks something that a handler reads and that saving leaves out: such a trace diverges once it's saved.
 
 ## Rules that must always hold
 1. The same setup and random numbers give me the same events and the same failure, and a trace replays exactly or says where it didn't.

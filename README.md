@@ -201,6 +201,17 @@ Each beginning and end is an event. A timeline writes it as the plain fault that
 
 A replay needs messages that can be compared and shown. It compares their bodies with `==`, which overlooks the sign of a zero and the order of a Map or a Set. Two bodies that hold a NaN are never equal, so they match if a timeline would write them alike. That overlooks the sign of a zero too, the bits of the NaN, and whatever your own `text` leaves out.
 
+Once a body is found equal, its recipient is given the trace's. So if you change a handler only in a way that `==` overlooks, the replay still goes as the trace did. To see what such a change does, run the trace's setup again with its `draws` as the random numbers.
+
+### Messages that share their history
+If your messages hold earlier ones through `Frozen`, as the blocks of a consensus protocol do, a replay takes about as long as its run. That's because `==` passes over a Frozen that both sides share. There are three limits, in which the time or the size can multiply with each round:
+
+| Limit | The way round it |
+|-|-|
+| `==` never passes over a Frozen that holds a float, a Map, a Set, a Deque or a type with its own `equals`, at any depth | Use integers and Lists. Or give the block an `equals` that compares its own fields and just its parents' ids |
+| What a node made and kept for itself isn't shared with the trace, so each message that holds it is compared in full. A chain of 10,000 such blocks on each of two nodes takes over half a second, and twice as many would take four times that. It only multiplies if they reach each other by several paths | Have the node send each block to itself, and build on the one that it receives. Or write such an `equals` |
+| Saving a trace writes a block once for each path to it, and so does a timeline | Save `Trace { ..trace, messages: [] }`, and get the whole trace back by running its `setup` with its `draws` as the random numbers. For a timeline, give the block a `text` that leaves out its parents |
+
 With small messages and a few nodes, a run does about ten million events a second, and its trace takes about 100 bytes for each. Your `check` adds its own cost to every event, and a change of drift takes time for each timer that its node has set. A message can take time for each partition episode in force that has both of its nodes on the side that's cut off.
 
 ## What's proved

@@ -2,7 +2,7 @@
 
 import ./choice { Choice }
 import ./cluster { Cluster }
-import ./node { React, Start }
+import ./node { Effects, React, Start }
 import ./setup { UnknownNode }
 import ./simulation { Check, Report, Simulation }
 import ./time { Horizon, Span }
@@ -79,12 +79,18 @@ pub fn replay<D: Owned + Copy, V: Owned, M: Owned + Copy + Equal + Shown, T: Own
     first_sent = simulation.cluster.messages.size
 
     // A step that draws more than was recorded gets zeros to finish with, and is refused below.
-    outcome = simulation.step((now, choice) => {
-      number = trace.draws.get(drawn) else 0
-      drawn += 1
-      note(now, choice, number)
-      number
-    }, react, start, check, horizon)
+    outcome = simulation.step(
+      (now, choice) => {
+        number = trace.draws.get(drawn) else 0
+        drawn += 1
+        note(now, choice, number)
+        number
+      },
+      (edit node, now, input) => share_bodies(react(edit node, now, input), trace, first_sent),
+      (edit node, now) => share_bodies(start(edit node, now), trace, first_sent),
+      check,
+      horizon,
+    )
 
     if drawn > trace.draws.size { fail Diverged { event: position } }
 
@@ -104,6 +110,34 @@ pub fn replay<D: Owned + Copy, V: Owned, M: Owned + Copy + Equal + Shown, T: Own
 
     return simulation.finish(ending)
   }
+}
+
+// Puts the trace's own body in place of each that equals it. What a node then builds from the
+// messages that it receives shares their Frozen parts with the trace, and `==` can pass over those.
+// Two separate copies of a shared history would be compared along every path through it.
+fn share_bodies<D: Owned, M: Owned + Copy + Equal, T: Owned>(
+  take asked: Effects<M, T>?,
+  trace: Trace<D, M, T>,
+  first_sent: Size,
+) -> Effects<M, T>? {
+  // It hides no difference from the comparison that follows.
+  claim (result is none) == (old asked is none)
+  claim if old asked is some(before) and result is some(after) {
+    identical(after.timers, before.timers)
+      and after.messages.size == before.messages.size
+      and every i, sent in before.messages {
+        identical(after.messages[i], sent) or after.messages[i] == sent
+      }
+  }
+
+  var effects = try take asked, id = first_sent
+  for edit outgoing in effects.messages {
+    recorded = trace.messages.get(id) else break
+    if outgoing.body == recorded.body { outgoing.body = recorded.body }
+    id += if trace.messages.get(id + 1)?.is_duplicate == true { 2 } else { 1 }
+  }
+
+  effects
 }
 
 // Compares the latest event, and the messages that it sent, which begin at `first_sent`.

@@ -228,3 +228,25 @@ test "a replay succeeds just if its timeline would be the trace's, whether or no
 test "bodies that hold no NaN match if they're equal" {
   expect replays_with(trace_of(Pose { robot: 1, x: 0.0 }), Pose { robot: 1, x: -0.0 })
 }
+
+test "a recipient is given the trace's body in place of one that equals it" {
+  trace = faultsim.run(
+    Setup<F64> { nodes: [1.0], time_limit: 1s },
+    () => 0,
+    (_, _, input) => note_reading(input),
+    (_, _) => send_reading(0.0),
+    _ => none,
+  ).trace
+  again = faultsim.replay(
+    trace,
+    (_, _, input) => note_reading(input),
+    (_, _) => send_reading(-0.0),
+    _ => none,
+  )
+  expect again.nodes[0].durable.bits() == 0
+}
+
+fn note_reading(input: faultsim.Input<F64, Int>) -> Echo {
+  :message(_, reading) = input else panic("no timer was set")
+  Echo { state: faultsim.State { durable: reading, volatile: 0 } }
+}

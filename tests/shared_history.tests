@@ -1,10 +1,13 @@
 // Replays nodes whose messages are blocks that hold earlier blocks. Comparing two copies of such a
 // block part by part takes longer than a test is given.
 
+import bytes { Bytes }
 import faultsim { Context, Diverged, Setup }
 import random
 
 data Block { round: Int, parents: List<Frozen<Block>> }
+
+Block is Bytes
 
 // The blocks that a node has received since its last, and how many it has made.
 data Memory { received: List<Frozen<Block>> = [], made: Int = 0 }
@@ -74,6 +77,25 @@ test "a block that differs diverges at the event that sends it" {
     recover,
     world => has_made(world, 21),
   ) fails Diverged { event: sent.sent_by }
+}
+
+test "a trace that's too large to save can be run again from its setup and its numbers" {
+  trace = failure_at(200)
+  var written = List<u8>(), drawn = 0
+  bytes.encode_deep_to(Trace { ..trace, messages: [] }, edit written)
+  saved = bytes.try_decode<Trace>(written) else panic("it didn't read back")
+  again = faultsim.run(
+    saved.setup,
+    () => {
+      drawn += 1
+      saved.draws[drawn - 1]
+    },
+    handle,
+    recover,
+    world => has_made(world, 200),
+  )
+
+  expect Trace { ..again.trace, messages: [] } == saved
 }
 
 // Each node passes on a new block whenever it's given one. Its parents are that one, and others
