@@ -109,10 +109,12 @@ internal fn Search.next(edit self) -> Schedule? {
     }
 
     end = @end
-    @end = max(end - @width, 0)
+    @move_past_stretch()
     if @change(@end, end) is some(schedule) { return schedule }
   }
 }
+
+fn Search.move_past_stretch(edit self) { @end = max(@end - @width, 0) }
 
 // Begins again from the last item, with narrower stretches or else the next pass. Returns false if
 // there's none.
@@ -144,7 +146,7 @@ fn Search.item_count(self) -> Size {
 }
 
 // Returns none if that change isn't allowed.
-fn Search.change(self, from: Size, to: Size) -> Schedule? {
+fn Search.change(edit self, from: Size, to: Size) -> Schedule? {
   match @pass {
     :take_out_faults => @take_out(@best.plan.beginnings(@horizon)[from..to])
     :avoid_mishaps => @answer(@best.script.mishaps()[from..to], script.no_mishap)
@@ -166,9 +168,19 @@ fn Search.take_out(self, groups: [Entry]) -> Schedule? {
 }
 
 // Has the nodes start afresh at this time, and follow the rest of the schedule from there.
-fn Search.skip(self, length: Span) -> Schedule? {
+fn Search.skip(edit self, length: Span) -> Schedule? {
   plan = try @best.plan.skipping(length)
-  if @allows(plan) { Schedule { plan, script: @best.script.skipping(length) } } else { none }
+  if @allows(plan) {
+    return Schedule { plan, script: @best.script.skipping(length) }
+  }
+
+  // An earlier start is as harsh, unless it keeps a restart or the like that this one skips. A long
+  // run has too many starts to go through the plan for each.
+  skipped =
+    @best.plan.entries.filter(entry => entry.at < plan.moved_by and can_relieve(entry.fault))
+  last_relief = (skipped.last()?.at else 0s) - @best.plan.moved_by
+  while @end > 0 and @starts[@end - 1] > last_relief { @move_past_stretch() }
+  none
 }
 
 fn Search.answer(self, positions: [Size], answer: script.Answer) -> Schedule {
