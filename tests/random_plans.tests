@@ -64,6 +64,19 @@ test "two nodes are enough for a partition" {
   expect splits.all(split => split == :partition([2]) or split == :partition([5]))
 }
 
+fn steady_partitions(nodes: [Int]) -> List<PlannedFault> {
+  var rng = random.new(1)
+  steady = Episodes { gap: Delay.exactly(500ms), length: Delay.exactly(500ms), until: 1000s }
+  steady.partitions(nodes, () => rng.next())
+}
+
+test "a node that's listed twice for partitions counts once" {
+  plan = steady_partitions([0, 1, 2])
+  expect troubles(plan).all(trouble => trouble is :partition(side) and side.size < 3)
+  expect steady_partitions([0, 0, 1, 2]) == plan and steady_partitions([0, 1, 0, 2, 1]) == plan
+  expect steady_partitions([1, 1]) == steady_partitions([1])
+}
+
 test "any of the nodes may have its clock jump by any of the sizes" {
   var rng = random.new(1), jumps = Set<(Int, Int)>()
   for pair in pairs(often.clock_jumps([2, 5], Delay.between(1us, 2us), () => rng.next())) {
