@@ -77,6 +77,27 @@ test "a node that's listed twice for partitions counts once" {
   expect steady_partitions([1, 1]) == steady_partitions([1])
 }
 
+type FewNodes = Int where 0 <= it <= 3
+
+test "every partition parts some of the listed nodes, if there are two" (
+  listed: List<FewNodes>,
+  seed: Int,
+) {
+  var rng = random.new(seed), again = random.new(seed), firsts = List<Int>()
+  nodes: List<Int> = listed.map(id => Int(id))
+  for id in nodes { firsts.push_unique(id) }
+
+  briefly = Episodes { ..often, until: 500ms }
+  plan = briefly.partitions(nodes, () => rng.next())
+  for trouble in troubles(plan) {
+    :partition(side) = trouble else panic("an episode wasn't a partition")
+    expect not side.is_empty() and side.all(id => nodes.has(id))
+    expect nodes.any(id => not side.has(id)) or firsts.size == 1
+  }
+
+  expect plan == briefly.partitions(firsts, () => again.next())
+}
+
 test "any of the nodes may have its clock jump by any of the sizes" {
   var rng = random.new(1), jumps = Set<(Int, Int)>()
   for pair in pairs(often.clock_jumps([2, 5], Delay.between(1us, 2us), () => rng.next())) {
