@@ -19,6 +19,7 @@
 12. Shrinking never makes my plan harsher, and changes nothing else in my setup. It only takes faults out, with an episode or a pair of jumps going whole, and moves the rest earlier together. Allowing for that move, no node is down, no link is cut, and no planned drift or link setting is in force, at a time when my plan didn't have it so. Where my plan had another setting in force, the setup's own link may stand only if it's no worse. A plain drift ends every earlier drift of its node, episodes included.
 13. The same trace, functions and number of tries always shrink to the same result, and shrinking never uses more tries than I allow.
 14. With a slack, shrinking never calls my handlers or my check for an event that's later than the horizon, which is the time of my trace's last event plus the slack.
+15. No drawn partition has all of my list's nodes on its side, unless the list names only one node.
 
 ## Other rules
 - Every node starts at time 0, in the order of its id, after any faults planned for time 0. One that's crashed at time 0 stays down until it's restarted, and one that's restarted at time 0 starts at that place in the plan.

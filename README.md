@@ -185,7 +185,7 @@ Each call of a handler gets a task of its own, and its node's whole state is cop
 
 Simultaneous events happen in the order that they were scheduled, which puts faults first.
 
-An `Episodes` needs a longest gap or a longest length of more than 0s. Where a gap and its episode are both drawn as 0s, the episode lasts one microsecond. Its `partitions` cuts some of the nodes that you list off from all the others, but never the whole list, unless that's a single node. An empty list plans nothing.
+An `Episodes` needs a longest gap or a longest length of more than 0s. Where a gap and its episode are both drawn as 0s, the episode lasts one microsecond. Its `partitions` cuts some of the nodes that you list off from all the others, but never the whole list, unless that's a single node. For partitions, a node that's listed again counts only at its first place. An empty list plans nothing.
 
 Join plans with `+`. An episode's end undoes only what that episode began:
 - A node stays down while any crash episode on it lasts. If a plain `:crash` has hit it since it last started, it stays down until a plain `:restart`.

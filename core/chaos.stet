@@ -20,12 +20,13 @@ pub fn Episodes.crashes(self, nodes: [NodeId], random: Supply) -> List<PlannedFa
 }
 
 // Cuts some of these nodes off from all the others for each episode, but never all of them unless
-// there's only one.
+// there's only one. A node that's listed again counts only at its first place.
 pub fn Episodes.partitions(self, nodes: [NodeId], random: Supply) -> List<PlannedFault> {
   if nodes.is_empty() { return [] }
+  ids = Set.of(nodes).keys()
   plan(@periods(random), length => {
-    size = if nodes.size == 1 { 1 } else { 1 + draw.below(nodes.size - 1, random) }
-    var rest = copy nodes, side = List<NodeId>()
+    size = if ids.size == 1 { 1 } else { 1 + draw.below(ids.size - 1, random) }
+    var rest = copy ids, side = List<NodeId>()
     while side.size < size { side.push(rest.swap_remove(draw.below(rest.size, random))) }
     lasting(:partition(side.sorted()), length)
   })
