@@ -1,8 +1,7 @@
 # Notes
 
 ## Open questions
-1. Should a slack take out a fault that's later than the horizon even where rule 12 forbids it? Rule 12 is kept. So a late fault stays if it completes an episode or a pair of jumps that began by the horizon, or if the plan would be harsher without it, as with the restart of a node that crashed by then. No try is spent on it.
-2. Should a replay notice a change to a body that `==` overlooks, such as the order of a Set or the sign of a zero? It doesn't, since the recipient is given the trace's body. That's what makes a shared history quick to replay, and a package can't tell which types need it. So it also matters if a type's own `equals` overlooks something that a handler reads and that saving leaves out: such a trace diverges once it's saved.
+1. Should a replay notice a change to a body that `==` overlooks, such as the order of a Set or the sign of a zero? It doesn't, since the recipient is given the trace's body. That's what makes a shared history quick to replay, and a package can't tell which types need it. So it also matters if a type's own `equals` overlooks something that a handler reads and that saving leaves out: such a trace diverges once it's saved.
 
 ## Rules that must always hold
 1. The same setup and random numbers give me the same events and the same failure, and a trace replays exactly or says where it didn't.
@@ -16,7 +15,7 @@
 9. Every run's trace replays exactly, saved or not, including one that ends in a panic and one that an earlier version saved.
 10. If I choose to catch panics, one in `handle` or `recover` fails just that run, and a run without one gives the same trace. If I don't, my program needs no grant and no state that can be copied.
 11. A shrunk trace is a real run of its own setup that fails in a way I asked for, and is never less simple than the original. Saved or not, it replays exactly, with the replay that I already have.
-12. Shrinking never makes my plan harsher, and changes nothing else in my setup. It only takes faults out, with an episode or a pair of jumps going whole, and moves the rest earlier together. Allowing for that move, no node is down, no link is cut, and no planned drift or link setting is in force, at a time when my plan didn't have it so. Where my plan had another setting in force, the setup's own link may stand only if it's no worse. A plain drift ends every earlier drift of its node, episodes included.
+12. Shrinking never makes my plan harsher, and changes nothing else in my setup. It only takes faults out, with an episode or a pair of jumps going whole, and moves the rest earlier together. Allowing for that move, no node is down, no link is cut, and no planned drift or link setting is in force, at a time when my plan didn't have it so. Where my plan had another setting in force, the setup's own link may stand only if it's no worse. A plain drift ends every earlier drift of its node, episodes included. This rule outranks taking out the faults that are past a slack's horizon.
 13. The same trace, functions and number of tries always shrink to the same result, and shrinking never uses more tries than I allow.
 14. With a slack, shrinking never calls my handlers or my check for an event that's later than the horizon, which is the time of my trace's last event plus the slack.
 15. No drawn partition has all of my list's nodes on its side, unless the list names only one node.

@@ -141,7 +141,7 @@ shrunk = faultsim.shrink(
 The *horizon* is the time of your trace's last event plus the slack, and is the same virtual time in every try. Your handlers and your check are never called for a later event.
 - **A try is given up** when its next event would be later than the horizon. It uses up a try and never counts. An event at exactly the horizon still happens, unless your own limits stop it.
 - **Faults that are planned for later are taken out** before the first try, and that uses none. So with 0 tries you get your own events, messages and outcome, with the shorter plan.
-- **A late fault stays** if it ends an episode or a pair of jumps that began by the horizon, or if the plan would be harsher without it. So a node that crashed before the horizon keeps its restart for as long as it keeps the crash. No try is spent on such a fault.
+- **A late fault stays** if it ends an episode or a pair of jumps that began by the horizon, or if the plan would be harsher without it. So a node that crashed before the horizon keeps its restart for as long as it keeps the crash. No try is spent on such a fault. Each of a series of drifts or link settings can be needed to end the one before it, so those can stay by the thousand.
 
 **A small slack can miss a simpler run that fails later.** If a run without your faults would also fail, but only five seconds later, a slack of 1s keeps the faults.
 
