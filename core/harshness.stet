@@ -99,8 +99,9 @@ type InForce {
   outages: Outages = Outages.new(),
   cuts: Set<Route> = Set(),
   sides: Map<Group, Set<NodeId>> = Map(),
-  // Each node's drifts, with the plain fault or the episodes that keep each in force.
-  drifts: Map<NodeId, Map<Drift, Set<Group>>> = Map(),
+  plain_drifts: Map<NodeId, Drift> = Map(),
+  // Those that have begun since their node's latest plain drift, and haven't ended.
+  drift_episodes: Map<NodeId, Map<Drift, Set<Group>>> = Map(),
   every_link: Link? = none,
   links: Map<Route, Link> = Map(),
 }
@@ -122,13 +123,14 @@ fn InForce.apply(edit self, entry: Entry) {
     }
     :jump_clock(_, _) => {}
     :drift_clock(id, drift) => {
-      @drifts[id] = Map()
-      @begin_drift(id, drift, entry.group)
+      @plain_drifts[id] = drift
+      _ = @drift_episodes.swap_remove(id)
     }
     :begin(episode) => match episode.trouble {
       :crash(id) => @outages.begin(id, :episode(entry.group))
       :partition(side) => @sides[entry.group] = Set.of(side)
-      :drift_clock(id, drift) => @begin_drift(id, drift, entry.group)
+      :drift_clock(id, drift) =>
+        @drift_episodes.get_or_insert(id, Map()).get_or_insert(drift, Set()).add(entry.group)
     }
     :end(episode) => match episode.trouble {
       :crash(id) => _ = @outages.end(id, entry.group)
@@ -138,15 +140,8 @@ fn InForce.apply(edit self, entry: Entry) {
   }
 }
 
-// A drift of 0 counts as none.
-fn InForce.begin_drift(edit self, id: NodeId, drift: Drift, group: Group) {
-  if drift != 0 {
-    @drifts.get_or_insert(id, Map()).get_or_insert(drift, Set()).add(group)
-  }
-}
-
 fn InForce.end_drift(edit self, id: NodeId, drift: Drift, group: Group) {
-  edit drifts = @drifts.get(id) else return
+  edit drifts = @drift_episodes.get(id) else return
   edit groups = drifts.get(drift) else return
   _ = groups.swap_remove(group)
   if groups.is_empty() { _ = drifts.swap_remove(drift) }
@@ -165,13 +160,13 @@ fn InForce.outlasts(self, original: InForce, fault: Fault) -> Bool {
   match fault {
     :restart(id) => @has_extra_outage(original, id)
     :heal => @has_extra_cut(original)
-    :drift_clock(id, _) => @has_extra_drift(original, id)
+    :drift_clock(id, _) => @has_any_extra_drift(original, id)
     :set_link(from, to, _) => @has_extra_setting(original, Route { from, to })
     :set_every_link(_) => @has_any_extra_setting(original)
     :end(episode) => match episode.trouble {
       :crash(id) => @has_extra_outage(original, id)
       :partition(_) => @has_extra_cut(original)
-      :drift_clock(id, drift) => @has_drift(id, drift) and not original.has_drift(id, drift)
+      :drift_clock(id, drift) => @has_extra_drift(original, id, drift)
     }
     :crash(_) | :partition(_) | :cut(_, _) | :jump_clock(_, _) | :begin(_) => false
   }
@@ -203,11 +198,18 @@ fn InForce.isolates(self, side: Set<NodeId>) -> Bool {
 }
 
 fn InForce.has_drift(self, id: NodeId, drift: Drift) -> Bool {
-  @drifts.get(id) is some(drifts) and drifts.has(drift)
+  @plain_drifts.get(id) == drift or (@drift_episodes.get(id) is some(drifts) and drifts.has(drift))
 }
 
-fn InForce.has_extra_drift(self, original: InForce, id: NodeId) -> Bool {
-  @drifts.get(id) is some(drifts) and drifts.any((drift, _) => not original.has_drift(id, drift))
+// A drift of 0 counts as none.
+fn InForce.has_extra_drift(self, original: InForce, id: NodeId, drift: Drift) -> Bool {
+  drift != 0 and not original.has_drift(id, drift) and @has_drift(id, drift)
+}
+
+fn InForce.has_any_extra_drift(self, original: InForce, id: NodeId) -> Bool {
+  if @plain_drifts.get(id) is some(drift) and @has_extra_drift(original, id, drift) { return true }
+  drifts = @drift_episodes.get(id) else return false
+  drifts.any((drift, _) => @has_extra_drift(original, id, drift))
 }
 
 fn InForce.has_extra_setting(self, original: InForce, route: Route) -> Bool {
