@@ -123,7 +123,7 @@ Nor does it bring back what your plan had put an end to:
 
 **The result may not be the simplest there is,** even if `is_finished`, which only says that none of the changes that it knows still helps. Where nothing is left to chance, a finished result has no single fault, episode or pair of jumps that could be taken out. With a slack, that's none whose removal would keep the failure by the horizon.
 
-Without a slack, each try is a whole run, which goes on to the time limit or the event limit if it doesn't fail. With small handlers it takes about three times as long as a plain run, and about a kilobyte for each event. A change that would make the plan harsher is refused without a try, but takes time for each fault. So 5,000 plain drifts that all have to stay take about ten seconds, and twice as many would take four times that. With any violation counting, the 83 failures in demo/election's first 500 seeds shrink to medians of 1 episode, no lost or repeated message and 21 events, in about 270 tries and 30 ms each.
+Without a slack, each try is a whole run, which goes on to the time limit or the event limit if it doesn't fail. With small handlers it takes about three times as long as a plain run, and about a kilobyte for each event. A change that would make the plan harsher is refused without a try, but takes time for each fault. So 5,000 plain drifts or link settings that all have to stay take about ten seconds, and twice as many would take four times that. With any violation counting, the 83 failures in demo/election's first 500 seeds shrink to medians of 1 episode, no lost or repeated message and 21 events, in about 270 tries and 30 ms each.
 
 ### Stopping soon after the failure
 If your time limit is far past the failure, give `shrink` or `shrink_catching` a slack of 0s or more:
@@ -145,7 +145,7 @@ The *horizon* is the time of your trace's last event plus the slack, and is the 
 
 **A small slack can miss a simpler run that fails later.** If a run without your faults would also fail, but only five seconds later, a slack of 1s keeps the faults.
 
-A soak run of 20,000 s and 40,000 faults, which fails after 251 events, takes half a second for 1,000 tries with a slack of 1s, and a minute without. A timer, latency, stall or service time whose range starts at 0s lets time pass in every try. But if your handlers keep each other busy with no wait at all, or with only a stall that needn't happen, a try still goes on to the event limit. Taking out the late faults is quick, unless thousands of them are undone as they happen: 6,000 heals that are each followed at once by the same partition take about a second, and twice as many would take four times that.
+A soak run of 20,000 s and 40,000 faults, which fails after 251 events, takes half a second for 1,000 tries with a slack of 1s, and a minute without. A timer, latency, stall or service time whose range starts at 0s lets time pass in every try. But if your handlers keep each other busy with no wait at all, or with only a stall that needn't happen, a try still goes on to the event limit. Taking out the late faults is quick, unless thousands of them are undone as they happen, or have to stay and share a time. 6,000 heals that are each followed at once by the same partition take about a second, 10,000 settings that mend a link each take about five, and twice as many would take four times that.
 
 ## Catching panics
 With `run`, `replay` and `shrink`, a panic in one of your functions ends the program, even in one of shrinking's tries. With `run_catching`, `replay_catching` and `shrink_catching`, which take the same arguments, a panic in `handle` or `recover` fails just that run:
@@ -222,7 +222,7 @@ Most of these proofs are about one part of the simulator, such as a queue, a lin
 | Setups | A setup is refused exactly when a fault or a queue names a node that it doesn't have, and before anything runs | |
 | Order | A run's events are in time order. Of all that's scheduled, what's due first comes next, and the earlier scheduled if two tie. Nothing that's waiting is lost unless it's called off | It's only tested that the right things are scheduled, in the right order, and that the right ones are called off |
 | Your `check` | `run` and `replay` call it once for each event, in order, with that event and its time. The first problem that it returns is the outcome, and no event follows. No other violation is reported. Its last call sees the nodes and messages as the report has them | It's proved for a check that writes down what it's shown and may give any answers (proved.stet) |
-| Replay | A replay that succeeds had the trace's setup, events, messages and outcome. Bodies are compared with `==`, except that two which each hold a NaN have to be written alike | This holds because each replay compares them as it goes. That a run's own trace is accepted, and that `Diverged` names the right event, are only tested |
+| Replay | A replay that succeeds had the trace's setup, events, messages and outcome. Bodies are compared with `==`, except that two which each hold a NaN have to be written alike. The trace's body only takes the place of one that equals it | This holds because each replay compares them as it goes. That a run's own trace is accepted, that `Diverged` names the right event, and that a shared history is quick to replay, are only tested |
 | Shrinking | It keeps to its limit on tries, says how many it made, and has only run out if it made them all. Only a trace that failed is shrunk. The result is your own run, or one that fails in a way that your rule counts, which by default is with the same outcome. With 0 tries it's your own run. It's never less simple, and its setup differs only in its faults | It's only tested that the plan never gets harsher, keeps its order and spacing, and loses episodes and pairs whole. It's also only tested that shrinking finds anything simpler, gives each run a fresh history and leaves no fault to spare when it finishes, and that its result replays and is always the same |
 | A slack | Neither your handlers nor your check are called past the horizon, whether or not panics are caught. The row above still holds, except that your own run may come back with a shorter plan | It's only tested that the right faults are taken out, so that the shorter plan still gives your run, and that a try does go on as far as the horizon. The proof uses the same kind of check as for `run` |
 | Handlers | `handle` and `recover` are given their node's id, clock and state, and the node keeps the state that they return. A call that panics and is caught leaves the node as it was. An event changes no other node's state, except by crashing it | It's only tested that the right node is given the right message or timer, and that its clock is read at the event's time. So is the rest of catching panics: that one is caught and is the outcome, that `check` sees its event, and that a run without one gives the same trace |
@@ -236,6 +236,6 @@ Most of these proofs are about one part of the simulator, such as a queue, a lin
 The proofs of generic code are checked with the types and functions that this package's own demos and proved.stet pass, and not with yours. They're about calls that return, so they don't rule out a panic. Some indexes and sums are checked at run time, as are the ranges of a `Delay`, a `Chance`, a `Drift` and an `Episodes`, and that a node which is down is never given an input.
 
 ## What's only tested
-The last column is tested, and so is the rest: that the same setup and numbers give the same run, the limits on time and events, random fault plans, timelines and saved traces, including one from an earlier version. Tests also hold a run to its costs: timers that were called off mustn't fill the memory, and a long queue or many faults mustn't make it ten times slower. Scripts check that the compiler refuses a handler which isn't pure, and that only catching panics needs a grant or a state that can be copied.
+The last column is tested, and so is the rest: that the same setup and numbers give the same run, the limits on time and events, random fault plans, timelines and saved traces, including one from an earlier version. Tests also hold a run to its costs: timers that were called off mustn't fill the memory, and a long queue or many faults mustn't make it ten times slower. They hold shrinking to its costs too: a wait from 0s mustn't stop time in a try, and a node that joins late mustn't make it five times slower. Scripts check that the compiler refuses a handler which isn't pure, and that only catching panics needs a grant or a state that can be copied.
 
 A plain model audits each event of random systems that mix every kind of fault, link, queue and timer. It checks that each event is allowed and comes within its range of times, that simultaneous ones come in the order that they were scheduled, and that every message is accounted for. However a run ends, it checks that nothing due was skipped. It accepts any time in a range, so other tests check that all of each range is used.
