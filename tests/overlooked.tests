@@ -1,5 +1,6 @@
 // Node 0 sends one message when it starts, and node 1 reads a part of it that `==` overlooks.
 
+import bytes { Bytes }
 import faultsim { Context, Diverged, Input, Setup }
 import random
 
@@ -143,4 +144,42 @@ test "a zero whose sign has changed doesn't diverge, and the check and the repor
   }, each(false, true))
 
   expect seen == [0, 0, 0, -1] and again.nodes[1].durable == -1
+}
+
+type Request { id: Int, wait: Duration = 0s }
+
+Request is Bytes { skip wait }
+
+Request is Shown {
+  fn text(self) -> Text { "request {@id}" }
+}
+
+Request is Equal {
+  fn equals(self, other: Self) -> Bool { @id == other.id }
+}
+
+fn wait(_context: Context, take state: State, input: Input<Request, Int>) -> Reaction<Request> {
+  var next = Reaction<Request> { state }
+  if input is :message(_, request) { next.set_timer(0, request.wait) }
+  next
+}
+
+fn nothing_fires(world: World<Request>) -> Text? {
+  if world.event.kind is :fired(_, _) { "it fired" } else { none }
+}
+
+test "a saved trace replays and shrinks, though saving left out a field that's read" {
+  is_catching = each(false, true)
+  request = Request { id: 1, wait: 7ms }
+  trace = run(request, wait, nothing_fires)
+  expect trace.outcome == :violated("it fired") and trace.events.size == 5
+
+  saved = bytes.try_decode<Trace<Request>>(bytes.encode(trace)) else panic("it didn't read back")
+  expect saved.messages[0].body.wait == 0s
+
+  again = replay(saved, request, wait, nothing_fires, is_catching).trace
+  expect again.events == trace.events and again.outcome == trace.outcome
+
+  small = shrink(saved, request, wait, nothing_fires, is_catching).trace
+  expect small.outcome == trace.outcome and small.events[4].at == small.events[3].at + 7ms
 }
