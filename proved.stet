@@ -1,8 +1,9 @@
-// Laws about the user's own `check`. A claim can't name the calls of a function that it's given, so
-// these call the public functions with a check that writes down all that it's shown.
+// Laws about the user's own functions. A claim can't name the calls of a function that it's given,
+// so these call the public functions with a check that writes down all that it's shown.
 //
 // This file is only here for its proofs, and users can't import it.
 
+import ./core/cluster
 import ./core/handler { Handle, Recover }
 import ./core/node
 import ./core/replay { is_same_run }
@@ -178,4 +179,61 @@ pub fn shrink_catching_with_a_slack(
     max_tries,
     slack: slack,
   ).report
+}
+
+// What a node sends is just what its handler returned, and never something that only equals it.
+pub fn replay_and_shrink_exactly(
+  trace: Trace<Int, Body, Int>,
+  handle: Handle<Int, Int, Body, Int>,
+  recover: Recover<Int, Int, Body, Int>,
+  answers: List<Text?>,
+  max_tries: Size,
+  slack: Span?,
+) {
+  claim before cluster.Cluster<Int, Int, Body, Int>.carry_out(_, _, effects, _, _) {
+    (last node.react<Int, Int, Body, Int>(_, _, _, _) returned asked and identical(asked, effects))
+      or (last node.start<Int, Int, Body, Int>(_, _, _) returned asked
+        and identical(asked, effects))
+  }
+
+  var witness = Witness { answers }
+  _ = faultsim.replay(trace, handle, recover, world => witness.check(world))
+  _ = faultsim.shrink(
+    trace,
+    handle,
+    recover,
+    (world, edit history) => history.check(world),
+    Witness { answers },
+    max_tries,
+    slack: slack,
+  )
+}
+
+// The same holds when panics are caught.
+pub fn replay_and_shrink_exactly_catching(
+  trace: Trace<Int, Body, Int>,
+  handle: Handle<Int, Int, Body, Int>,
+  recover: Recover<Int, Int, Body, Int>,
+  answers: List<Text?>,
+  max_tries: Size,
+  slack: Span?,
+) {
+  claim before cluster.Cluster<Int, Int, Body, Int>.carry_out(_, _, effects, _, _) {
+    (last node.react_catching<Int, Int, Body, Int>(_, _, _, _) returned some(asked)
+        and identical(asked, effects))
+      or (last node.start_catching<Int, Int, Body, Int>(_, _, _) returned some(asked)
+        and identical(asked, effects))
+  }
+
+  var witness = Witness { answers }
+  _ = faultsim.replay_catching(trace, handle, recover, world => witness.check(world))
+  _ = faultsim.shrink_catching(
+    trace,
+    handle,
+    recover,
+    (world, edit history) => history.check(world),
+    Witness { answers },
+    max_tries,
+    slack: slack,
+  )
 }
