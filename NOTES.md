@@ -1,7 +1,7 @@
 # Notes
 
 ## Open questions
-1. Should a replay notice a change to a body that `==` overlooks, such as the order of a Set or the sign of a zero? It doesn't, since the recipient is given the trace's body. That's what makes a shared history quick to replay, and a package can't tell which types need it. So it also matters if a type's own `equals` overlooks something that a handler reads and that saving leaves out: such a trace diverges once it's saved.
+There are none.
 
 ## Rules that must always hold
 1. The same setup and random numbers give me the same events and the same failure, and a trace replays exactly or says where it didn't.
@@ -19,6 +19,9 @@
 13. The same trace, functions and number of tries always shrink to the same result, and shrinking never uses more tries than I allow.
 14. With a slack, shrinking never calls my handlers or my check for an event that's later than the horizon, which is the time of my trace's last event plus the slack.
 15. No drawn partition has all of my list's nodes on its side, unless the list names only one node.
+16. In a replay, every handler and my check see what they'd see in a run of that setup with those random numbers. So one that succeeds is what that run gives, with the handlers that I passed. A difference in a body that `==` overlooks doesn't diverge until it changes an event, a later message or the outcome. This rule outranks speed.
+
+**The one exception** is a call in which I pass `reuses_bodies: true`, so that messages which share their history replay in about the time of their run. Its replay puts the trace's body in place of each that equals it. If the two differ in a way that `==` overlooks, rules 1, 9, 11 and 16 may not hold for that call.
 
 ## Other rules
 - Every node starts at time 0, in the order of its id, after any faults planned for time 0. One that's crashed at time 0 stays down until it's restarted, and one that's restarted at time 0 starts at that place in the plan.

@@ -201,10 +201,22 @@ Each beginning and end is an event. A timeline writes it as the plain fault that
 
 A replay needs messages that can be compared and shown. It compares their bodies with `==`, which overlooks the sign of a zero and the order of a Map or a Set. Two bodies that hold a NaN are never equal, so they match if a timeline would write them alike. That overlooks the sign of a zero too, the bits of the NaN, and whatever your own `text` leaves out.
 
-Once a body is found equal, its recipient is given the trace's. So if you change a handler only in a way that `==` overlooks, the replay still goes as the trace did. To see what such a change does, run the trace's setup again with its `draws` as the random numbers.
+In a replay, your handlers and your check see just what they would in a run of that setup with those random numbers. A recipient is given the body that your handler sent, so a difference that `==` overlooks diverges once it changes an event, a later message or the outcome. If it only changes a node's state, the replay succeeds, and your check and the report see the new state.
 
 ### Messages that share their history
-If your messages hold earlier ones through `Frozen`, as the blocks of a consensus protocol do, a replay takes about as long as its run. That's because `==` passes over a Frozen that both sides share. There are three limits, in which the time or the size can multiply with each round:
+If your messages hold earlier ones through `Frozen`, as the blocks of a consensus protocol do, a replay compares its own copy of that history with the trace's, along every path. The time can triple with each round, so that 21 rounds on three nodes take minutes. **Ask for `reuses_bodies` if a replay of such messages is much slower than its run,** or one of messages that pass on a large Frozen. `replay`, `replay_catching`, `shrink` and `shrink_catching` all take it:
+```stet
+again = faultsim.replay(report.trace, handle, recover, check, reuses_bodies: true)
+```
+Each body that equals the trace's is then replaced by the trace's, and `==` passes over a Frozen that both sides share. So the replay takes about as long as its run.
+
+**What you give up is whatever `==` overlooks in a body:** the order of a Map or a Set, the sign of a zero, and what a type's own `equals` leaves out. The recipient, your check and the report get the trace's version of that, and not the one that your handler sent. So:
+- **If you've changed a handler in such a way,** the replay can succeed and show a failure that your handlers no longer have. Shrinking can then return that run, though they can't produce it. Its tries are still real runs.
+- **If saving leaves out a field that your own `equals` overlooks,** a saved trace gives the recipient that field's default. With nothing changed, the replay can then diverge, panic or show other states than the run did.
+
+You give up nothing if your messages have no such parts, or if your handlers are unchanged and the trace's bodies are as its run sent them. To see quickly what your handlers really do, run the trace's `setup` with its `draws` as the random numbers.
+
+Even with `reuses_bodies` there are three limits, in which the time or the size can multiply with each round:
 
 | Limit | The way round it |
 |-|-|

@@ -98,11 +98,16 @@ pub fn run<D: Owned + Copy, V: Owned, M: Owned + Copy, T: Owned + Copy + Key>(
 // before, so it can print the states that led to a failure.
 //
 // It fails with Diverged as soon as an event, a message or the outcome isn't the one in the trace.
+//
+// `reuses_bodies` makes it quick to compare messages that share their history through Frozen. Each
+// body that equals the trace's is then replaced by that one, so the handlers and `check` may not
+// see what they would in a run, if they read something that `==` overlooks.
 pub fn replay<D: Owned + Copy, V: Owned, M: Owned + Copy + Equal + Shown, T: Owned + Copy + Key>(
   trace: Trace<D, M, T>,
   handle: handlers.Handle<D, V, M, T>,
   recover: handlers.Recover<D, V, M, T>,
   check: simulation.Check<D, V, M, T>,
+  reuses_bodies: Bool = false,
 ) -> Report<D, V, M, T> fails Diverged | UnknownNode {
   replays.replay(
     trace,
@@ -110,6 +115,7 @@ pub fn replay<D: Owned + Copy, V: Owned, M: Owned + Copy + Equal + Shown, T: Own
     (edit machine, now) => node.start(edit machine, now, recover),
     check,
     (_, _, _) => {},
+    reuses_bodies,
   )
 }
 
@@ -122,6 +128,9 @@ pub fn replay<D: Owned + Copy, V: Owned, M: Owned + Copy + Equal + Shown, T: Own
 // With a `slack`, the horizon is that long after the trace's last event, and a try is given up
 // rather than go past it. Later faults are taken out with no try, unless they're needed to end what
 // began by then.
+//
+// `reuses_bodies` is as for `replay`. It only applies to the replay that this begins with, which is
+// the result if no simpler try counts.
 pub fn shrink<D: Owned + Copy, V: Owned, M: Owned + Copy + Equal + Shown, T: Owned + Copy + Key, H: Owned + Copy>(
   trace: Trace<D, M, T>,
   handle: handlers.Handle<D, V, M, T>,
@@ -131,6 +140,7 @@ pub fn shrink<D: Owned + Copy, V: Owned, M: Owned + Copy + Equal + Shown, T: Own
   max_tries: Size,
   counts: shrinking.Rule = is_same_outcome,
   slack: Span? = none,
+  reuses_bodies: Bool = false,
 ) -> Shrunk<D, V, M, T> fails Diverged | UnknownNode | NotAFailure {
   shrinking.shrink(
     trace,
@@ -141,6 +151,7 @@ pub fn shrink<D: Owned + Copy, V: Owned, M: Owned + Copy + Equal + Shown, T: Own
     max_tries,
     counts,
     slack,
+    reuses_bodies,
   )
 }
 
@@ -176,6 +187,7 @@ pub fn replay_catching<D: Owned + Copy, V: Owned + Copy, M: Owned + Copy + Equal
   handle: handlers.Handle<D, V, M, T>,
   recover: handlers.Recover<D, V, M, T>,
   check: simulation.Check<D, V, M, T>,
+  reuses_bodies: Bool = false,
 ) -> Report<D, V, M, T> fails Diverged | UnknownNode | tasks.StopReport uses tasks {
   replays.replay(
     trace,
@@ -183,6 +195,7 @@ pub fn replay_catching<D: Owned + Copy, V: Owned + Copy, M: Owned + Copy + Equal
     (edit machine, now) => node.start_catching(edit machine, now, recover),
     check,
     (_, _, _) => {},
+    reuses_bodies,
   )
 }
 
@@ -197,6 +210,7 @@ pub fn shrink_catching<D: Owned + Copy, V: Owned + Copy, M: Owned + Copy + Equal
   max_tries: Size,
   counts: shrinking.Rule = is_same_outcome,
   slack: Span? = none,
+  reuses_bodies: Bool = false,
 ) -> Shrunk<D, V, M, T> fails Diverged | UnknownNode | NotAFailure | tasks.StopReport uses tasks {
   shrinking.shrink(
     trace,
@@ -207,5 +221,6 @@ pub fn shrink_catching<D: Owned + Copy, V: Owned + Copy, M: Owned + Copy + Equal
     max_tries,
     counts,
     slack,
+    reuses_bodies,
   )
 }

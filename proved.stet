@@ -78,6 +78,7 @@ pub fn watch_replay(
   handle: Handle<Int, Int, Body, Int>,
   recover: Recover<Int, Int, Body, Int>,
   answers: List<Text?>,
+  reuses_bodies: Bool,
 ) -> Watched {
   claim if succeeds { is_same_run(result.report.trace, trace) }
 
@@ -102,7 +103,7 @@ pub fn watch_replay(
   }
 
   var witness = Witness { answers }
-  report = faultsim.replay(trace, handle, recover, world => witness.check(world))
+  report = faultsim.replay(trace, handle, recover, world => witness.check(world), reuses_bodies)
   Watched { report, witness }
 }
 
@@ -114,6 +115,7 @@ pub fn shrink_to_the_same_outcome(
   answers: List<Text?>,
   max_tries: Size,
   slack: Span?,
+  reuses_bodies: Bool,
 ) -> Report {
   claim if succeeds { result.trace.outcome == trace.outcome }
 
@@ -125,6 +127,7 @@ pub fn shrink_to_the_same_outcome(
     Witness { answers },
     max_tries,
     slack: slack,
+    reuses_bodies: reuses_bodies,
   ).report
 }
 
@@ -141,6 +144,7 @@ pub fn shrink_with_a_slack(
   answers: List<Text?>,
   max_tries: Size,
   slack: Span,
+  reuses_bodies: Bool,
 ) -> Report {
   claim before node.react(_, now, _, _) { is_by_the_horizon(now, trace, slack) }
   claim before node.start(_, now, _) { is_by_the_horizon(now, trace, slack) }
@@ -154,6 +158,7 @@ pub fn shrink_with_a_slack(
     Witness { answers },
     max_tries,
     slack: slack,
+    reuses_bodies: reuses_bodies,
   ).report
 }
 
@@ -165,6 +170,7 @@ pub fn shrink_catching_with_a_slack(
   answers: List<Text?>,
   max_tries: Size,
   slack: Span,
+  reuses_bodies: Bool,
 ) -> Report {
   claim before node.react_catching(_, now, _, _) { is_by_the_horizon(now, trace, slack) }
   claim before node.start_catching(_, now, _) { is_by_the_horizon(now, trace, slack) }
@@ -178,10 +184,12 @@ pub fn shrink_catching_with_a_slack(
     Witness { answers },
     max_tries,
     slack: slack,
+    reuses_bodies: reuses_bodies,
   ).report
 }
 
-// What a node sends is just what its handler returned, and never something that only equals it.
+// Unless bodies are reused, what a node sends is just what its handler returned, and never
+// something that only equals it.
 pub fn replay_and_shrink_exactly(
   trace: Trace<Int, Body, Int>,
   handle: Handle<Int, Int, Body, Int>,

@@ -54,6 +54,7 @@ pub fn replay<D: Owned + Copy, V: Owned, M: Owned + Copy + Equal + Shown, T: Own
   start: Start<D, V, M, T, E>,
   check: Check<D, V, M, T>,
   note: fn(Span, Choice, u64),
+  reuses_bodies: Bool,
   horizon: Horizon = none,
 ) -> Report<D, V, M, T> {
   claim if succeeds { is_same_run(result.trace, trace) }
@@ -86,8 +87,14 @@ pub fn replay<D: Owned + Copy, V: Owned, M: Owned + Copy + Equal + Shown, T: Own
         note(now, choice, number)
         number
       },
-      (edit node, now, input) => share_bodies(react(edit node, now, input), trace, first_sent),
-      (edit node, now) => share_bodies(start(edit node, now), trace, first_sent),
+      (edit node, now, input) => {
+        asked = react(edit node, now, input)
+        if reuses_bodies { share_bodies(asked, trace, first_sent) } else { asked }
+      },
+      (edit node, now) => {
+        asked = start(edit node, now)
+        if reuses_bodies { share_bodies(asked, trace, first_sent) } else { asked }
+      },
       check,
       horizon,
     )
@@ -115,6 +122,9 @@ pub fn replay<D: Owned + Copy, V: Owned, M: Owned + Copy + Equal + Shown, T: Own
 // Puts the trace's own body in place of each that equals it. What a node then builds from the
 // messages that it receives shares their Frozen parts with the trace, and `==` can pass over those.
 // Two separate copies of a shared history would be compared along every path through it.
+//
+// Equal bodies can differ in what a handler reads, and code can't tell whether two do. So this is
+// only done if the user asks.
 fn share_bodies<D: Owned, M: Owned + Copy + Equal, T: Owned>(
   take asked: Effects<M, T>?,
   trace: Trace<D, M, T>,

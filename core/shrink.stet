@@ -76,6 +76,7 @@ pub fn shrink<D: Owned + Copy, V: Owned, M: Owned + Copy + Equal + Shown, T: Own
   max_tries: Size,
   counts: Rule,
   slack: Span?,
+  reuses_bodies: Bool,
 ) -> Shrunk<D, V, M, T> {
   // Each try is one run, and it only stops early because it has used all that were allowed.
   claim attempt.calls.size <= max_tries
@@ -106,6 +107,7 @@ pub fn shrink<D: Owned + Copy, V: Owned, M: Owned + Copy + Equal + Shown, T: Own
     start,
     world => check(world, edit history),
     (now, choice, number) => script.record(now, choice, number),
+    reuses_bodies,
     horizon,
   )
   if not is_failure(trace.outcome) { fail NotAFailure { outcome: trace.outcome } }

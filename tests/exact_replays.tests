@@ -148,7 +148,7 @@ fn any_case(seed: Int) -> (Trace, Design) {
   var rng = random.new(seed), views = List<Text>()
   var setup = Setup<Diary> {
     nodes: [[], [], []],
-    time_limit: 10s,
+    time_limit: if rng.chance(0.2) { 10ms } else { 10s },
     link: Link { loss: 0.1, duplication: 0.2 },
   }
 

@@ -229,7 +229,7 @@ test "bodies that hold no NaN match if they're equal" {
   expect replays_with(trace_of(Pose { robot: 1, x: 0.0 }), Pose { robot: 1, x: -0.0 })
 }
 
-test "a recipient is given the trace's body in place of one that equals it" {
+test "a recipient is given the trace's body in place of one that equals it, if that's asked for" {
   trace = faultsim.run(
     Setup<F64> { nodes: [1.0], time_limit: 1s },
     () => 0,
@@ -242,6 +242,7 @@ test "a recipient is given the trace's body in place of one that equals it" {
     (_, _, input) => note_reading(input),
     (_, _) => send_reading(-0.0),
     _ => none,
+    reuses_bodies: true,
   )
   expect again.nodes[0].durable.bits() == 0
 }

@@ -1,5 +1,5 @@
 // Replays nodes whose messages are blocks that hold earlier blocks. Comparing two copies of such a
-// block part by part takes longer than a test is given.
+// block part by part takes longer than a test is given, so these ask to reuse the trace's bodies.
 
 import bytes { Bytes }
 import faultsim { Context, Diverged, Setup }
@@ -60,9 +60,24 @@ test "blocks that share their history replay, whether or not panics are caught, 
 
   count = each(21, 200)
   trace = failure_at(count)
-  again = faultsim.replay(trace, handle, recover, world => has_made(world, count))
-  caught = faultsim.replay_catching(trace, handle, recover, world => has_made(world, count))
-  shrunk = faultsim.shrink(trace, handle, recover, (world, edit _) => has_made(world, count), 0, 5)
+  again =
+    faultsim.replay(trace, handle, recover, world => has_made(world, count), reuses_bodies: true)
+  caught = faultsim.replay_catching(
+    trace,
+    handle,
+    recover,
+    world => has_made(world, count),
+    reuses_bodies: true,
+  )
+  shrunk = faultsim.shrink(
+    trace,
+    handle,
+    recover,
+    (world, edit _) => has_made(world, count),
+    0,
+    5,
+    reuses_bodies: true,
+  )
   expect again.trace.events == trace.events and caught.trace.events == trace.events
   expect shrunk.report.trace.outcome == trace.outcome
 }
@@ -76,6 +91,7 @@ test "a block that differs diverges at the event that sends it" {
     (context, state, input) => build(context, state, input, 20),
     recover,
     world => has_made(world, 21),
+    reuses_bodies: true,
   ) fails Diverged { event: sent.sent_by }
 }
 
@@ -128,6 +144,7 @@ fn gossip_again(trace: Trace, odd_one: Int?) -> Trace {
     (context, state, input) => gossip(context, state, input, odd_one),
     recover,
     _ => none,
+    reuses_bodies: true,
   ).trace
 }
 
