@@ -171,6 +171,10 @@ fn has_same_event<D: Owned + Copy, V: Owned, M: Owned + Copy + Equal + Shown, T:
 
   messages = simulation.cluster.messages
   for id in first_sent..messages.size {
+    invariant every earlier in first_sent..id {
+      earlier < trace.messages.size and matches(messages[earlier], trace.messages[earlier])
+    }
+
     recorded = trace.messages.get(id) else return false
     if not is_same_message(messages[id], recorded) { return false }
   }
