@@ -214,7 +214,7 @@ Each body that equals the trace's is then replaced by the trace's, and `==` pass
 - **If you've changed a handler in such a way,** the replay can succeed and show a failure that your handlers no longer have. Shrinking can then return that run, though they can't produce it. Its tries are still real runs.
 - **If saving leaves out a field that your own `equals` overlooks,** a saved trace gives the recipient that field's default. With nothing changed, the replay can then diverge, panic or show other states than the run did.
 
-You give up nothing if your messages have no such parts, or if your handlers are unchanged and the trace's bodies are as its run sent them. To see quickly what your handlers really do, run the trace's `setup` with its `draws` as the random numbers.
+You give up nothing if your messages have no such parts, or if your handlers are unchanged and the trace's bodies are as its run sent them. To see quickly what your handlers really do, run the trace's `setup` with its `draws` as the random numbers. And you needn't ask at all if your block has an `equals` that compares its own fields and just its parents' ids.
 
 Even with `reuses_bodies` there are three limits, in which the time or the size can multiply with each round:
 
@@ -234,7 +234,7 @@ Most of these proofs are about one part of the simulator, such as a queue, a lin
 | Setups | A setup is refused exactly when a fault or a queue names a node that it doesn't have, and before anything runs | |
 | Order | A run's events are in time order. Of all that's scheduled, what's due first comes next, and the earlier scheduled if two tie. Nothing that's waiting is lost unless it's called off | It's only tested that the right things are scheduled, in the right order, and that the right ones are called off |
 | Your `check` | `run` and `replay` call it once for each event, in order, with that event and its time. The first problem that it returns is the outcome, and no event follows. No other violation is reported. Its last call sees the nodes and messages as the report has them | It's proved for a check that writes down what it's shown and may give any answers (proved.stet) |
-| Replay | A replay that succeeds had the trace's setup, events, messages and outcome. Bodies are compared with `==`, except that two which each hold a NaN have to be written alike. The trace's body only takes the place of one that equals it | This holds because each replay compares them as it goes. That a run's own trace is accepted, that `Diverged` names the right event, and that a shared history is quick to replay, are only tested |
+| Replay | A replay that succeeds had the trace's setup, events, messages and outcome. Bodies are compared with `==`, except that two which each hold a NaN have to be written alike. Without `reuses_bodies`, a replay or a shrink sends just what each handler returned, down to the sign of a zero, whether or not panics are caught. With it, the trace's body only takes the place of one that equals it | The match with the trace holds because each replay compares them as it goes. It's only tested that a replay shows your handlers and your check all that a run would. That a run's own trace is accepted, that `Diverged` names the right event, and that a shared history is quick to replay, are only tested too |
 | Shrinking | It keeps to its limit on tries, says how many it made, and has only run out if it made them all. Only a trace that failed is shrunk. The result is your own run, or one that fails in a way that your rule counts, which by default is with the same outcome. With 0 tries it's your own run. It's never less simple, and its setup differs only in its faults | It's only tested that the plan never gets harsher, keeps its order and spacing, and loses episodes and pairs whole. It's also only tested that shrinking finds anything simpler, gives each run a fresh history and leaves no fault to spare when it finishes, and that its result replays and is always the same |
 | A slack | Neither your handlers nor your check are called past the horizon, whether or not panics are caught. The row above still holds, except that your own run may come back with a shorter plan | It's only tested that the right faults are taken out, so that the shorter plan still gives your run, and that a try does go on as far as the horizon. The proof uses the same kind of check as for `run` |
 | Handlers | `handle` and `recover` are given their node's id, clock and state, and the node keeps the state that they return. A call that panics and is caught leaves the node as it was. An event changes no other node's state, except by crashing it | It's only tested that the right node is given the right message or timer, and that its clock is read at the event's time. So is the rest of catching panics: that one is caught and is the outcome, that `check` sees its event, and that a run without one gives the same trace |
@@ -248,6 +248,6 @@ Most of these proofs are about one part of the simulator, such as a queue, a lin
 The proofs of generic code are checked with the types and functions that this package's own demos and proved.stet pass, and not with yours. They're about calls that return, so they don't rule out a panic. Some indexes and sums are checked at run time, as are the ranges of a `Delay`, a `Chance`, a `Drift` and an `Episodes`, and that a node which is down is never given an input.
 
 ## What's only tested
-The last column is tested, and so is the rest: that the same setup and numbers give the same run, the limits on time and events, random fault plans, timelines and saved traces, including one from an earlier version. Tests also hold a run to its costs: timers that were called off mustn't fill the memory, and a long queue or many faults mustn't make it ten times slower. They hold shrinking to its costs too: a wait from 0s mustn't stop time in a try, and a node that joins late mustn't make it five times slower. Scripts check that the compiler refuses a handler which isn't pure, and that only catching panics needs a grant or a state that can be copied.
+The last column is tested, and so is the rest: that the same setup and numbers give the same run, the limits on time and events, random fault plans, timelines and saved traces, including one from an earlier version. Tests also hold a run to its costs: timers that were called off mustn't fill the memory, and a long queue or many faults mustn't make it ten times slower. They hold shrinking to its costs too: a wait from 0s mustn't stop time in a try, and a node that joins late mustn't make it five times slower. Replays and shrinks are compared with plain runs, on messages that have each kind of part that `==` overlooks. Scripts check that the compiler refuses a handler which isn't pure, and that only catching panics needs a grant or a state that can be copied.
 
 A plain model audits each event of random systems that mix every kind of fault, link, queue and timer. It checks that each event is allowed and comes within its range of times, that simultaneous ones come in the order that they were scheduled, and that every message is accounted for. However a run ends, it checks that nothing due was skipped. It accepts any time in a range, so other tests check that all of each range is used.
