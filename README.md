@@ -234,7 +234,7 @@ Most of these proofs are about one part of the simulator, such as a queue, a lin
 | Setups | A setup is refused exactly when a fault or a queue names a node that it doesn't have, and before anything runs | |
 | Order | A run's events are in time order. Of all that's scheduled, what's due first comes next, and the earlier scheduled if two tie. Nothing that's waiting is lost unless it's called off | It's only tested that the right things are scheduled, in the right order, and that the right ones are called off |
 | Your `check` | `run` and `replay` call it once for each event, in order, with that event and its time. The first problem that it returns is the outcome, and no event follows. No other violation is reported. Its last call sees the nodes and messages as the report has them | It's proved for a check that writes down what it's shown and may give any answers (proved.stet) |
-| Replay | A replay that succeeds had the trace's setup, events, messages and outcome. Bodies are compared with `==`, except that two which each hold a NaN have to be written alike. Without `reuses_bodies`, a replay or a shrink sends just what each handler returned, down to the sign of a zero, whether or not panics are caught. With it, the trace's body only takes the place of one that equals it | The match with the trace holds because each replay compares them as it goes. It's only tested that a replay shows your handlers and your check all that a run would. That a run's own trace is accepted, that `Diverged` names the right event, and that a shared history is quick to replay, are only tested too |
+| Replay | A replay that succeeds had the trace's setup, events, messages and outcome. Bodies are compared with `==`, except that two which each hold a NaN have to be written alike. Without `reuses_bodies`, a replay sends just what each handler returned, down to the sign of a zero, and shrinking begins with such a replay. That's so whether or not panics are caught. With it, the trace's body only takes the place of one that equals it | The match with the trace holds because each replay compares them as it goes. It's only tested that a replay shows your handlers and your check all that a run would. That a run's own trace is accepted, that `Diverged` names the right event, and that a shared history is quick to replay, are only tested too |
 | Shrinking | It keeps to its limit on tries, says how many it made, and has only run out if it made them all. Only a trace that failed is shrunk. The result is your own run, or one that fails in a way that your rule counts, which by default is with the same outcome. With 0 tries it's your own run. It's never less simple, and its setup differs only in its faults | It's only tested that the plan never gets harsher, keeps its order and spacing, and loses episodes and pairs whole. It's also only tested that shrinking finds anything simpler, gives each run a fresh history and leaves no fault to spare when it finishes, and that its result replays and is always the same |
 | A slack | Neither your handlers nor your check are called past the horizon, whether or not panics are caught. The row above still holds, except that your own run may come back with a shorter plan | It's only tested that the right faults are taken out, so that the shorter plan still gives your run, and that a try does go on as far as the horizon. The proof uses the same kind of check as for `run` |
 | Handlers | `handle` and `recover` are given their node's id, clock and state, and the node keeps the state that they return. A call that panics and is caught leaves the node as it was. An event changes no other node's state, except by crashing it | It's only tested that the right node is given the right message or timer, and that its clock is read at the event's time. So is the rest of catching panics: that one is caught and is the outcome, that `check` sees its event, and that a run without one gives the same trace |

@@ -6,7 +6,7 @@
 import ./core/cluster
 import ./core/handler { Handle, Recover }
 import ./core/node
-import ./core/replay { is_same_run }
+import ./core/replay as replays { is_same_run }
 import ./faultsim { Envelope, Event, Node, Setup, Span, Supply, Trace }
 
 // Generic code is proved for the types that it's given. With a float in each message, that covers
@@ -190,13 +190,11 @@ pub fn shrink_catching_with_a_slack(
 
 // Unless bodies are reused, what a node sends is just what its handler returned, and never
 // something that only equals it.
-pub fn replay_and_shrink_exactly(
+pub fn replay_exactly(
   trace: Trace<Int, Body, Int>,
   handle: Handle<Int, Int, Body, Int>,
   recover: Recover<Int, Int, Body, Int>,
   answers: List<Text?>,
-  max_tries: Size,
-  slack: Span?,
 ) {
   claim before cluster.Cluster<Int, Int, Body, Int>.carry_out(_, _, effects, _, _) {
     (last node.react<Int, Int, Body, Int>(_, _, _, _) returned asked and identical(asked, effects))
@@ -206,25 +204,14 @@ pub fn replay_and_shrink_exactly(
 
   var witness = Witness { answers }
   _ = faultsim.replay(trace, handle, recover, world => witness.check(world))
-  _ = faultsim.shrink(
-    trace,
-    handle,
-    recover,
-    (world, edit history) => history.check(world),
-    Witness { answers },
-    max_tries,
-    slack: slack,
-  )
 }
 
 // The same holds when panics are caught.
-pub fn replay_and_shrink_exactly_catching(
+pub fn replay_exactly_catching(
   trace: Trace<Int, Body, Int>,
   handle: Handle<Int, Int, Body, Int>,
   recover: Recover<Int, Int, Body, Int>,
   answers: List<Text?>,
-  max_tries: Size,
-  slack: Span?,
 ) {
   claim before cluster.Cluster<Int, Int, Body, Int>.carry_out(_, _, effects, _, _) {
     (last node.react_catching<Int, Int, Body, Int>(_, _, _, _) returned some(asked)
@@ -235,11 +222,33 @@ pub fn replay_and_shrink_exactly_catching(
 
   var witness = Witness { answers }
   _ = faultsim.replay_catching(trace, handle, recover, world => witness.check(world))
+}
+
+// Nor does shrinking reuse bodies unless it's asked to, whether or not panics are caught.
+pub fn shrink_exactly(
+  trace: Trace<Int, Body, Int>,
+  handle: Handle<Int, Int, Body, Int>,
+  recover: Recover<Int, Int, Body, Int>,
+  answers: List<Text?>,
+  max_tries: Size,
+  slack: Span?,
+) {
+  claim before replays.replay(reuses_bodies: reuses) { not reuses }
+
+  _ = faultsim.shrink(
+    trace,
+    handle,
+    recover,
+    (world, edit witness) => witness.check(world),
+    Witness { answers },
+    max_tries,
+    slack: slack,
+  )
   _ = faultsim.shrink_catching(
     trace,
     handle,
     recover,
-    (world, edit history) => history.check(world),
+    (world, edit witness) => witness.check(world),
     Witness { answers },
     max_tries,
     slack: slack,
