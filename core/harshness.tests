@@ -1,10 +1,11 @@
 import random
-import ./fault { Episode, PlannedFault }
+import ./fault { Episode }
 import /tests/plan_model { any_plan, node_count, usual_link }
+import /tests/plans { plain }
 
 // Whether the plan is harsher without the fault at this place.
 fn misses(faults: [(Duration, Fault)], place: Int) -> Bool {
-  original = Plan.new(faults.map(((at, fault)) => PlannedFault { at, fault }))
+  original = Plan.new(plain(faults))
   rest = original.without(original.entries.filter(entry => entry.place == place))
   is_harsher(rest, original, node_count, usual_link)
 }
@@ -36,11 +37,11 @@ test "a drift or a link setting is needed if it replaces another" {
 }
 
 test "a setting for every link is in force nowhere once each link has its own" {
-  original = Plan.new([
-    PlannedFault { at: 1s, fault: :set_every_link(Link { loss: 0.5 }) },
-    PlannedFault { at: 2s, fault: :set_every_link(usual_link) },
-    PlannedFault { at: 2s, fault: :set_link(0, 0, usual_link) },
-  ])
+  original = Plan.new(plain([
+    (1s, :set_every_link(Link { loss: 0.5 })),
+    (2s, :set_every_link(usual_link)),
+    (2s, :set_link(0, 0, usual_link)),
+  ]))
 
   rest = original.without(original.entries[1..2])
   expect not is_harsher(rest, original, 1, usual_link) and is_harsher(rest, original, 2, usual_link)
@@ -53,7 +54,7 @@ test "what a plan does in time that's been skipped doesn't count" {
     (1s, :crash(1)),
     (5s, Fault.restart(1)),
   ]
-  original = Plan.new(faults.map(((at, fault)) => PlannedFault { at, fault }))
+  original = Plan.new(plain(faults))
   skipped = each(999ms, 1s)
   rest = original.without(original.entries[1..3]).skipping(skipped) else panic("it can't move")
   expect is_harsher(rest, original, node_count, usual_link) == (skipped < 1s)

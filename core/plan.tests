@@ -1,6 +1,6 @@
-fn plan_of(faults: [(Duration, Fault)]) -> Plan {
-  Plan.new(faults.map(((at, fault)) => PlannedFault { at, fault }))
-}
+import /tests/plans { plain }
+
+fn plan_of(faults: [(Duration, Fault)]) -> Plan { Plan.new(plain(faults)) }
 
 fn Plan.times(self) -> List<Duration> { @faults().map(planned => planned.at) }
 

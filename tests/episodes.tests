@@ -1,6 +1,7 @@
 // What episodes do in a run.
 
-import faultsim { Delay, Episodes, Fault, PlannedFault, Setup }
+import faultsim { Delay, Episodes, PlannedFault, Setup }
+import ./plans { plain }
 import ./puppets { Order, Report, play, setup }
 
 // Each of these has one episode, from 1s to 6s and from 2s to 2.01s.
@@ -9,10 +10,6 @@ const short = Episodes { gap: Delay.exactly(2s), length: Delay.exactly(10ms), un
 
 fn play_plan(scripts: [List<Order>], take faults: List<PlannedFault>) -> Report {
   play(Setup { ..setup(scripts), time_limit: 10s, faults })
-}
-
-fn plain(faults: [(Duration, Fault)]) -> List<PlannedFault> {
-  faults.map(((at, fault)) => PlannedFault { at, fault })
 }
 
 // Keeps a node down until a time, so that it follows its script then.

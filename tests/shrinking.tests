@@ -1,9 +1,10 @@
 // Shrinks failures of three nodes that send nothing, and count their starts durably.
 
 import bytes { Bytes }
-import faultsim { Context, Diverged, Episode, NotAFailure, PlannedFault, Setup, Trouble }
+import faultsim { Context, Diverged, NotAFailure, PlannedFault, Setup }
 import sim
 import tasks
+import ./plans { episode, jumps, plain }
 
 // Node 0 sets a timer as it starts, if it has an alarm, and again each time if that repeats.
 data Disk { starts: Int = 0, alarm: Duration? = none, repeats: Bool = false }
@@ -32,15 +33,6 @@ fn handle(_context: Context, take state: State, _input: faultsim.Input<Int, Int>
 
 fn system(take faults: List<PlannedFault>, first: Disk = Disk {}) -> Setup<Disk> {
   Setup { nodes: [first, Disk {}, Disk {}], time_limit: 10s, faults }
-}
-
-pub fn episode(take trouble: Trouble, from: Duration, until: Duration) -> List<PlannedFault> {
-  whole = Episode { trouble, length: until - from }
-  plain([(from, :begin(whole)), (until, :end(whole))])
-}
-
-pub fn plain(faults: [(Duration, faultsim.Fault)]) -> List<PlannedFault> {
-  faults.map(((at, fault)) => PlannedFault { at, fault })
 }
 
 fn run(setup: Setup<Disk>, check: Check) -> Trace {
@@ -114,10 +106,6 @@ test "a node isn't left down for longer than it was" {
 
 fn far_ahead(world: World) -> Text? {
   if world.nodes[0].clock(world.now) > world.now + 1s { "ahead" } else { none }
-}
-
-fn jumps(times_and_sizes: [(Duration, Duration)]) -> List<PlannedFault> {
-  times_and_sizes.map(((at, by)) => PlannedFault { at, fault: :jump_clock(0, by) })
 }
 
 test "jumps go in pairs" {

@@ -3,7 +3,7 @@
 import faultsim { Context, Delay, Link, PlannedFault, Setup }
 import random { Rng }
 import ./plan_model { hazards }
-import ./shrinking { episode, plain }
+import ./plans { episode, plain }
 
 type State = faultsim.State<Bool, Int>
 type Reaction = faultsim.Reaction<Bool, Int, Int, Timer>

@@ -2,7 +2,7 @@
 
 import faultsim { Context, Delay, Link, Setup }
 import random
-import ./shrinking { episode, plain }
+import ./plans { episode, plain }
 
 // A node sets an alarm once, and a timer again and again, and may keep sending to itself.
 data Disk { starts: Int = 0, alarm: Duration? = none, timer: Delay? = none, echoes: Bool = false }
