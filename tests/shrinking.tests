@@ -1,64 +1,14 @@
-// Shrinks failures of three nodes that send nothing, and count their starts durably.
+// What shrinking keeps, what it counts as the same failure, and what it refuses.
 
-import bytes { Bytes }
+import bytes
 import faultsim { Context, Diverged, NotAFailure, PlannedFault, Setup }
 import sim
 import tasks
 import ./plans { episode, jumps, plain }
-
-// Node 0 sets a timer as it starts, if it has an alarm, and again each time if that repeats.
-data Disk { starts: Int = 0, alarm: Duration? = none, repeats: Bool = false }
-
-Disk is Bytes
-
-type State = faultsim.State<Disk, Int>
-type Reaction = faultsim.Reaction<Disk, Int, Int, Int>
-type World = faultsim.World<Disk, Int, Int, Int>
-type Trace = faultsim.Trace<Disk, Int, Int>
-type Shrunk = faultsim.Shrunk<Disk, Int, Int, Int>
-type Check = fn(World) -> Text?
-
-fn recover(_context: Context, take disk: Disk) -> Reaction {
-  var next = Reaction { state: State { durable: disk, volatile: 0 } }
-  next.state.durable.starts += 1
-  if disk.alarm is some(wait) { next.set_timer(0, wait) }
-  next
-}
-
-fn handle(_context: Context, take state: State, _input: faultsim.Input<Int, Int>) -> Reaction {
-  var next = Reaction { state }
-  if state.durable.repeats and state.durable.alarm is some(wait) { next.set_timer(0, wait) }
-  next
-}
-
-fn system(take faults: List<PlannedFault>, first: Disk = Disk {}) -> Setup<Disk> {
-  Setup { nodes: [first, Disk {}, Disk {}], time_limit: 10s, faults }
-}
-
-fn run(setup: Setup<Disk>, check: Check) -> Trace {
-  faultsim.run(setup, () => 0, handle, recover, check).trace
-}
-
-fn shrink(trace: Trace, check: Check, max_tries: Size = 1000, slack: Duration? = none) -> Shrunk {
-  faultsim.shrink(
-    trace,
-    handle,
-    recover,
-    (world, edit _) => check(world),
-    0,
-    max_tries,
-    slack: slack,
-  )
-}
-
-// The plan, with its first fault moved to 0s.
-fn spacing(trace: Trace) -> List<PlannedFault> {
-  faults = trace.setup.faults
-  faults.map(planned => PlannedFault { ..planned, at: planned.at - faults[0].at })
-}
-
-fn started_twice(world: World) -> Text? {
-  if world.nodes[1].durable.starts == 2 { "twice" } else { none }
+import ./sleepers {
+  Disk, Reaction, Trace, World, any_violation, count_starts, handle, late_outage, one_outage,
+  panic_if_called, recover, run, shrink, spacing, started_twice, system, thrice_or_late, ticking,
+  two_outages,
 }
 
 fn four_episodes() -> Setup<Disk> {
@@ -80,11 +30,6 @@ test "only the episode that causes the failure is kept" {
   expect spacing(small) == episode(:crash(1), 0s, 1s)
   expect shrunk.report.nodes.map(node => node.durable.starts) == [1, 2, 1]
   expect faultsim.replay(small, handle, recover, started_twice).trace == small
-}
-
-fn count_starts(world: World, edit starts: Int) -> Text? {
-  if world.event.kind == :started(1) { starts += 1 }
-  if starts == 2 { "twice" } else { none }
 }
 
 test "every run gets a fresh history" {
@@ -115,47 +60,19 @@ test "jumps go in pairs" {
     == jumps([(0s, 600ms), (1s, 700ms), (2s, -700ms), (3s, -600ms)])
 }
 
-fn thrice_or_late(world: World) -> Text? {
-  if world.nodes[1].durable.starts == 3 { return "thrice" }
-  if world.event.kind is :fired(_, _) { "late" } else { none }
-}
-
-fn two_outages() -> Setup<Disk> {
-  system(episode(:crash(1), 1s, 2s) + episode(:crash(1), 3s, 4s), Disk { alarm: 8s })
-}
-
-fn shrink_by_rule(
-  trace: Trace,
-  check: Check,
-  counts: pure fn(faultsim.Outcome) -> Bool uses nothing,
-  slack: Duration? = none,
-) -> Trace {
-  faultsim.shrink(
-    trace,
-    handle,
-    recover,
-    (world, edit _) => check(world),
-    0,
-    1000,
-    (found, _) => counts(found),
-    slack,
-  ).report.trace
-}
-
 test "another failure only counts if my rule says so" {
   trace = run(two_outages(), thrice_or_late)
   same = shrink(trace, thrice_or_late).report.trace
   expect same.outcome == :violated("thrice") and spacing(same) == spacing(trace)
 
-  other = shrink_by_rule(trace, thrice_or_late, found => found is :violated(_))
+  other = shrink(trace, thrice_or_late, counts: any_violation).report.trace
   expect other.setup.faults == [] and other.events.size == 4 and other.outcome == :violated("late")
-  expect shrink_by_rule(trace, thrice_or_late, _ => false) == trace
+  expect shrink(trace, thrice_or_late, counts: (_, _) => false).report.trace == trace
 }
 
 test "a try that passes or reaches its event limit doesn't count, whatever my rule says" {
-  ticking = Disk { alarm: 1s, repeats: true }
-  setup = Setup { ..system(episode(:crash(1), 1s, 2s), ticking), event_limit: each(8, 1000) }
-  small = shrink_by_rule(run(setup, started_twice), started_twice, _ => true)
+  setup = Setup { ..one_outage(ticking(1s)), event_limit: each(8, 1000) }
+  small = shrink(run(setup, started_twice), started_twice, counts: (_, _) => true).report.trace
   expect small.outcome == :violated("twice")
 }
 
@@ -184,10 +101,6 @@ test "a trace that diverges fails as a replay does" {
   trace = run(four_episodes(), started_twice)
   expect shrink(trace, _ => none, each(0, 1000)) fails Diverged { event: 8 }
   expect faultsim.replay(trace, handle, recover, _ => none) fails Diverged { event: 8 }
-}
-
-fn late_outage() -> Setup<Disk> {
-  system(episode(:crash(1), 8s, 8050ms), Disk { alarm: 100ms, repeats: true })
 }
 
 test "a late failure is moved to the start" {
@@ -234,35 +147,25 @@ test "a panic can be shrunk if panics are caught, and then replays when it's sav
 }
 
 // Node 0's alarm only goes off in a try that has no outage to fail first.
-fn panic_at_alarm(
-  _context: Context,
-  take _state: State,
-  _input: faultsim.Input<Int, Int>,
-) -> Reaction {
-  panic("a handler's bug")
-}
-
 test "a try that panics is just another outcome if panics are caught, and otherwise isn't caught" {
   sim.allow_panics(1000)
   trace = run(two_outages(), started_twice)
-  caught = faultsim.shrink_catching(trace, panic_at_alarm, recover, count_starts, 0, 1000)
+  caught = faultsim.shrink_catching(trace, panic_if_called, recover, count_starts, 0, 1000)
   expect caught.report.trace == shrink(trace, started_twice).report.trace
 
   any_failure =
-    faultsim.shrink_catching(trace, panic_at_alarm, recover, count_starts, 0, 1000, (_, _) => true)
+    faultsim.shrink_catching(trace, panic_if_called, recover, count_starts, 0, 1000, (_, _) => true)
   expect any_failure.report.trace.outcome == :panicked(0)
 
   expect tasks.isolated(() => {
-    faultsim.shrink(trace, panic_at_alarm, recover, count_starts, 0, 1000).tries
+    faultsim.shrink(trace, panic_if_called, recover, count_starts, 0, 1000).tries
   }) fails tasks.StopReport { reason: :panic, .. }
 }
 
 // The rest of these tests give a slack.
 
-fn one_outage(first: Disk = Disk {}) -> Setup<Disk> { system(episode(:crash(1), 1s, 2s), first) }
-
 fn soak() -> Setup<Disk> {
-  var setup = Setup { ..one_outage(Disk { alarm: 100ms, repeats: true }), time_limit: 1h }
+  var setup = Setup { ..one_outage(ticking(100ms)), time_limit: 1h }
   for n in 1..=359 { setup.faults += episode(:crash(2), n * 10s, n * 10s + 1s) }
   setup
 }
@@ -291,10 +194,10 @@ test "without a slack, a try goes on to the time limit" {
 
 test "an event at exactly the horizon happens, and a later one doesn't" {
   trace = run(two_outages(), thrice_or_late)
-  at = shrink_by_rule(trace, thrice_or_late, found => found is :violated(_), slack: 4s)
+  at = shrink(trace, thrice_or_late, slack: 4s, counts: any_violation).report.trace
   expect at.setup.faults == [] and at.events.size == 4 and at.outcome == :violated("late")
 
-  past = shrink_by_rule(trace, thrice_or_late, found => found is :violated(_), slack: 4s - 1us)
+  past = shrink(trace, thrice_or_late, slack: 4s - 1us, counts: any_violation).report.trace
   expect spacing(past) == spacing(trace) and past.outcome == :violated("thrice")
 }
 
@@ -305,34 +208,25 @@ fn twice_or_late(world: World) -> Text? {
 test "the time limit still stops a try before the horizon" {
   trace = run(one_outage(Disk { alarm: 10s }), twice_or_late)
   slack = each(8s, 1h, Duration.from_seconds(Int.max_value()))
-  small = shrink_by_rule(trace, twice_or_late, found => found is :violated(_), slack)
+  small = shrink(trace, twice_or_late, slack: slack, counts: any_violation).report.trace
   expect spacing(small) == spacing(trace) and small.outcome == :violated("twice")
 }
 
 test "a try that's given up uses a try, and doesn't count whatever my rule says" {
   trace = run(one_outage(Disk { alarm: 5s }), twice_or_late)
-  shrunk = faultsim.shrink(
-    trace,
-    handle,
-    recover,
-    (world, edit _) => twice_or_late(world),
-    0,
-    1,
-    (_, _) => true,
-    1s,
-  )
+  shrunk = shrink(trace, twice_or_late, 1, slack: 1s, counts: (_, _) => true)
   expect shrunk.report.trace == trace and shrunk.tries == 1 and not shrunk.is_finished
 }
 
 test "a handler isn't called past the horizon, whether or not panics are caught" {
   trace = run(one_outage(Disk { alarm: 5s }), started_twice)
-  shrunk = faultsim.shrink(trace, panic_at_alarm, recover, count_starts, 0, 1000, slack: 1s)
+  shrunk = faultsim.shrink(trace, panic_if_called, recover, count_starts, 0, 1000, slack: 1s)
   small = shrunk.report.trace
   expect shrunk.is_finished and spacing(small) == spacing(trace) and small.events.size == 5
 
   caught = faultsim.shrink_catching(
     trace,
-    panic_at_alarm,
+    panic_if_called,
     recover,
     count_starts,
     0,
@@ -348,7 +242,7 @@ test "a panic at the horizon can be caught and counted" {
   trace = run(one_outage(Disk { alarm: 5s }), started_twice)
   small = faultsim.shrink_catching(
     trace,
-    panic_at_alarm,
+    panic_if_called,
     recover,
     count_starts,
     0,
@@ -363,7 +257,7 @@ test "a replay that no longer fails diverges without going past the horizon" {
   trace = run(one_outage(Disk { alarm: 5s }), started_twice)
   expect faultsim.shrink(
     trace,
-    panic_at_alarm,
+    panic_if_called,
     recover,
     (_, edit _) => none,
     0,
@@ -377,12 +271,12 @@ test "a replay that no longer fails diverges without going past the horizon" {
 }
 
 test "a run that reached one of its limits is still refused, though its next event is past the horizon" {
-  ticking = one_outage(Disk { alarm: 3s, repeats: true })
-  expect shrink(run(ticking, _ => none), _ => none, slack: 0s) fails NotAFailure {
+  setup = one_outage(ticking(3s))
+  expect shrink(run(setup, _ => none), _ => none, slack: 0s) fails NotAFailure {
     outcome: :time_limit,
   }
 
-  cut_short = run(Setup { ..ticking, event_limit: each(0, 4) }, started_twice)
+  cut_short = run(Setup { ..setup, event_limit: each(0, 4) }, started_twice)
   expect shrink(cut_short, started_twice, slack: 0s) fails NotAFailure { outcome: :event_limit }
 }
 
