@@ -1,51 +1,21 @@
 // Shrinks failures whose plans put an end to a bad link or a drift.
 
-import faultsim { Context, Delay, Link, PlannedFault, Setup }
+import faultsim { Delay, Link, PlannedFault, Setup }
 import random { Rng }
 import ./plan_model { hazards }
 import ./plans { episode, plain }
+import ./sleepers { Disk, World, run, shrink, system }
 
-type State = faultsim.State<Bool, Int>
-type Reaction = faultsim.Reaction<Bool, Int, Int, Timer>
-type World = faultsim.World<Bool, Int, Int, Timer>
-type Trace = faultsim.Trace<Bool, Int, Timer>
-type Timer = send | deadline
-type Check = fn(World) -> Text?
-
-// Node 0 sends to node 1 at 3s, and has a deadline at 5s. A node's durable state is whether it has
-// handled a message.
-fn recover(context: Context, take has_heard: Bool) -> Reaction {
-  var next = Reaction { state: State { durable: has_heard, volatile: 0 } }
-  if context.id == 0 {
-    next.set_timer(:send, 3s)
-    next.set_timer(:deadline, 5s)
-  }
-
-  next
-}
-
-fn handle(_context: Context, take state: State, input: faultsim.Input<Int, Timer>) -> Reaction {
-  var next = Reaction { state }
-  if input is :timer(:send) { next.send(1, 0) }
-  if input is :message(_, _) { next.state.durable = true }
-  next
-}
-
-fn run(faults: [PlannedFault], check: Check, link: Link = Link {}) -> Trace {
-  var rng = random.new(1)
-  setup = Setup<Bool> { nodes: [false, false, false], time_limit: 10s, link, faults }
-  faultsim.run(setup, () => rng.next(), handle, recover, check).trace
-}
-
-fn shrink(trace: Trace, check: Check) -> Trace {
-  faultsim.shrink(trace, handle, recover, (world, edit _) => check(world), 0, 1000).report.trace
+// Node 0 sends to node 1 at 3s, and its alarm goes off at 5s.
+fn greeting(faults: [PlannedFault], link: Link = Link {}) -> Setup<Disk> {
+  Setup { ..system(faults, Disk { greeting: 3s, alarm: 5s }), link }
 }
 
 // The plan without its times, which may have moved.
 fn kinds(plan: [PlannedFault]) -> List<faultsim.Fault> { plan.map(planned => planned.fault) }
 
 fn unheard(world: World) -> Text? {
-  if world.event.kind == :fired(0, :deadline) and not world.nodes[1].durable {
+  if world.event.kind == :fired(0, :alarm) and not world.nodes[1].durable.has_heard {
     "unheard"
   } else {
     none
@@ -55,13 +25,13 @@ fn unheard(world: World) -> Text? {
 test "a setting that mends the setup's link stays, so the crash is still to blame" {
   bad = each(Link { loss: 1.0 }, Link { latency: Delay.exactly(3s) })
   mend = plain([(1s, :set_every_link(Link {}))])
-  expect run(mend, unheard, bad).outcome.passed()
+  expect run(greeting(mend, bad), unheard).outcome.passed()
 
   faults = mend + episode(:crash(1), 2500ms, 3500ms)
-  trace = run(faults, unheard, bad)
+  trace = run(greeting(faults, bad), unheard)
   expect trace.events.size == 9
 
-  small = shrink(trace, unheard)
+  small = shrink(trace, unheard).report.trace
   expect kinds(small.setup.faults) == kinds(faults)
   expect small.events.any(event => event.kind == :dropped(0, :node_down))
 }
@@ -72,8 +42,9 @@ fn started_again(world: World) -> Text? {
 
 test "a setting that's worse than the setup's link can go" {
   outage = episode(:crash(1), 1s, 2s)
-  trace = run(outage + plain([(500ms, :set_every_link(Link { loss: 0.3 }))]), started_again)
-  expect kinds(shrink(trace, started_again).setup.faults) == kinds(outage)
+  lossy = plain([(500ms, :set_every_link(Link { loss: 0.3 }))])
+  trace = run(greeting(outage + lossy), started_again)
+  expect kinds(shrink(trace, started_again).report.trace.setup.faults) == kinds(outage)
 }
 
 fn any_delay(edit rng: Rng) -> Delay {
@@ -103,8 +74,9 @@ test "a needless setting stays just if the setup's link could do something worse
       :set_link(0, 1, setting)
     }
 
-    trace = run(episode(:crash(1), 1s, 2s) + plain([(500ms, fault)]), started_again, usual)
-    expect kinds(shrink(trace, started_again).setup.faults).has(fault)
+    faults = episode(:crash(1), 1s, 2s) + plain([(500ms, fault)])
+    trace = run(greeting(faults, usual), started_again)
+    expect kinds(shrink(trace, started_again).report.trace.setup.faults).has(fault)
       == not hazards(setting).has_all(hazards(usual))
   }
 }
@@ -116,17 +88,17 @@ fn far_ahead(world: World) -> Text? {
 test "an episode's drift isn't let past the plain drift that stopped it, so the jump is to blame" {
   fast = episode(:drift_clock(1, 500_000), 1s, 9s)
   stopped = fast[..each(1, 2)] + plain([(2s, :drift_clock(1, 0))])
-  expect run(stopped, far_ahead).outcome.passed()
+  expect run(greeting(stopped), far_ahead).outcome.passed()
 
-  trace = run(stopped + plain([(4s, :jump_clock(1, 2s))]), far_ahead)
-  expect kinds(shrink(trace, far_ahead).setup.faults) == [:jump_clock(1, 2s)]
+  trace = run(greeting(stopped + plain([(4s, :jump_clock(1, 2s))])), far_ahead)
+  expect kinds(shrink(trace, far_ahead).report.trace.setup.faults) == [:jump_clock(1, 2s)]
 }
 
 // Over each second, how much node 1's clock gains in a real run of the plan.
 fn gains(faults: [PlannedFault]) -> List<Duration> {
   var leads = List<Duration>()
   ticks = List.filled_by(10, n => PlannedFault { at: n * 1s, fault: :heal })
-  _ = run(ticks + faults, world => {
+  _ = run(greeting(ticks + faults), world => {
     if world.event.kind is :fault(fault) and fault is :heal {
       leads.push(world.nodes[1].clock(world.now) - world.now)
     }
@@ -155,11 +127,11 @@ test "a clock only runs fast in the shrunk plan when it did in mine" (seed: Int)
     }
   }
 
-  trace = run(faults, drifted_and_crashed)
+  trace = run(greeting(faults), drifted_and_crashed)
   if trace.outcome.passed() { return }
 
   mine = gains(faults)
-  for n, gain in gains(shrink(trace, drifted_and_crashed).setup.faults) {
+  for n, gain in gains(shrink(trace, drifted_and_crashed).report.trace.setup.faults) {
     expect gain == 0s or mine[n] > 0s
   }
 }

@@ -1,5 +1,5 @@
-// Three nodes for the tests of shrinking. Each counts its starts durably, and otherwise does
-// nothing unless its disk says so.
+// Three nodes for the tests of shrinking. Each notes durably how often it has started and whether
+// it has handled a message, and otherwise does nothing unless its disk says so.
 
 import bytes { Bytes }
 import faultsim { Context, Delay, Outcome, PlannedFault, Setup }
@@ -11,10 +11,15 @@ pub data Disk {
   alarm: Duration? = none,
   // How often a timer of the node fires, again and again.
   tick: Delay? = none,
+  // How long after each start it sends node 1 a message.
+  greeting: Duration? = none,
+  // Whether it sends itself a message as it starts, and another whenever it handles one.
+  echoes: Bool = false,
   starts: Int = 0,
+  has_heard: Bool = false,
 }
 
-pub type Timer = alarm | tick
+pub type Timer = alarm | tick | greeting
 
 pub Disk is Bytes
 pub Timer is Bytes
@@ -27,20 +32,26 @@ pub type Trace = faultsim.Trace<Disk, Int, Timer>
 pub type Shrunk = faultsim.Shrunk<Disk, Int, Int, Timer>
 pub type Check = fn(World) -> Text?
 
-pub fn recover(_context: Context, take disk: Disk) -> Reaction {
+pub fn recover(context: Context, take disk: Disk) -> Reaction {
   var next = Reaction { state: State { durable: disk, volatile: 0 } }
   next.state.durable.starts += 1
   if disk.alarm is some(wait) { next.set_timer(:alarm, wait) }
   if disk.tick is some(delay) { next.timers.push(:set(:tick, delay)) }
+  if disk.greeting is some(wait) { next.set_timer(:greeting, wait) }
+  if disk.echoes { next.send(context.id, 0) }
   next
 }
 
-pub fn handle(_context: Context, take state: State, input: Input) -> Reaction {
+pub fn handle(context: Context, take state: State, input: Input) -> Reaction {
   var next = Reaction { state }
   match input {
     :timer(:alarm) => {}
     :timer(:tick) => if state.durable.tick is some(delay) { next.timers.push(:set(:tick, delay)) }
-    :message(_, _) => {}
+    :timer(:greeting) => next.send(1, 0)
+    :message(_, _) => {
+      next.state.durable.has_heard = true
+      if state.durable.echoes { next.send(context.id, 0) }
+    }
   }
 
   next
