@@ -2,6 +2,7 @@
 
 import bytes
 import faultsim { Context, Diverged, NotAFailure, Setup }
+import random
 import sim
 import tasks
 import ./plans { episode, jumps, plain }
@@ -82,6 +83,13 @@ test "with no tries I get my run back, and it has run out" {
   expect shrunk.report.trace == trace and shrunk.tries == 0 and not shrunk.is_finished
 }
 
+test "with no tries it has finished, if there's nothing to change" {
+  trace = run(system([]), _ => "at once")
+  shrunk = shrink(trace, _ => "at once", 0)
+  expect trace.events.size == 1
+  expect shrunk.report.trace == trace and shrunk.tries == 0 and shrunk.is_finished
+}
+
 test "a try is one run, and it only runs out if it needed more than it was allowed" {
   trace = run(four_episodes(), started_twice)
   needed = shrink(trace, started_twice).tries
@@ -128,6 +136,24 @@ test "a run that passed or reached its event limit is refused" {
 
   cut_short = run(Setup { ..late_outage(), event_limit: 20 }, started_twice)
   expect shrink(cut_short, started_twice) fails NotAFailure { outcome: :event_limit }
+}
+
+fn start_and_stray(context: Context, take disk: Disk) -> Reaction {
+  var next = recover(context, disk)
+  if context.id == 1 and next.state.durable.starts == 2 { next.send(9, 0) }
+  next
+}
+
+test "a message to a node that doesn't exist can be shrunk" {
+  faults = episode(:crash(0), 1s, 2s) + episode(:crash(1), 3s, 4s) + episode(:crash(2), 5s, 6s)
+  setup = Setup { ..system(faults), time_limit: 20s }
+  var rng = random.new(1)
+  trace = faultsim.run(setup, () => rng.next(), handle, start_and_stray, _ => none).trace
+  expect trace.outcome == :unknown_recipient(1, 9) and trace.events.size == 7
+
+  small = faultsim.shrink(trace, handle, start_and_stray, (_, edit _) => none, 0, 1000).report.trace
+  expect small.outcome == trace.outcome and small.events.size == 5
+  expect spacing(small) == episode(:crash(1), 0s, 1s)
 }
 
 fn start_once(context: Context, take disk: Disk) -> Reaction {

@@ -213,3 +213,28 @@ test "the horizon stays where it was when the plan is moved earlier" {
 
   expect shrunk.report.trace.events.size == 5 and latest == 9s
 }
+
+// Fails at the alarm, if two faults have by then crashed a node or found it already up.
+fn two_upsets(world: World, edit upsets: Int) -> Text? {
+  if world.event.kind is (:crashed(_, _) | :already_up(_)) { upsets += 1 }
+  if world.event.kind is :fired(_, :alarm) and upsets >= 2 { "upset" } else { none }
+}
+
+test "a late fault that a move brings before the horizon is like any other" {
+  faults = plain([(3s, :crash(1)), (5s, :crash(2)), (10s, :restart(1))])
+  var upsets = 0
+  trace = run(
+    Setup { ..system(faults, Disk { alarm: 8s }), time_limit: 20s },
+    world => two_upsets(world, edit upsets),
+  )
+  expect trace.outcome == :violated("upset") and trace.events.size == 6
+
+  shrunk = faultsim.shrink(trace, handle, recover, two_upsets, 0, 1000, slack: 1s)
+  small = shrunk.report.trace
+  expect shrunk.is_finished and small.events.size == 5
+  expect small.setup.faults == plain([(0s, :crash(2)), (5s, :restart(1))])
+
+  upsets = 0
+  expect faultsim.replay(small, handle, recover, world => two_upsets(world, edit upsets)).trace
+    == small
+}
