@@ -91,6 +91,7 @@ pub fn run<D: Owned + Copy, V: Owned, M: Owned + Copy, T: Owned + Copy + Key>(
     (edit machine, now, input) => node.react(edit machine, now, input, handle),
     (edit machine, now) => node.start(edit machine, now, recover),
     check,
+    _ => {},
   )
 }
 
@@ -177,6 +178,7 @@ pub fn run_catching<D: Owned + Copy, V: Owned + Copy, M: Owned + Copy, T: Owned 
     (edit machine, now, input) => node.react_catching(edit machine, now, input, handle),
     (edit machine, now) => node.start_catching(edit machine, now, recover),
     check,
+    _ => {},
   )
 }
 

@@ -5,7 +5,7 @@ import ./cluster { Cluster }
 import ./node { Effects, React, Start }
 import ./setup { UnknownNode }
 import ./simulation { Check, Report, Simulation }
-import ./time { Horizon, Span }
+import ./time { Horizon, Span, is_past }
 import ./trace { Envelope, Trace }
 
 // A replay differed from its trace. `event` is the position of the first event that's different or
@@ -96,7 +96,7 @@ pub fn replay<D: Owned + Copy, V: Owned, M: Owned + Copy + Equal + Shown, T: Own
         if reuses_bodies { share_bodies(asked, trace, first_sent) } else { asked }
       },
       check,
-      horizon,
+      now => if is_past(now, horizon) { fail Diverged { event: position } },
     )
 
     if drawn > trace.draws.size { fail Diverged { event: position } }
@@ -108,9 +108,7 @@ pub fn replay<D: Owned + Copy, V: Owned, M: Owned + Copy + Equal + Shown, T: Own
 
     ending = outcome else continue
     used = (drawn, simulation.events.size, simulation.cluster.messages.size)
-    was_given_up = ending is :time_limit and simulation.cluster.agenda.now < trace.setup.time_limit
-    if was_given_up
-        or ending != trace.outcome
+    if ending != trace.outcome
         or used != (trace.draws.size, trace.events.size, trace.messages.size) {
       fail Diverged { event: simulation.events.size }
     }

@@ -7,7 +7,7 @@ import ./script { Prompter, Script }
 import ./search { Schedule, Search }
 import ./setup { Setup }
 import ./simulation { Report, World }
-import ./time { Horizon, Span }
+import ./time { Horizon, Span, is_past }
 import ./trace { Outcome, Trace }
 
 // The simplest failing run that was found, and how many tries were used. If it isn't finished, it
@@ -123,8 +123,17 @@ pub fn shrink<D: Owned + Copy, V: Owned, M: Owned + Copy + Equal + Shown, T: Own
     tries += 1
 
     history = fresh_history
-    Attempt { report, script: chosen } =
-      attempt(trace.setup, schedule, react, start, world => check(world, edit history), horizon)
+    Attempt { report, script: chosen } = attempt(
+      trace.setup,
+      schedule,
+      react,
+      start,
+      world => check(world, edit history),
+      horizon,
+    ) catch GivenUp {
+      continue
+    }
+
     outcome = report.trace.outcome
     if is_failure(outcome)
         and complexity(report.trace) < complexity(best.trace)
@@ -153,8 +162,11 @@ data Attempt<D: Owned + Copy, V: Owned, M: Owned, T: Owned + Copy + Key> {
   script: Script,
 }
 
+// A try's next event would have been past the horizon.
+data GivenUp {}
+
 // A try is an ordinary run, whose trace has the numbers that it was given. So it replays as any
-// other does, unless it's given up at the horizon. That one hasn't failed, and so is never kept.
+// other does.
 fn attempt<D: Owned + Copy, V: Owned, M: Owned + Copy, T: Owned + Copy + Key, E>(
   setup: Setup<D>,
   schedule: Schedule,
@@ -166,11 +178,18 @@ fn attempt<D: Owned + Copy, V: Owned, M: Owned + Copy, T: Owned + Copy + Key, E>
   claim simulation.run.calls.size == 1
 
   var prompter = Prompter.new(schedule.script), script = Script.new()
-  report = simulation.run(Setup { ..setup, faults: schedule.plan.faults() }, (now, choice) => {
-    number = prompter.choose(now, choice)
-    script.record(now, choice, number)
-    number
-  }, react, start, check, horizon)
+  report = simulation.run(
+    Setup { ..setup, faults: schedule.plan.faults() },
+    (now, choice) => {
+      number = prompter.choose(now, choice)
+      script.record(now, choice, number)
+      number
+    },
+    react,
+    start,
+    check,
+    now => if is_past(now, horizon) { fail GivenUp {} },
+  )
 
   Attempt { report, script }
 }

@@ -4,7 +4,7 @@ import ./choice { TimedChooser }
 import ./cluster { Cluster, Done, extends }
 import ./node { Node, React, Start }
 import ./setup { Setup, UnknownNode }
-import ./time { Horizon, Span, is_past }
+import ./time { Span }
 import ./trace { Envelope, Event, Outcome, Trace }
 
 // What an invariant sees, which unlike a handler is everything. `event` has just happened.
@@ -41,14 +41,16 @@ pub spec fn is_in_time_order<T: Owned>(events: [Event<T>]) -> Bool {
   every i in 1..events.size { events[i - 1].at <= events[i].at }
 }
 
-// A run that's given up at the horizon ends as if that were its time limit.
+// Is told the time of each event that's about to happen, and fails if the run should be given up.
+pub type BeforeEvent<E> = fn(Span) fails E
+
 pub fn run<D: Owned + Copy, V: Owned, M: Owned + Copy, T: Owned + Copy + Key, E>(
   setup: Setup<D>,
   choose: TimedChooser,
   react: React<D, V, M, T, E>,
   start: Start<D, V, M, T, E>,
   check: Check<D, V, M, T>,
-  horizon: Horizon = none,
+  before_event: BeforeEvent<E>,
 ) -> Report<D, V, M, T> {
   claim (fails UnknownNode(_)) == not setup.is_valid()
   claim if fails UnknownNode(_) { Cluster.perform never called }
@@ -68,7 +70,7 @@ pub fn run<D: Owned + Copy, V: Owned, M: Owned + Copy, T: Owned + Copy + Key, E>
 
   var simulation = Simulation<D, V, M, T>.new(setup)
   loop {
-    if simulation.step(choose, react, start, check, horizon) is some(outcome) {
+    if simulation.step(choose, react, start, check, before_event) is some(outcome) {
       return simulation.finish(outcome)
     }
   }
@@ -81,14 +83,14 @@ internal fn Simulation.new(setup: Setup<D>) -> Simulation<D, V, M, T> {
 
 // Makes the next event happen, if there is one. Returns an outcome if the run has to stop.
 //
-// It's inline so that a run with no horizon doesn't pay to test for one.
+// It's inline because a call for each event would add about 3% to a run of small handlers.
 internal inline fn Simulation.step<D, V, M, T, E>(
   edit self,
   choose: TimedChooser,
   react: React<D, V, M, T, E>,
   start: Start<D, V, M, T, E>,
   check: Check<D, V, M, T>,
-  horizon: Horizon,
+  before_event: BeforeEvent<E>,
 ) -> Outcome? {
   // A step adds at most one event, with its messages, and never rewrites what's been recorded.
   claim identical(@setup, old @setup)
@@ -107,7 +109,7 @@ internal inline fn Simulation.step<D, V, M, T, E>(
   now = @cluster.agenda.now
   if now >= @setup.time_limit { return :time_limit }
   if @events.size >= @setup.event_limit { return :event_limit }
-  if is_past(now, horizon) { return :time_limit }
+  before_event(now)
 
   position = @events.size
   Done { kind, reaction } =
