@@ -56,6 +56,8 @@ fn partner_of(fault: Fault) -> Partner? {
   }
 }
 
+internal fn Plan.size(self) -> Size { @entries.size }
+
 // The plan as a setup has it, with the faults in their original order.
 internal fn Plan.faults(self) -> List<PlannedFault> {
   @entries

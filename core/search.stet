@@ -4,7 +4,6 @@
 // time: first all of them, then each half, and so on down to single ones. The search is finished
 // when a whole round of passes has found nothing simpler.
 
-import ./fault { PlannedFault }
 import ./harshness { can_relieve, is_harsher, without_late_faults }
 import ./network { Link }
 import ./plan { Entry, Plan }
@@ -35,7 +34,7 @@ internal type Search {
   usual_link: Link,
   horizon: Horizon,
   // Its plan has no fault past the horizon that could be taken out.
-  best: Schedule,
+  internal readonly best: Schedule,
   starts: List<Span>,
   passes_left: List<Pass> = [],
   pass: Pass = :take_out_faults,
@@ -83,9 +82,6 @@ internal fn Search.adopt<D: Owned, M: Owned, T: Owned>(
 fn Search.take_out_late_faults(edit self) {
   @best.plan = without_late_faults(@best.plan, @original, @horizon, @node_count, @usual_link)
 }
-
-// The best schedule's plan.
-internal fn Search.faults(self) -> List<PlannedFault> { @best.plan.faults() }
 
 // The time of each event. A fault at 0s comes before the nodes start, so the moment before each
 // fault is also worth trying.
@@ -163,7 +159,7 @@ fn Search.take_out(self, groups: [Entry]) -> Schedule? {
     plan = @best.plan.without(groups.filter(first => not can_relieve(first.fault)))
   }
 
-  if plan.entries.size == @best.plan.entries.size { return none }
+  if plan.size() == @best.plan.size() { return none }
   Schedule { plan, script: @best.script }
 }
 

@@ -1,6 +1,6 @@
 import random
 import ./draw { Delay }
-import ./fault { Fault }
+import ./fault { Fault, PlannedFault }
 import ./setup { Setup }
 import ./trace { Event }
 import /tests/plan_model { any_plan }

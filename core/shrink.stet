@@ -2,6 +2,7 @@
 // each and decides whether it's kept.
 
 import ./node { React, Start }
+import ./plan { Plan }
 import ./replay as replays { has_same_history, is_same_run }
 import ./script { Prompter, Script }
 import ./search { Schedule, Search }
@@ -112,14 +113,18 @@ pub fn shrink<D: Owned + Copy, V: Owned, M: Owned + Copy + Equal + Shown, T: Own
   )
   if not is_failure(trace.outcome) { fail NotAFailure { outcome: trace.outcome } }
 
-  var search = Search.new(trace, script, horizon), tries: Size = 0
-  if horizon is not none { shorten_plan(edit best.trace.setup, search) }
+  // From here on, it's the search that has the best run's plan.
+  var search = Search.new(trace, script, horizon), tries: Size = 0, is_finished = true
   while search.next() is some(schedule) {
     invariant tries == attempt.calls.size and tries <= max_tries
-    invariant has_failed(best.trace) and is_as_simple(best.trace, trace)
+    invariant has_failed(best.trace)
     invariant differs_only_in_faults(best.trace.setup, trace.setup)
 
-    if tries == max_tries { return Shrunk { report: best, tries, is_finished: false } }
+    if tries == max_tries {
+      is_finished = false
+      break
+    }
+
     tries += 1
 
     history = fresh_history
@@ -136,24 +141,18 @@ pub fn shrink<D: Owned + Copy, V: Owned, M: Owned + Copy + Equal + Shown, T: Own
 
     outcome = report.trace.outcome
     if is_failure(outcome)
-        and complexity(report.trace) < complexity(best.trace)
+        and complexity(schedule.plan, report.trace) < complexity(search.best.plan, best.trace)
         and counts(outcome, trace.outcome) {
       search.adopt(report.trace, Schedule { plan: schedule.plan, script: chosen })
       best = report
-      if horizon is not none { shorten_plan(edit best.trace.setup, search) }
     }
   }
 
-  Shrunk { report: best, tries, is_finished: true }
-}
-
-// Gives the setup the search's plan, if late faults have been taken out of that. None of them had
-// happened, so the setup's run is as it was.
-fn shorten_plan<D: Owned>(edit setup: Setup<D>, search: Search) {
-  claim differs_only_in_faults(setup, old setup) and setup.faults.size <= old setup.faults.size
-
-  faults = search.faults()
-  if faults.size < setup.faults.size { setup.faults = faults }
+  // The search may have taken out late faults since that run. None had happened, so the shorter
+  // plan gives the same run.
+  plan = search.best.plan
+  if plan.size() < best.trace.setup.faults.size { best.trace.setup.faults = plan.faults() }
+  Shrunk { report: best, tries, is_finished }
 }
 
 // A try, with the choices that it really made.
@@ -196,9 +195,10 @@ fn attempt<D: Owned + Copy, V: Owned, M: Owned + Copy, T: Owned + Copy + Key, E>
 
 fn is_failure(outcome: Outcome) -> Bool { not outcome.passed() and outcome is not :event_limit }
 
-// The number of faults, of lost or repeated messages, and of events. Less is simpler.
-fn complexity<D: Owned, M: Owned, T: Owned>(trace: Trace<D, M, T>) -> (Int, Int, Int) {
+// The number of faults in the plan, and of lost or repeated messages and of events in its run. Less
+// is simpler.
+fn complexity<D: Owned, M: Owned, T: Owned>(plan: Plan, trace: Trace<D, M, T>) -> (Int, Int, Int) {
   lost = trace.events.count(event => event.kind is :dropped(_, :lost))
   repeated = trace.messages.count(message => message.is_duplicate)
-  (trace.setup.faults.size, lost + repeated, trace.events.size)
+  (plan.size(), lost + repeated, trace.events.size)
 }
