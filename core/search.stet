@@ -28,6 +28,14 @@ type Pass =
   | shorten_waits
   | lengthen_waits
 
+// What comes of changing a stretch of items.
+type Change =
+  | allowed(Schedule)
+  | refused
+  // Starting at this time is refused because the plan would be harsher, which says that some of the
+  // earlier starts would be too.
+  | harsher_start(Span)
+
 internal type Search {
   original: Plan,
   node_count: Size,
@@ -106,11 +114,25 @@ internal fn Search.next(edit self) -> Schedule? {
 
     end = @end
     @move_past_stretch()
-    if @change(@end, end) is some(schedule) { return schedule }
+    match @change(@end, end) {
+      :allowed(schedule) => return schedule
+      :refused => {}
+      :harsher_start(start) => @move_past_starts_as_harsh_as(start)
+    }
   }
 }
 
 fn Search.move_past_stretch(edit self) { @end = max(@end - @width, 0) }
+
+// An earlier start is as harsh, unless it keeps a restart or the like that this one skips. A long
+// run has too many starts to go through the plan for each.
+fn Search.move_past_starts_as_harsh_as(edit self, start: Span) {
+  plan = @best.plan
+  skipped =
+    plan.entries.filter(entry => entry.at < plan.moved_by + start and can_relieve(entry.fault))
+  last_relief = (skipped.last()?.at else 0s) - plan.moved_by
+  while @end > 0 and @starts[@end - 1] > last_relief { @move_past_stretch() }
+}
 
 // Begins again from the last item, with narrower stretches or else the next pass. Returns false if
 // there's none.
@@ -141,46 +163,36 @@ fn Search.item_count(self) -> Size {
   }
 }
 
-// Returns none if that change isn't allowed.
-fn Search.change(edit self, from: Size, to: Size) -> Schedule? {
+fn Search.change(self, from: Size, to: Size) -> Change {
   match @pass {
     :take_out_faults => @take_out(@best.plan.beginnings(@horizon)[from..to])
     :avoid_mishaps => @answer(@best.script.mishaps()[from..to], script.no_mishap)
-    :skip_the_start => @skip(@starts[to - 1])
+    :skip_the_start => @skip_to(@starts[to - 1])
     :shorten_waits => @answer(@best.script.waits()[from..to], script.shortest)
     :lengthen_waits => @answer(@best.script.waits()[from..to], script.longest)
   }
 }
 
 // If a restart or the like has to stay, the other faults in its stretch can still go.
-fn Search.take_out(self, groups: [Entry]) -> Schedule? {
+fn Search.take_out(self, groups: [Entry]) -> Change {
   var plan = @best.plan.without(groups)
   if not @allows(plan) {
     plan = @best.plan.without(groups.filter(first => not can_relieve(first.fault)))
   }
 
-  if plan.size() == @best.plan.size() { return none }
-  Schedule { plan, script: @best.script }
+  if plan.size() == @best.plan.size() { return :refused }
+  :allowed(Schedule { plan, script: @best.script })
 }
 
 // Has the nodes start afresh at this time, and follow the rest of the schedule from there.
-fn Search.skip(edit self, length: Span) -> Schedule? {
-  plan = try @best.plan.skipping(length)
-  if @allows(plan) {
-    return Schedule { plan, script: @best.script.skipping(length) }
-  }
-
-  // An earlier start is as harsh, unless it keeps a restart or the like that this one skips. A long
-  // run has too many starts to go through the plan for each.
-  skipped =
-    @best.plan.entries.filter(entry => entry.at < plan.moved_by and can_relieve(entry.fault))
-  last_relief = (skipped.last()?.at else 0s) - @best.plan.moved_by
-  while @end > 0 and @starts[@end - 1] > last_relief { @move_past_stretch() }
-  none
+fn Search.skip_to(self, start: Span) -> Change {
+  plan = @best.plan.skipping(start) else return :refused
+  if not @allows(plan) { return :harsher_start(start) }
+  :allowed(Schedule { plan, script: @best.script.skipping(start) })
 }
 
-fn Search.answer(self, positions: [Size], answer: script.Answer) -> Schedule {
-  Schedule { plan: @best.plan, script: @best.script.answering(positions, answer) }
+fn Search.answer(self, positions: [Size], answer: script.Answer) -> Change {
+  :allowed(Schedule { plan: @best.plan, script: @best.script.answering(positions, answer) })
 }
 
 fn Search.allows(self, plan: Plan) -> Bool {
