@@ -6,7 +6,18 @@ import ./local_clock { Drift }
 import ./network { Link, Route }
 import ./outages { Outages }
 import ./plan { Entry, Group, Plan }
+import ./setup { Setup }
 import ./time { Horizon, Span }
+
+// The user's own plan, which every shrunk plan is held to.
+internal type Original { internal readonly plan: Plan, before_any_fault: InForce }
+
+internal fn Original.new<D: Owned>(setup: Setup<D>) -> Original {
+  Original {
+    plan: Plan.new(setup.faults),
+    before_any_fault: InForce { node_count: setup.nodes.size, usual_link: setup.link },
+  }
+}
 
 // Whether a fault can end what another began. Taking out any other kind only makes a plan milder.
 // That includes an `:end`, which goes with its beginning.
@@ -20,14 +31,14 @@ internal fn can_relieve(fault: Fault) -> Bool {
 // Whether `plan` ever has a node down, a link cut, or a drift or a link setting in force, when
 // `original` doesn't, or has the setup's usual link where that's worse than the original's. Both
 // are taken at their original times, from the time that `plan` has moved to 0s.
-internal fn is_harsher(plan: Plan, original: Plan, node_count: Size, usual_link: Link) -> Bool {
+internal fn is_harsher(plan: Plan, original: Original) -> Bool {
   kept = Set.of(plan.entries.map(entry => entry.group))
-  if original.entries.all(entry => kept.has(entry.group) or not can_relieve(entry.fault)) {
+  if original.plan.entries.all(entry => kept.has(entry.group) or not can_relieve(entry.fault)) {
     return false
   }
 
-  nothing = InForce { node_count, usual_link }
-  becomes_harsher(nothing, nothing, original.entries, kept, plan.moved_by)
+  nothing = original.before_any_fault
+  becomes_harsher(nothing, nothing, original.plan.entries, kept, plan.moved_by)
 }
 
 // Takes out each group that begins past the horizon, unless the plan would then be harsher than
@@ -35,27 +46,21 @@ internal fn is_harsher(plan: Plan, original: Plan, node_count: Size, usual_link:
 //
 // They're decided from first to last, since a drift or a link setting can be needed just to replace
 // the one before it.
-internal fn without_late_faults(
-  plan: Plan,
-  original: Plan,
-  horizon: Horizon,
-  node_count: Size,
-  usual_link: Link,
-) -> Plan {
+internal fn without_late_faults(plan: Plan, original: Original, horizon: Horizon) -> Plan {
   late = plan.late_beginnings(horizon)
   if late.is_empty() { return plan }
 
   relievers = Set.of(late.filter(first => can_relieve(first.fault)).map(first => first.group))
   var kept = Set.of(plan.beginnings(horizon).map(first => first.group)).union(relievers)
-  var now = InForce { node_count, usual_link }, before = InForce { node_count, usual_link }
-  for position, entry in original.entries {
+  var now = copy original.before_any_fault, before = copy original.before_any_fault
+  for position, entry in original.plan.entries {
     if relievers.has(entry.group) {
       kept.swap_remove(entry.group)
       if now.is_relieved_by(entry)
           and becomes_harsher(
             copy now,
             copy before,
-            original.entries[position..],
+            original.plan.entries[position..],
             kept,
             plan.moved_by,
           ) {

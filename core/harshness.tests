@@ -1,13 +1,22 @@
 import random
-import ./fault { Episode }
+import ./fault { Episode, PlannedFault }
 import /tests/plan_model { any_plan, node_count, usual_link }
 import /tests/plans { plain }
 
+fn original_of(faults: [PlannedFault], nodes: Size = node_count) -> Original {
+  Original.new(Setup<Int> {
+    nodes: List.filled(nodes, 0),
+    time_limit: 1h,
+    link: usual_link,
+    faults,
+  })
+}
+
 // Whether the plan is harsher without the fault at this place.
 fn misses(faults: [(Duration, Fault)], place: Int) -> Bool {
-  original = Plan.new(plain(faults))
-  rest = original.without(original.entries.filter(entry => entry.place == place))
-  is_harsher(rest, original, node_count, usual_link)
+  original = original_of(plain(faults))
+  rest = original.plan.without(original.plan.entries.filter(entry => entry.place == place))
+  is_harsher(rest, original)
 }
 
 test "a restart is needed unless its node was up, or is down again at once" {
@@ -37,14 +46,16 @@ test "a drift or a link setting is needed if it replaces another" {
 }
 
 test "a setting for every link is in force nowhere once each link has its own" {
-  original = Plan.new(plain([
+  faults = plain([
     (1s, :set_every_link(Link { loss: 0.5 })),
     (2s, :set_every_link(usual_link)),
     (2s, :set_link(0, 0, usual_link)),
-  ]))
+  ])
 
-  rest = original.without(original.entries[1..2])
-  expect not is_harsher(rest, original, 1, usual_link) and is_harsher(rest, original, 2, usual_link)
+  whole = Plan.new(faults)
+  rest = whole.without(whole.entries[1..2])
+  expect not is_harsher(rest, original_of(faults, nodes: 1))
+  expect is_harsher(rest, original_of(faults, nodes: 2))
 }
 
 test "what a plan does in time that's been skipped doesn't count" {
@@ -54,24 +65,23 @@ test "what a plan does in time that's been skipped doesn't count" {
     (1s, :crash(1)),
     (5s, Fault.restart(1)),
   ]
-  original = Plan.new(plain(faults))
+  original = original_of(plain(faults))
   skipped = each(999ms, 1s)
-  rest = original.without(original.entries[1..3]).skipping(skipped) else panic("it can't move")
-  expect is_harsher(rest, original, node_count, usual_link) == (skipped < 1s)
+  rest =
+    original.plan.without(original.plan.entries[1..3]).skipping(skipped) else panic("it can't move")
+  expect is_harsher(rest, original) == (skipped < 1s)
 }
 
 test "a plan is harsher just when a plain model says so" (seed: Int) {
   var rng = random.new(seed)
   for _ in 0..5 {
     faults = any_plan(edit rng)
-    original = Plan.new(faults)
-    rest = original.without(original.beginnings().filter(_ => rng.chance(0.3)))
-    expect is_harsher(rest, original, node_count, usual_link)
-      == plan_model.is_harsher(rest.faults(), faults, 0s)
+    original = original_of(faults)
+    rest = original.plan.without(original.plan.beginnings().filter(_ => rng.chance(0.3)))
+    expect is_harsher(rest, original) == plan_model.is_harsher(rest.faults(), faults, 0s)
 
     by = rng.between(1, 8) * 1us
     moved = rest.skipping(by) else continue
-    expect is_harsher(moved, original, node_count, usual_link)
-      == plan_model.is_harsher(moved.faults(), faults, by)
+    expect is_harsher(moved, original) == plan_model.is_harsher(moved.faults(), faults, by)
   }
 }

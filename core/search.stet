@@ -4,8 +4,7 @@
 // time: first all of them, then each half, and so on down to single ones. The search is finished
 // when a whole round of passes has found nothing simpler.
 
-import ./harshness { can_relieve, is_harsher, without_late_faults }
-import ./network { Link }
+import ./harshness { Original, can_relieve, is_harsher, without_late_faults }
 import ./plan { Entry, Plan }
 import ./script { Script }
 import ./time { Horizon, Span }
@@ -37,9 +36,7 @@ type Change =
   | harsher_start(Span)
 
 internal type Search {
-  original: Plan,
-  node_count: Size,
-  usual_link: Link,
+  original: Original,
   horizon: Horizon,
   // Its plan has no fault past the horizon that could be taken out.
   internal readonly best: Schedule,
@@ -59,13 +56,11 @@ internal fn Search.new<D: Owned, M: Owned, T: Owned>(
   take script: Script,
   horizon: Horizon,
 ) -> Search {
-  plan = Plan.new(trace.setup.faults)
+  original = Original.new(trace.setup)
   var search = Search {
-    original: plan,
-    node_count: trace.setup.nodes.size,
-    usual_link: trace.setup.link,
+    original,
     horizon,
-    best: Schedule { plan, script },
+    best: Schedule { plan: original.plan, script },
     starts: possible_starts(trace),
   }
 
@@ -88,7 +83,7 @@ internal fn Search.adopt<D: Owned, M: Owned, T: Owned>(
 
 // This needs no try, since the best run ended before any of them was due.
 fn Search.take_out_late_faults(edit self) {
-  @best.plan = without_late_faults(@best.plan, @original, @horizon, @node_count, @usual_link)
+  @best.plan = without_late_faults(@best.plan, @original, @horizon)
 }
 
 // The time of each event. A fault at 0s comes before the nodes start, so the moment before each
@@ -195,6 +190,4 @@ fn Search.answer(self, positions: [Size], answer: script.Answer) -> Change {
   :allowed(Schedule { plan: @best.plan, script: @best.script.answering(positions, answer) })
 }
 
-fn Search.allows(self, plan: Plan) -> Bool {
-  not is_harsher(plan, @original, @node_count, @usual_link)
-}
+fn Search.allows(self, plan: Plan) -> Bool { not is_harsher(plan, @original) }

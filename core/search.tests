@@ -1,6 +1,7 @@
 import random
 import ./draw { Delay }
 import ./fault { Fault, PlannedFault }
+import ./network { Link }
 import ./setup { Setup }
 import ./trace { Event }
 import /tests/plan_model { any_plan }
@@ -11,8 +12,8 @@ fn search_of(setup: Setup<Int>, needed: fn(Size) -> Bool, times: [Duration]) -> 
   events = times.map(at => Event<Int> { at, kind: :fired(0, 0) })
   trace = Trace<Int, Int, Int> { setup, draws: [], events, messages: [], outcome: :violated("") }
   var search = Search.new(trace, Script.new(), none)
-  plan =
-    search.original.without(search.original.beginnings().filter(first => not needed(first.place)))
+  whole = search.original.plan
+  plan = whole.without(whole.beginnings().filter(first => not needed(first.place)))
   search.adopt(trace, Schedule { plan, script: Script.new() })
   search
 }
