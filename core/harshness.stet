@@ -7,7 +7,7 @@ import ./network { Link, Route }
 import ./outages { Outages }
 import ./plan { Entry, Group, Plan }
 import ./setup { Setup }
-import ./time { Horizon, Span }
+import ./time { Span }
 
 // The user's own plan, which every shrunk plan is held to.
 internal type Original { internal readonly plan: Plan, before_any_fault: InForce }
@@ -37,64 +37,49 @@ internal fn is_harsher(plan: Plan, original: Original) -> Bool {
     return false
   }
 
-  nothing = original.before_any_fault
-  becomes_harsher(nothing, nothing, original.plan.entries, kept, plan.moved_by)
+  Comparison.new(original).becomes_harsher(original.plan.entries, kept, plan.moved_by)
 }
 
-// Takes out each group that begins past the horizon, unless the plan would then be harsher than
-// `original`. It mustn't be harsher to begin with.
-//
-// They're decided from first to last, since a drift or a link setting can be needed just to replace
-// the one before it.
-internal fn without_late_faults(plan: Plan, original: Original, horizon: Horizon) -> Plan {
-  late = plan.late_beginnings(horizon)
-  if late.is_empty() { return plan }
+// What a shrunk plan and the original each have in force, partway through the original's entries.
+// The shrunk plan has just the entries whose groups are `kept`.
+internal type Comparison { in_shrunk: InForce, in_original: InForce }
 
-  relievers = Set.of(late.filter(first => can_relieve(first.fault)).map(first => first.group))
-  var kept = Set.of(plan.beginnings(horizon).map(first => first.group)).union(relievers)
-  var now = copy original.before_any_fault, before = copy original.before_any_fault
-  for position, entry in original.plan.entries {
-    if relievers.has(entry.group) {
-      kept.swap_remove(entry.group)
-      if now.is_relieved_by(entry)
-          and becomes_harsher(
-            copy now,
-            copy before,
-            original.plan.entries[position..],
-            kept,
-            plan.moved_by,
-          ) {
-        kept.add(entry.group)
-      }
-    }
-
-    before.apply(entry)
-    if kept.has(entry.group) { now.apply(entry) }
-  }
-
-  plan.without(late.filter(first => not kept.has(first.group)))
+internal fn Comparison.new(original: Original) -> Comparison {
+  Comparison { in_shrunk: original.before_any_fault, in_original: original.before_any_fault }
 }
 
-// Goes on through the `rest` of the original's entries, from what the plan and the original have in
-// force so far. They're compared once all of a time's faults have happened.
-fn becomes_harsher(
-  take plan: InForce,
-  take original: InForce,
+internal fn Comparison.apply(edit self, entry: Entry, kept: Set<Group>) {
+  @in_original.apply(entry)
+  if kept.has(entry.group) { @in_shrunk.apply(entry) }
+}
+
+// Looks ahead through the `rest` of the original's entries. The plans are compared once all of a
+// time's faults have happened.
+internal fn Comparison.becomes_harsher(
+  self,
   rest: [Entry],
   kept: Set<Group>,
   moved_by: Span,
 ) -> Bool {
-  var now = plan, before = original, compared = 0
+  var ahead = copy self, compared = 0
   for position, entry in rest {
-    before.apply(entry)
-    if kept.has(entry.group) { now.apply(entry) }
+    ahead.apply(entry, kept)
     if rest.get(position + 1) is some(next) and next.at <= max(entry.at, moved_by) { continue }
 
-    if rest[compared..position + 1].any(done => now.outlasts(before, done.fault)) { return true }
+    latest = rest[compared..position + 1]
+    if latest.any(done => ahead.in_shrunk.outlasts(ahead.in_original, done.fault)) { return true }
     compared = position + 1
   }
 
   false
+}
+
+// Whether the entry would end anything that the shrunk plan has in force. If not, it can go
+// whatever follows it.
+internal fn Comparison.is_relieved_by(self, entry: Entry) -> Bool {
+  var alone = InForce { node_count: @in_shrunk.node_count, usual_link: @in_shrunk.usual_link }
+  alone.apply(entry)
+  @in_shrunk.outlasts(alone, entry.fault)
 }
 
 // What a plan has in force at one time.
@@ -152,38 +137,31 @@ fn InForce.end_drift(edit self, id: NodeId, drift: Drift, group: Group) {
   if groups.is_empty() { _ = drifts.swap_remove(drift) }
 }
 
-// Whether the entry would end anything that's in force. If not, it can go whatever follows it.
-fn InForce.is_relieved_by(self, entry: Entry) -> Bool {
-  var alone = InForce { node_count: @node_count, usual_link: @usual_link }
-  alone.apply(entry)
-  @outlasts(alone, entry.fault)
-}
-
-// Whether this still has something that `fault` may just have ended in the original. It has no
-// fault that the original doesn't, so that's the only way for it to become harsher.
-fn InForce.outlasts(self, original: InForce, fault: Fault) -> Bool {
+// Whether this still has something that `fault` may just have ended in `other`. A shrunk plan has
+// no fault that the original doesn't, so that's the only way for it to become harsher.
+fn InForce.outlasts(self, other: InForce, fault: Fault) -> Bool {
   match fault {
-    :restart(id) => @has_extra_outage(original, id)
-    :heal => @has_extra_cut(original)
-    :drift_clock(id, _) => @has_any_extra_drift(original, id)
-    :set_link(from, to, _) => @has_extra_setting(original, Route { from, to })
-    :set_every_link(_) => @has_any_extra_setting(original)
+    :restart(id) => @has_extra_outage(other, id)
+    :heal => @has_extra_cut(other)
+    :drift_clock(id, _) => @has_any_extra_drift(other, id)
+    :set_link(from, to, _) => @has_extra_setting(other, Route { from, to })
+    :set_every_link(_) => @has_any_extra_setting(other)
     :end(episode) => match episode.trouble {
-      :crash(id) => @has_extra_outage(original, id)
-      :partition(_) => @has_extra_cut(original)
-      :drift_clock(id, drift) => @has_extra_drift(original, id, drift)
+      :crash(id) => @has_extra_outage(other, id)
+      :partition(_) => @has_extra_cut(other)
+      :drift_clock(id, drift) => @has_extra_drift(other, id, drift)
     }
     :crash(_) | :partition(_) | :cut(_, _) | :jump_clock(_, _) | :begin(_) => false
   }
 }
 
-fn InForce.has_extra_outage(self, original: InForce, id: NodeId) -> Bool {
-  @outages.is_down(id) and not original.outages.is_down(id)
+fn InForce.has_extra_outage(self, other: InForce, id: NodeId) -> Bool {
+  @outages.is_down(id) and not other.outages.is_down(id)
 }
 
-fn InForce.has_extra_cut(self, original: InForce) -> Bool {
-  @cuts.any(route => not original.blocks(route))
-    or @sides.any((group, side) => not original.sides.has(group) and not original.isolates(side))
+fn InForce.has_extra_cut(self, other: InForce) -> Bool {
+  @cuts.any(route => not other.blocks(route))
+    or @sides.any((group, side) => not other.sides.has(group) and not other.isolates(side))
 }
 
 fn InForce.blocks(self, route: Route) -> Bool {
@@ -207,31 +185,31 @@ fn InForce.has_drift(self, id: NodeId, drift: Drift) -> Bool {
 }
 
 // A drift of 0 counts as none.
-fn InForce.has_extra_drift(self, original: InForce, id: NodeId, drift: Drift) -> Bool {
-  drift != 0 and not original.has_drift(id, drift) and @has_drift(id, drift)
+fn InForce.has_extra_drift(self, other: InForce, id: NodeId, drift: Drift) -> Bool {
+  drift != 0 and not other.has_drift(id, drift) and @has_drift(id, drift)
 }
 
-fn InForce.has_any_extra_drift(self, original: InForce, id: NodeId) -> Bool {
-  if @plain_drifts.get(id) is some(drift) and @has_extra_drift(original, id, drift) { return true }
+fn InForce.has_any_extra_drift(self, other: InForce, id: NodeId) -> Bool {
+  if @plain_drifts.get(id) is some(drift) and @has_extra_drift(other, id, drift) { return true }
   drifts = @drift_episodes.get(id) else return false
-  drifts.any((drift, _) => @has_extra_drift(original, id, drift))
+  drifts.any((drift, _) => @has_extra_drift(other, id, drift))
 }
 
-fn InForce.has_extra_setting(self, original: InForce, route: Route) -> Bool {
-  @is_extra(@links.get(route) else @every_link, original.links.get(route) else original.every_link)
+fn InForce.has_extra_setting(self, other: InForce, route: Route) -> Bool {
+  @is_harsher_link(@links.get(route) else @every_link, other.links.get(route) else other.every_link)
 }
 
-fn InForce.has_any_extra_setting(self, original: InForce) -> Bool {
-  named = Set.of(@links.keys() + original.links.keys())
+fn InForce.has_any_extra_setting(self, other: InForce) -> Bool {
+  named = Set.of(@links.keys() + other.links.keys())
   has_other_routes = named.size < @node_count * @node_count
-  named.any(route => @has_extra_setting(original, route))
-    or (has_other_routes and @is_extra(@every_link, original.every_link))
+  named.any(route => @has_extra_setting(other, route))
+    or (has_other_routes and @is_harsher_link(@every_link, other.every_link))
 }
 
 // Only the usual link may stand in for another, and only if it's no worse.
-fn InForce.is_extra(self, setting: Link?, original: Link?) -> Bool {
-  (link, before) = (setting else @usual_link, original else @usual_link)
-  link != before and (link != @usual_link or is_worse(link, than: before))
+fn InForce.is_harsher_link(self, setting: Link?, other_setting: Link?) -> Bool {
+  (link, other) = (setting else @usual_link, other_setting else @usual_link)
+  link != other and (link != @usual_link or is_worse(link, than: other))
 }
 
 // Whether the link is worse in any one way, however much better it is in the others.

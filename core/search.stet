@@ -4,7 +4,8 @@
 // time: first all of them, then each half, and so on down to single ones. The search is finished
 // when a whole round of passes has found nothing simpler.
 
-import ./harshness { Original, can_relieve, is_harsher, without_late_faults }
+import ./harshness { Original, can_relieve, is_harsher }
+import ./late_faults { without_late_faults }
 import ./plan { Entry, Plan }
 import ./script { Script }
 import ./time { Horizon, Span }
