@@ -4,6 +4,7 @@ import ./fault { Fault }
 import ./handler { NodeId }
 import ./local_clock { Drift }
 import ./network { Link, Route }
+import ./ongoing { EpisodeId }
 import ./outages { Outages }
 import ./plan { Entry, Group, Plan }
 import ./setup { Setup }
@@ -15,7 +16,7 @@ internal type Original { internal readonly plan: Plan, before_any_fault: InForce
 internal fn Original.new<D: Owned>(setup: Setup<D>) -> Original {
   Original {
     plan: Plan.new(setup.faults),
-    before_any_fault: InForce { node_count: setup.nodes.size, usual_link: setup.link },
+    before_any_fault: InForce { node_count: setup.nodes.size, setup_link: setup.link },
   }
 }
 
@@ -29,7 +30,7 @@ internal fn can_relieve(fault: Fault) -> Bool {
 }
 
 // Whether `plan` ever has a node down, a link cut, or a drift or a link setting in force, when
-// `original` doesn't, or has the setup's usual link where that's worse than the original's. Both
+// `original` doesn't, or has the setup's own link where that's worse than the original's. Both
 // are taken at their original times, from the time that `plan` has moved to 0s.
 internal fn is_harsher(plan: Plan, original: Original) -> Bool {
   kept = Set.of(plan.entries.map(entry => entry.group))
@@ -77,7 +78,7 @@ internal fn Comparison.becomes_harsher(
 // Whether the entry would end anything that the shrunk plan has in force. If not, it can go
 // whatever follows it.
 internal fn Comparison.is_relieved_by(self, entry: Entry) -> Bool {
-  var alone = InForce { node_count: @in_shrunk.node_count, usual_link: @in_shrunk.usual_link }
+  var alone = InForce { node_count: @in_shrunk.node_count, setup_link: @in_shrunk.setup_link }
   alone.apply(entry)
   @in_shrunk.outlasts(alone, entry.fault)
 }
@@ -85,7 +86,7 @@ internal fn Comparison.is_relieved_by(self, entry: Entry) -> Bool {
 // What a plan has in force at one time.
 type InForce {
   node_count: Size,
-  usual_link: Link,
+  setup_link: Link,
   outages: Outages = Outages.new(),
   cuts: Set<Route> = Set(),
   sides: Map<Group, Set<NodeId>> = Map(),
@@ -117,18 +118,22 @@ fn InForce.apply(edit self, entry: Entry) {
       _ = @drift_episodes.swap_remove(id)
     }
     :begin(episode) => match episode.trouble {
-      :crash(id) => @outages.begin(id, :episode(entry.group))
+      :crash(id) => @outages.begin(id, :episode(episode_id(entry)))
       :partition(side) => @sides[entry.group] = Set.of(side)
       :drift_clock(id, drift) =>
         @drift_episodes.get_or_insert(id, Map()).get_or_insert(drift, Set()).add(entry.group)
     }
     :end(episode) => match episode.trouble {
-      :crash(id) => _ = @outages.end(id, entry.group)
+      :crash(id) => _ = @outages.end(id, episode_id(entry))
       :partition(_) => _ = @sides.swap_remove(entry.group)
       :drift_clock(id, drift) => @end_drift(id, drift, entry.group)
     }
   }
 }
+
+// Outages only needs a number that an episode's beginning and end share, and no other episode has.
+// A run counts the episodes as they begin, but here the plan has already put each in its own group.
+fn episode_id(entry: Entry) -> EpisodeId { entry.group }
 
 fn InForce.end_drift(edit self, id: NodeId, drift: Drift, group: Group) {
   edit drifts = @drift_episodes.get(id) else return
@@ -206,10 +211,10 @@ fn InForce.has_any_extra_setting(self, other: InForce) -> Bool {
     or (has_other_routes and @is_harsher_link(@every_link, other.every_link))
 }
 
-// Only the usual link may stand in for another, and only if it's no worse.
+// Only the setup's link may stand in for another, and only if it's no worse.
 fn InForce.is_harsher_link(self, setting: Link?, other_setting: Link?) -> Bool {
-  (link, other) = (setting else @usual_link, other_setting else @usual_link)
-  link != other and (link != @usual_link or is_worse(link, than: other))
+  (link, other) = (setting else @setup_link, other_setting else @setup_link)
+  link != other and (link != @setup_link or is_worse(link, than: other))
 }
 
 // Whether the link is worse in any one way, however much better it is in the others.

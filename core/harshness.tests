@@ -1,13 +1,13 @@
 import random
 import ./fault { Episode, PlannedFault }
-import /tests/plan_model { any_plan, node_count, usual_link }
+import /tests/plan_model { any_plan, node_count, setup_link }
 import /tests/plans { plain }
 
 fn original_of(faults: [PlannedFault], nodes: Size = node_count) -> Original {
   Original.new(Setup<Int> {
     nodes: List.filled(nodes, 0),
     time_limit: 1h,
-    link: usual_link,
+    link: setup_link,
     faults,
   })
 }
@@ -41,15 +41,15 @@ test "a drift or a link setting is needed if it replaces another" {
   expect not misses([(1s, :drift_clock(0, 0)), (2s, :drift_clock(0, 5))], 1)
 
   lossy = Link { loss: 0.5 }
-  expect misses([(1s, :set_every_link(lossy)), (2s, :set_link(0, 1, usual_link))], 1)
-  expect not misses([(1s, :set_every_link(usual_link)), (2s, :set_link(0, 1, lossy))], 1)
+  expect misses([(1s, :set_every_link(lossy)), (2s, :set_link(0, 1, setup_link))], 1)
+  expect not misses([(1s, :set_every_link(setup_link)), (2s, :set_link(0, 1, lossy))], 1)
 }
 
 test "a setting for every link is in force nowhere once each link has its own" {
   faults = plain([
     (1s, :set_every_link(Link { loss: 0.5 })),
-    (2s, :set_every_link(usual_link)),
-    (2s, :set_link(0, 0, usual_link)),
+    (2s, :set_every_link(setup_link)),
+    (2s, :set_link(0, 0, setup_link)),
   ])
 
   whole = Plan.new(faults)

@@ -24,15 +24,16 @@ internal data Route { from: NodeId, to: NodeId }
 internal data Flight { length: Span, is_lost: Bool }
 
 internal type Network {
-  usual_link: Link,
+  // The link of every route that has none of its own. It's the setup's until a fault sets it.
+  every_link: Link,
   special_links: Map<Route, Link> = Map(),
   // When the latest message is due, on each route that has kept its messages in order.
   last_arrivals: Map<Route, Span> = Map(),
 }
 
-internal fn Network.new(link: Link) -> Network { Network { usual_link: link } }
+internal fn Network.new(link: Link) -> Network { Network { every_link: link } }
 
-internal fn Network.link(self, route: Route) -> Link { @special_links.get(route) else @usual_link }
+internal fn Network.link(self, route: Route) -> Link { @special_links.get(route) else @every_link }
 
 internal fn Network.set_link(edit self, route: Route, link: Link) {
   claim every other: Route {
@@ -48,7 +49,7 @@ internal fn Network.set_every_link(edit self, link: Link) {
   claim every route: Route { identical(@link(route), link) }
   claim identical(@last_arrivals, old @last_arrivals)
 
-  @usual_link = link
+  @every_link = link
   @special_links.clear()
 }
 

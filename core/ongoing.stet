@@ -5,7 +5,7 @@
 
 import ./fault { Episode }
 
-// How many episodes began before this one.
+// Tells an episode from all the others. In a run, it's how many began before it.
 internal type EpisodeId = Size
 
 internal type Ongoing { ids: Map<Episode, Deque<EpisodeId>> = Map(), begun_count: Size = 0 }

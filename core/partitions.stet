@@ -4,22 +4,23 @@ import ./handler { NodeId }
 import ./network { Route }
 import ./ongoing { EpisodeId }
 
-// Nodes that no partition has separated. A group is named after the split that made it, and one of
-// the nodes that it had then.
-data Group { split: Size, founder: NodeId }
+// Nodes that no partition has separated. An island is named after the split that made it, and one
+// of the nodes that it had then.
+data Island { split: Size, founder: NodeId }
 
-// Keeping each node's group makes a message cost the same however many partitions there have been.
+// Keeping each node's island makes a message cost the same however many partitions there have been.
 // The nodes that no partition has named are together, and have no entry.
 internal type Partitions {
-  groups: Map<NodeId, Group> = Map(),
+  islands: Map<NodeId, Island> = Map(),
   split_count: Size = 0,
   cut_routes: Set<Route> = Set(),
-  // Groups can't be put together again, so the episodes that are in force are kept apart from them,
-  // along with those that have each node on their side. A node that's on no side has no entry.
+  // Islands can't be put together again, so the episodes that are in force are kept apart from
+  // them, along with those that have each node on their side. A node that's on no side has no
+  // entry.
   episodes: Set<EpisodeId> = Set(),
   sides: Map<NodeId, Set<EpisodeId>> = Map(),
 }
-  claim every _, group in @groups { group.split < @split_count }
+  claim every _, island in @islands { island.split < @split_count }
   claim every _, episodes in @sides { not episodes.is_empty() }
 
 internal fn Partitions.new() -> Partitions {
@@ -38,7 +39,7 @@ spec fn Partitions.covers(self, episode: EpisodeId, route: Route) -> Bool {
 }
 
 spec fn Partitions.has_plain_fault_across(self, route: Route) -> Bool {
-  @cut_routes.has(route) or @groups.get(route.from) != @groups.get(route.to)
+  @cut_routes.has(route) or @islands.get(route.from) != @islands.get(route.to)
 }
 
 internal fn Partitions.blocks(self, route: Route) -> Bool {
@@ -46,7 +47,7 @@ internal fn Partitions.blocks(self, route: Route) -> Bool {
     == (@has_plain_fault_across(route) or any episode: EpisodeId { @covers(episode, route) })
 
   @cut_routes.has(route)
-    or @groups.get(route.from) != @groups.get(route.to)
+    or @islands.get(route.from) != @islands.get(route.to)
     or (not @sides.is_empty() and @has_episode_across(route))
 }
 
@@ -59,24 +60,24 @@ internal fn Partitions.split(edit self, side: [NodeId]) {
     @blocks(route) == ((old self).blocks(route) or side.has(route.from) != side.has(route.to))
   }
 
-  // The side's nodes leave their groups, and those that were together stay together.
-  spec before = @groups
-  var founders = Map<Group?, NodeId>()
+  // The side's nodes leave their islands, and those that were together stay together.
+  spec before = @islands
+  var founders = Map<Island?, NodeId>()
   for at, id in side {
-    invariant every group, founder in founders { before.get(founder) == group }
+    invariant every island, founder in founders { before.get(founder) == island }
     invariant every node: NodeId {
       if side[..at].has(node) {
         founders.get(before.get(node)) is some(founder)
-          and @groups.get(node) == Group { split: @split_count, founder }
+          and @islands.get(node) == Island { split: @split_count, founder }
       } else {
-        @groups.get(node) == before.get(node)
+        @islands.get(node) == before.get(node)
       }
     }
 
-    group = @groups.get(id)
-    if group?.split == @split_count { continue }  // The side names this node twice.
-    founder = founders.get_or_insert(group, id)
-    @groups[id] = Group { split: @split_count, founder }
+    island = @islands.get(id)
+    if island?.split == @split_count { continue }  // The side names this node twice.
+    founder = founders.get_or_insert(island, id)
+    @islands[id] = Island { split: @split_count, founder }
   }
 
   @split_count += 1

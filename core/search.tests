@@ -36,7 +36,7 @@ test "just the moves are tried that a plain model allows" (seed: Int) {
   })
 
   times = List.filled_by(14, n => (n + 1) * 1us)
-  setup = Setup<Int> { nodes: [0, 0, 0], time_limit: 1s, link: plan_model.usual_link, faults }
+  setup = Setup<Int> { nodes: [0, 0, 0], time_limit: 1s, link: plan_model.setup_link, faults }
   var search = search_of(setup, _ => rng.chance(0.8), times)
   if rng.chance(0.5) and search.best.plan.skipping(2us) is some(moved) { search.best.plan = moved }
   best = copy search.best.plan

@@ -4,7 +4,7 @@ import faultsim { Episode, Fault, Link, NodeId, PlannedFault }
 import random { Rng }
 
 pub const node_count = 3
-pub const usual_link = Link { latency: faultsim.Delay.exactly(1us) }
+pub const setup_link = Link { latency: faultsim.Delay.exactly(1us) }
 
 // All of a random plan's faults are before this.
 pub const horizon = 16us
@@ -96,8 +96,8 @@ fn troubles(faults: [PlannedFault], now: Duration) -> Set<Text> {
   // So the setup's own link can only stand where the original had one that's as bad.
   for from in 0..node_count {
     for to in 0..node_count {
-      link = past.filter_map(planned => link_set_by(planned.fault, from, to)).last() else usual_link
-      if hazards(link).has_all(hazards(usual_link)) {
+      link = past.filter_map(planned => link_set_by(planned.fault, from, to)).last() else setup_link
+      if hazards(link).has_all(hazards(setup_link)) {
         found.add("{from} to {to} is as bad as the setup's link")
       }
     }
@@ -132,7 +132,7 @@ fn trouble_of(fault: Fault, later: [Fault], from: NodeId, to: NodeId) -> Text? {
 
   if is_cut and not later.has(:heal) { return "{from} to {to} is cut" }
   if link_set_by(fault, from, to) is some(link)
-      and link != usual_link
+      and link != setup_link
       and later.all(other => link_set_by(other, from, to) is none) {
     return "{from} to {to} is {link}"
   }

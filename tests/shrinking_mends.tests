@@ -67,7 +67,7 @@ fn any_link(edit rng: Rng) -> Link {
 test "a needless setting stays just if the setup's link could do something worse" (seed: Int) {
   var rng = random.new(seed)
   for _ in 0..20 {
-    (usual, setting) = (any_link(edit rng), any_link(edit rng))
+    (setup_link, setting) = (any_link(edit rng), any_link(edit rng))
     fault: faultsim.Fault = if rng.chance(0.5) {
       :set_every_link(setting)
     } else {
@@ -75,9 +75,9 @@ test "a needless setting stays just if the setup's link could do something worse
     }
 
     faults = episode(:crash(1), 1s, 2s) + plain([(500ms, fault)])
-    trace = run(greeting(faults, usual), started_again)
+    trace = run(greeting(faults, setup_link), started_again)
     expect kinds(shrink(trace, started_again).report.trace.setup.faults).has(fault)
-      == not hazards(setting).has_all(hazards(usual))
+      == not hazards(setting).has_all(hazards(setup_link))
   }
 }
 

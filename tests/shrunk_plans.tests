@@ -18,7 +18,7 @@ fn any_system(edit rng: Rng) -> Setup<Disk> {
 
   // Some faults are planned for after the time limit.
   time_limit = rng.between(6, 20) * 1us
-  Setup { nodes, time_limit, link: plan_model.usual_link, faults: any_plan(edit rng) }
+  Setup { nodes, time_limit, link: plan_model.setup_link, faults: any_plan(edit rng) }
 }
 
 // Fails once events of all these kinds have happened.
