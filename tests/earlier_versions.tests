@@ -1,11 +1,11 @@
 // Holds this version to what was recorded by one whose episodes were made of plain faults. Don't
 // record these again, since users still have traces and seeds from then.
 
-import bytes
 import codec
 import faultsim { Context, Delay, Episodes, Outcome, Setup }
 import random
 import sha256
+import ./saving { read_back }
 
 type State = faultsim.State<Int, Int>
 type Input = faultsim.Input<Int, Int>
@@ -53,7 +53,7 @@ const saved_trace = """
   """
 
 test "a trace that an earlier version saved replays exactly, though its episodes overlapped" {
-  trace = bytes.try_decode<Trace>(from_hex(saved_trace)) else panic("it didn't read back")
+  trace = read_back<Trace>(from_hex(saved_trace))
   expect trace.events.size == 35 and trace.outcome == :time_limit
   expect trace.events[10] == faultsim.Event<Int> { at: 13ms, kind: :started(1) }
   expect faultsim.replay(trace, handle, recover, _ => none).trace == trace
@@ -68,8 +68,7 @@ test "each outcome that an earlier version saved reads as it did" {
     :time_limit,
     :idle,
   ]
-  expect bytes.try_decode<List<Outcome>>(from_hex("65c1c1564161c23ae30102c05624c0ecbfc0920c"))
-    == outcomes
+  expect read_back<List<Outcome>>(from_hex("65c1c1564161c23ae30102c05624c0ecbfc0920c")) == outcomes
 }
 
 // A digest of many runs' timelines, each with one plan of every kind, so that none overlap.

@@ -5,6 +5,7 @@
 import bytes { Bytes }
 import faultsim { Context, Diverged, Link, Setup }
 import random
+import ./saving { saved_and_read }
 
 // Neither `==` nor saving keeps the hint.
 type Tag { id: Int, hint: Int = 0 }
@@ -158,9 +159,7 @@ fn any_case(seed: Int) -> (Trace, Design) {
 
   effect = Effect.all[rng.below(Effect.all.size)]
   var trace = Design { effect }.run(setup, () => rng.next(), edit views).trace
-  if rng.chance(0.5) {
-    trace = bytes.try_decode<Trace>(bytes.encode(trace)) else panic("it didn't read back")
-  }
+  if rng.chance(0.5) { trace = saved_and_read(trace) }
 
   (trace, Design { effect, change: [0, 0, 1, 2, 4, 8, 15][rng.below(7)] })
 }

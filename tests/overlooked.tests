@@ -3,6 +3,7 @@
 import bytes { Bytes }
 import faultsim { Context, Diverged, Input, Setup }
 import random
+import ./saving { saved_and_read }
 
 type State = faultsim.State<Int, Int>
 type Reaction<M: Owned> = faultsim.Reaction<Int, Int, M, Int>
@@ -174,7 +175,7 @@ test "a saved trace replays and shrinks, though saving left out a field that's r
   trace = run(request, wait, nothing_fires)
   expect trace.outcome == :violated("it fired") and trace.events.size == 5
 
-  saved = bytes.try_decode<Trace<Request>>(bytes.encode(trace)) else panic("it didn't read back")
+  saved = saved_and_read(trace)
   expect saved.messages[0].body.wait == 0s
 
   again = replay(saved, request, wait, nothing_fires, is_catching).trace

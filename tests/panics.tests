@@ -2,6 +2,7 @@ import bytes
 import faultsim { Context, Diverged, Event, Setup }
 import sim
 import tasks
+import ./saving { read_back }
 
 type State = faultsim.State<Int, Int>
 type Input = faultsim.Input<Int, Int>
@@ -59,11 +60,11 @@ test "a panic in handle fails just that run, and the node keeps its state" {
   }
 }
 
+// This one saves with `bytes.encode`, as README.md says to.
 test "a panic that was saved replays, and diverges once the handler is mended" {
   sim.allow_panics(2)
   trace = third_tick().trace
-  saved = bytes.try_decode<faultsim.Trace<Int, Int, Int>>(bytes.encode(trace))
-    else panic("it didn't read back")
+  saved = read_back<faultsim.Trace<Int, Int, Int>>(bytes.encode(trace))
   expect faultsim.replay_catching(saved, panic_on_third, start_ticking, _ => none).trace == trace
   expect faultsim.replay_catching(saved, never_panic, start_ticking, _ => none) fails Diverged {
     event: 4,

@@ -1,11 +1,11 @@
 // Tries every feature together, on small systems whose times are so short that events often tie.
 
-import bytes
 import faultsim { Delay, Drift, Fault, Link, PlannedFault, QueuePolicy, Setup }
 import random { Rng }
 import sim
 import ./auditor
 import ./puppets { Disk, Order, handle, play, recover }
+import ./saving { saved_and_read }
 
 fn any_of<T: Copy>(edit rng: Rng, choices: [T]) -> T { choices[rng.below(choices.size)] }
 
@@ -206,10 +206,8 @@ test "a random system whose node panics stops at that event, and replays when sa
     expect node.durable == before.nodes[id].durable and node.volatile == before.nodes[id].volatile
   }
 
-  var saved = List<u8>()
-  bytes.encode_deep_to(report.trace, edit saved)
   expect faultsim.replay_catching(
-    bytes.try_decode<faultsim.Trace<Disk, Order, Text>>(saved) else panic("it didn't read back"),
+    saved_and_read(report.trace),
     (context, state, input) => sabotage(context, handle(context, state, input), culprit, limit),
     (context, disk) => sabotage(context, recover(context, disk), culprit, limit),
     _ => none,
@@ -265,10 +263,8 @@ test "a random system's failure shrinks to a real run, which replays when saved"
   expect results[0].tries <= max_tries
   expect results[1].report.trace == small and results[1].tries == results[0].tries
 
-  var saved = List<u8>()
-  bytes.encode_deep_to(small, edit saved)
   expect faultsim.replay(
-    bytes.try_decode<faultsim.Trace<Disk, Order, Text>>(saved) else panic("it didn't read back"),
+    saved_and_read(small),
     handle,
     recover,
     world => has_written(world, line_count),

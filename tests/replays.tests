@@ -2,6 +2,7 @@ import bytes { Bytes }
 import faultsim { Context, Diverged, Link, Setup }
 import random
 import ./puppets { Disk, Order, Reaction, State, World, handle, play, recover, setup, with_faults }
+import ./saving { saved_and_read }
 
 fn busy() -> Setup<Disk> {
   script = List.filled(5, Order.send(1, :send(2, :set_roughly("ring", 1ms, 5ms))))
@@ -30,10 +31,7 @@ test "a failure replays exactly" {
 }
 
 test "a failure that was saved as bytes replays exactly" {
-  var saved = List<u8>()
-  bytes.encode_deep_to(failure(), edit saved)
-  trace =
-    bytes.try_decode<faultsim.Trace<Disk, Order, Text>>(saved) else panic("it didn't read back")
+  trace = saved_and_read(failure())
   expect faultsim.replay(trace, handle, recover, nobody_rings).trace == failure()
 }
 
@@ -214,8 +212,7 @@ fn any_pose() -> Pose {
 
 test "a replay succeeds just if its timeline would be the trace's, whether or not that was saved" {
   (trace, pose) = (trace_of(any_pose()), any_pose())
-  saved = bytes.try_decode<faultsim.Trace<Int, Pose, Int>>(bytes.encode(trace))
-    else panic("it didn't read back")
+  saved = saved_and_read(trace)
   for recorded in [trace, saved] {
     if trace_of(pose).timeline() == trace.timeline() {
       expect replays_with(recorded, pose)

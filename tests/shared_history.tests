@@ -4,6 +4,7 @@
 import bytes { Bytes }
 import faultsim { Context, Diverged, Setup }
 import random
+import ./saving { saved_and_read }
 
 data Block { round: Int, parents: List<Frozen<Block>> }
 
@@ -97,9 +98,8 @@ test "a block that differs diverges at the event that sends it" {
 
 test "a trace that's too large to save can be run again from its setup and its numbers" {
   trace = failure_at(200)
-  var written = List<u8>(), drawn = 0
-  bytes.encode_deep_to(Trace { ..trace, messages: [] }, edit written)
-  saved = bytes.try_decode<Trace>(written) else panic("it didn't read back")
+  saved = saved_and_read(Trace { ..trace, messages: [] })
+  var drawn = 0
   again = faultsim.run(
     saved.setup,
     () => {

@@ -1,11 +1,11 @@
 // What shrinking keeps, what it counts as the same failure, and what it refuses.
 
-import bytes
 import faultsim { Context, Diverged, NotAFailure, Setup }
 import random
 import sim
 import tasks
 import ./plans { episode, jumps, plain }
+import ./saving { saved_and_read }
 import ./sleepers {
   Disk, Reaction, Trace, World, any_violation, count_starts, handle, late_outage, one_outage,
   panic_if_called, recover, run, shrink, spacing, started_twice, system, thrice_or_late, ticking,
@@ -168,7 +168,7 @@ test "a panic can be shrunk if panics are caught, and then replays when it's sav
     faultsim.shrink_catching(trace, handle, start_once, (_, edit _) => none, 0, 1000).report.trace
   expect small.events.size == 5 and small.outcome == :panicked(1)
 
-  saved = bytes.try_decode<Trace>(bytes.encode(small)) else panic("it didn't read back")
+  saved = saved_and_read(small)
   expect faultsim.replay_catching(saved, handle, start_once, _ => none).trace == small
 }
 

@@ -1,9 +1,9 @@
 // Shrinking with a slack: where its tries stop, and which late faults it takes out.
 
-import bytes
 import faultsim { Diverged, NotAFailure, PlannedFault, Setup }
 import sim
 import ./plans { episode, jumps, plain }
+import ./saving { saved_and_read }
 import ./sleepers {
   Disk, Trace, World, any_violation, count_starts, handle, late_outage, one_outage, panic_if_called,
   recover, run, shrink, spacing, started_twice, system, thrice_or_late, ticking, two_outages,
@@ -141,7 +141,7 @@ test "faults past the horizon are taken out with no try, and the result replays 
     slack: 1s,
   ).report.trace == small
 
-  saved = bytes.try_decode<Trace>(bytes.encode(small)) else panic("it didn't read back")
+  saved = saved_and_read(small)
   expect faultsim.replay(saved, handle, recover, started_twice).trace == small
 }
 
