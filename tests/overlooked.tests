@@ -1,74 +1,9 @@
-// Node 0 sends one message when it starts, and node 1 reads a part of it that `==` overlooks.
+// A recipient reads a part of its message that `==` overlooks.
 
 import bytes { Bytes }
-import faultsim { Context, Diverged, Input, Setup }
-import random
+import faultsim { Context, Diverged, Input }
+import ./one_message { Reaction, State, World, keep_sign, replay, run, shrink }
 import ./saving { saved_and_read }
-
-type State = faultsim.State<Int, Int>
-type Reaction<M: Owned> = faultsim.Reaction<Int, Int, M, Int>
-type World<M: Owned> = faultsim.World<Int, Int, M, Int>
-type Trace<M: Owned> = faultsim.Trace<Int, M, Int>
-type Report<M: Owned> = faultsim.Report<Int, Int, M, Int>
-type Handle<M: Owned> = pure fn(Context, take State, Input<M, Int>) -> Reaction<M> uses nothing
-type Check<M: Owned> = fn(World<M>) -> Text?
-
-fn send<M: Owned + Copy>(context: Context, body: M) -> Reaction<M> {
-  var next = Reaction<M> { state: State { durable: 0, volatile: 0 } }
-  if context.id == 0 { next.send(1, body) }
-  next
-}
-
-fn run<M: Owned + Copy>(body: M, handle: Handle<M>, check: Check<M>) -> Trace<M> {
-  var rng = random.new(1)
-  setup = Setup<Int> { nodes: [0, 0], time_limit: 10s }
-  faultsim.run(setup, () => rng.next(), handle, (context, _) => send(context, body), check).trace
-}
-
-// In these two, node 0 sends `body`, whatever it sent in the trace.
-fn replay<M: Owned + Copy + Equal + Shown>(
-  trace: Trace<M>,
-  body: M,
-  handle: Handle<M>,
-  check: Check<M>,
-  is_catching: Bool,
-) -> Report<M> {
-  if is_catching {
-    faultsim.replay_catching(trace, handle, (context, _) => send(context, body), check)
-  } else {
-    faultsim.replay(trace, handle, (context, _) => send(context, body), check)
-  }
-}
-
-fn shrink<M: Owned + Copy + Equal + Shown>(
-  trace: Trace<M>,
-  body: M,
-  handle: Handle<M>,
-  check: Check<M>,
-  is_catching: Bool,
-) -> Report<M> {
-  shrunk = if is_catching {
-    faultsim.shrink_catching(
-      trace,
-      handle,
-      (context, _) => send(context, body),
-      (world, edit _) => check(world),
-      0,
-      1000,
-    )
-  } else {
-    faultsim.shrink(
-      trace,
-      handle,
-      (context, _) => send(context, body),
-      (world, edit _) => check(world),
-      0,
-      1000,
-    )
-  }
-
-  shrunk.report
-}
 
 fn time_first(
   _context: Context,
@@ -123,15 +58,6 @@ test "a mended order of a set diverges at the ending, if that's all that it chan
   expect shrink(trace, mended, keep_first, two_is_never_kept, is_catching) fails Diverged {
     event: 4,
   }
-}
-
-fn keep_sign(_context: Context, take state: State, input: Input<F64, Int>) -> Reaction<F64> {
-  var next = Reaction<F64> { state }
-  if input is :message(_, number) {
-    next.state.durable = if number.bits() >> 63 == 0 { 1 } else { -1 }
-  }
-
-  next
 }
 
 test "a zero whose sign has changed doesn't diverge, and the check and the report see what it did" {

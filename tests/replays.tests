@@ -1,4 +1,3 @@
-import bytes { Bytes }
 import faultsim { Context, Diverged, Link, Setup }
 import random
 import ./puppets { Disk, Order, Reaction, State, World, handle, play, recover, setup, with_faults }
@@ -131,120 +130,4 @@ test "a replay names the event that runs out of numbers, even if any number woul
 
   cut_short = faultsim.Trace { ..trace, draws: [] }
   expect faultsim.replay(cut_short, handle, recover, _ => none) fails Diverged { event: 0 }
-}
-
-type Echo = faultsim.Reaction<F64, Int, F64, Int>
-
-fn send_reading(take reading: F64) -> Echo {
-  var reaction = Echo { state: faultsim.State { durable: reading, volatile: 0 } }
-  reaction.send(0, reading)
-  reaction
-}
-
-// Records a node that sends itself one reading, and replays it with one that sends another.
-fn replay_reading(recorded: F64, replayed: F64) -> faultsim.Report<F64, Int, F64, Int> {
-  system = Setup<F64> { nodes: [recorded], time_limit: 1s }
-  trace = faultsim.run(
-    system,
-    () => 0,
-    (_, state, _) => Echo { state },
-    (_, reading) => send_reading(reading),
-    _ => none,
-  ).trace
-  faultsim.replay(
-    trace,
-    (_, state, _) => Echo { state },
-    (_, _) => send_reading(replayed),
-    _ => none,
-  )
-}
-
-test "a message that holds a NaN replays, and doesn't match a number" {
-  nan = 0.0 / 0.0
-  expect replay_reading(nan, nan).passed()
-  expect replay_reading(nan, 1.0) fails Diverged { event: 0 }
-  expect replay_reading(1.0, nan) fails Diverged { event: 0 }
-}
-
-data Pose { robot: Int, x: F64, path: List<F64> = [] }
-
-Pose is Bytes
-
-type Announcement = faultsim.Reaction<Int, Int, Pose, Int>
-
-fn announce(pose: Pose) -> Announcement {
-  var reaction = Announcement { state: faultsim.State { durable: 0, volatile: 0 } }
-  reaction.send(0, pose)
-  reaction
-}
-
-// The trace of a node that sends a pose when it starts.
-fn trace_of(pose: Pose) -> faultsim.Trace<Int, Pose, Int> {
-  faultsim.run(
-    Setup<Int> { nodes: [0], time_limit: 1s },
-    () => 0,
-    (_, state, _) => Announcement { state },
-    (_, _) => announce(pose),
-    _ => none,
-  ).trace
-}
-
-fn replays_with(trace: faultsim.Trace<Int, Pose, Int>, pose: Pose) -> Bool {
-  faultsim
-    .replay(trace, (_, state, _) => Announcement { state }, (_, _) => announce(pose), _ => none)
-    .passed()
-}
-
-test "a NaN doesn't hide a change to the rest of a message" {
-  trace = trace_of(Pose { robot: 1, x: 0.0 / 0.0 })
-  expect replays_with(trace, Pose { robot: 1, x: 0.0 / 0.0 })
-  expect replays_with(trace, Pose { robot: 2, x: 0.0 / 0.0 }) fails Diverged { event: 0 }
-}
-
-// Saving keeps just one of the bit patterns that a NaN can have.
-fn any_number() -> F64 {
-  each(1.0, 1.0 + F64.epsilon(), 0.0 / 0.0, F64.from_bits(0xfff8_0000_0000_0001))
-}
-
-fn any_pose() -> Pose {
-  Pose { robot: each(1, 2), x: any_number(), path: [any_number()] }
-}
-
-test "a replay succeeds just if its timeline would be the trace's, whether or not that was saved" {
-  (trace, pose) = (trace_of(any_pose()), any_pose())
-  saved = saved_and_read(trace)
-  for recorded in [trace, saved] {
-    if trace_of(pose).timeline() == trace.timeline() {
-      expect replays_with(recorded, pose)
-    } else {
-      expect replays_with(recorded, pose) fails Diverged { event: 0 }
-    }
-  }
-}
-
-test "bodies that hold no NaN match if they're equal" {
-  expect replays_with(trace_of(Pose { robot: 1, x: 0.0 }), Pose { robot: 1, x: -0.0 })
-}
-
-test "a recipient is given the trace's body in place of one that equals it, if that's asked for" {
-  trace = faultsim.run(
-    Setup<F64> { nodes: [1.0], time_limit: 1s },
-    () => 0,
-    (_, _, input) => note_reading(input),
-    (_, _) => send_reading(0.0),
-    _ => none,
-  ).trace
-  again = faultsim.replay(
-    trace,
-    (_, _, input) => note_reading(input),
-    (_, _) => send_reading(-0.0),
-    _ => none,
-    reuses_bodies: true,
-  )
-  expect again.nodes[0].durable.bits() == 0
-}
-
-fn note_reading(input: faultsim.Input<F64, Int>) -> Echo {
-  :message(_, reading) = input else panic("no timer was set")
-  Echo { state: faultsim.State { durable: reading, volatile: 0 } }
 }

@@ -1,9 +1,12 @@
-// Replays nodes whose messages are blocks that hold earlier blocks. Comparing two copies of such a
-// block part by part takes longer than a test is given, so these ask to reuse the trace's bodies.
+// What `reuses_bodies` gains, and what it gives up.
+//
+// Blocks that hold earlier blocks need it, since comparing two copies of one part by part takes
+// longer than a test is given.
 
 import bytes { Bytes }
 import faultsim { Context, Diverged, Setup }
 import random
+import ./one_message { keep_sign }
 import ./saving { saved_and_read }
 
 data Block { round: Int, parents: List<Frozen<Block>> }
@@ -175,4 +178,10 @@ test "any history that's shared replays, again and again, and diverges where it 
   own = trace.messages.filter(message => message.from == 0)
   odd = own[rng.below(own.size)]
   expect gossip_again(trace, odd.body.round) fails Diverged { event: odd.sent_by }
+}
+
+test "a recipient is given the trace's body in place of one that equals it, if that's asked for" {
+  trace = one_message.run(0.0, keep_sign, _ => none)
+  again = one_message.replay(trace, -0.0, keep_sign, _ => none, reuses_bodies: true)
+  expect again.nodes[1].durable == 1
 }
