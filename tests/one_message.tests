@@ -1,6 +1,7 @@
 // Two nodes for the tests of how bodies are compared. Node 0 sends node 1 one message when it
 // starts, and each test chooses its body and how it's handled.
 
+import bytes { Bytes }
 import faultsim { Context, Input, Setup }
 import random
 
@@ -79,6 +80,8 @@ pub fn shrink<M: Owned + Copy + Equal + Shown>(
   shrunk.report
 }
 
+// Each of these handlers reads a part of the body that `==` overlooks.
+
 pub fn keep_sign(_context: Context, take state: State, input: Input<F64, Int>) -> Reaction<F64> {
   var next = Reaction<F64> { state }
   if input is :message(_, number) {
@@ -86,4 +89,43 @@ pub fn keep_sign(_context: Context, take state: State, input: Input<F64, Int>) -
   }
 
   next
+}
+
+pub fn time_first(
+  _context: Context,
+  take state: State,
+  input: Input<Set<Int>, Int>,
+) -> Reaction<Set<Int>> {
+  var next = Reaction<Set<Int>> { state }
+  if input is :message(_, members) { next.set_timer(members.keys()[0], 1s) }
+  next
+}
+
+pub fn two_never_fires(world: World<Set<Int>>) -> Text? {
+  if world.event.kind is :fired(_, 2) { "2 fired" } else { none }
+}
+
+// Neither `==` nor saving keeps the wait.
+pub type Request { id: Int, pub readonly wait: Duration = 0s }
+
+pub fn Request.new(id: Int, wait: Duration) -> Request { Request { id, wait } }
+
+pub Request is Bytes { skip wait }
+
+pub Request is Shown {
+  fn text(self) -> Text { "request {@id}" }
+}
+
+pub Request is Equal {
+  fn equals(self, other: Self) -> Bool { @id == other.id }
+}
+
+pub fn wait(_context: Context, take state: State, input: Input<Request, Int>) -> Reaction<Request> {
+  var next = Reaction<Request> { state }
+  if input is :message(_, request) { next.set_timer(0, request.wait) }
+  next
+}
+
+pub fn nothing_fires(world: World<Request>) -> Text? {
+  if world.event.kind is :fired(_, _) { "it fired" } else { none }
 }

@@ -1,23 +1,11 @@
 // A recipient reads a part of its message that `==` overlooks.
 
-import bytes { Bytes }
 import faultsim { Context, Diverged, Input }
-import ./one_message { Reaction, State, World, keep_sign, replay, run, shrink }
+import ./one_message {
+  Reaction, Request, State, World, keep_sign, nothing_fires, replay, run, shrink, time_first,
+  two_never_fires, wait,
+}
 import ./saving { saved_and_read }
-
-fn time_first(
-  _context: Context,
-  take state: State,
-  input: Input<Set<Int>, Int>,
-) -> Reaction<Set<Int>> {
-  var next = Reaction<Set<Int>> { state }
-  if input is :message(_, members) { next.set_timer(members.keys()[0], 1s) }
-  next
-}
-
-fn two_never_fires(world: World<Set<Int>>) -> Text? {
-  if world.event.kind is :fired(_, 2) { "2 fired" } else { none }
-}
 
 test "a mended order of a set diverges at the event that it changes" {
   is_catching = each(false, true)
@@ -73,31 +61,9 @@ test "a zero whose sign has changed doesn't diverge, and the check and the repor
   expect seen == [0, 0, 0, -1] and again.nodes[1].durable == -1
 }
 
-type Request { id: Int, wait: Duration = 0s }
-
-Request is Bytes { skip wait }
-
-Request is Shown {
-  fn text(self) -> Text { "request {@id}" }
-}
-
-Request is Equal {
-  fn equals(self, other: Self) -> Bool { @id == other.id }
-}
-
-fn wait(_context: Context, take state: State, input: Input<Request, Int>) -> Reaction<Request> {
-  var next = Reaction<Request> { state }
-  if input is :message(_, request) { next.set_timer(0, request.wait) }
-  next
-}
-
-fn nothing_fires(world: World<Request>) -> Text? {
-  if world.event.kind is :fired(_, _) { "it fired" } else { none }
-}
-
 test "a saved trace replays and shrinks, though saving left out a field that's read" {
   is_catching = each(false, true)
-  request = Request { id: 1, wait: 7ms }
+  request = Request(id: 1, wait: 7ms)
   trace = run(request, wait, nothing_fires)
   expect trace.outcome == :violated("it fired") and trace.events.size == 5
 

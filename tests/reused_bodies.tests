@@ -1,106 +1,34 @@
 // What `reuses_bodies` gains, and what it gives up.
 //
 // Blocks that hold earlier blocks need it, since comparing two copies of one part by part takes
-// longer than a test is given.
+// longer than a test is given. test/long_histories.stet times their replays.
 
-import bytes { Bytes }
 import faultsim { Context, Diverged, Setup }
 import random
-import ./one_message { keep_sign }
+import /test/support/blocks { Block, Input, Protocol, Reaction, State, Trace, recover }
+import ./one_message { Request, keep_sign, nothing_fires, time_first, two_never_fires, wait }
 import ./saving { saved_and_read }
 
-data Block { round: Int, parents: List<Frozen<Block>> }
+test "blocks that share their history can be shrunk" {
+  expect Protocol { last: 21 }.run().events.size == 424
 
-Block is Bytes
-
-// The blocks that a node has received since its last, and how many it has made.
-data Memory { received: List<Frozen<Block>> = [], made: Int = 0 }
-
-type State = faultsim.State<Int, Memory>
-type Input = faultsim.Input<Frozen<Block>, Int>
-type Reaction = faultsim.Reaction<Int, Memory, Frozen<Block>, Int>
-type World = faultsim.World<Int, Memory, Frozen<Block>, Int>
-type Trace = faultsim.Trace<Int, Frozen<Block>, Int>
-
-fn recover(_context: Context, take durable: Int) -> Reaction {
-  var next = Reaction { state: State { durable, volatile: Memory {} } }
-  next.set_timer(0, 100ms)
-  next
-}
-
-// Node 0 gives the block that's numbered `odd_one` another round.
-fn build(context: Context, take state: State, input: Input, odd_one: Int?) -> Reaction {
-  var next = Reaction { state }
-  edit memory = next.state.volatile
-  if input is :message(_, block) {
-    memory.received.push(block)
-    return next
-  }
-
-  memory.made += 1
-  round = if context.id == 0 and memory.made == odd_one { -1 } else { memory.made }
-  block = Frozen.of(Block { round, parents: replace(edit memory.received, []) })
-  for to in 0..3 { next.send(to, block) }
-  next.set_timer(0, 100ms)
-  next
-}
-
-fn handle(context: Context, take state: State, input: Input) -> Reaction {
-  build(context, state, input, none)
-}
-
-fn has_made(world: World, count: Int) -> Text? {
-  if world.nodes[0].volatile?.made == count { "made" } else { none }
-}
-
-fn failure_at(count: Int) -> Trace {
-  var rng = random.new(1)
-  setup = Setup<Int> { nodes: [0, 0, 0], time_limit: 100s }
-  faultsim.run(setup, () => rng.next(), handle, recover, world => has_made(world, count)).trace
-}
-
-test "blocks that share their history replay, whether or not panics are caught, and shrink" {
-  expect failure_at(21).events.size == 424
-
-  count = each(21, 200)
-  trace = failure_at(count)
-  again =
-    faultsim.replay(trace, handle, recover, world => has_made(world, count), reuses_bodies: true)
-  caught = faultsim.replay_catching(
-    trace,
-    handle,
-    recover,
-    world => has_made(world, count),
-    reuses_bodies: true,
-  )
+  protocol = Protocol { last: each(21, 200) }
+  trace = protocol.run()
   shrunk = faultsim.shrink(
     trace,
-    handle,
+    (context, state, input) => protocol.handle(context, state, input),
     recover,
-    (world, edit _) => has_made(world, count),
+    (world, edit _) => protocol.check(world),
     0,
     5,
     reuses_bodies: true,
   )
-  expect again.trace.events == trace.events and caught.trace.events == trace.events
   expect shrunk.report.trace.outcome == trace.outcome
 }
 
-test "a block that differs diverges at the event that sends it" {
-  trace = failure_at(21)
-  sent = trace.messages.first_where(message => message.from == 0 and message.body.round == 20)
-    else panic("it wasn't sent")
-  expect faultsim.replay(
-    trace,
-    (context, state, input) => build(context, state, input, 20),
-    recover,
-    world => has_made(world, 21),
-    reuses_bodies: true,
-  ) fails Diverged { event: sent.sent_by }
-}
-
 test "a trace that's too large to save can be run again from its setup and its numbers" {
-  trace = failure_at(200)
+  protocol = Protocol { last: 200 }
+  trace = protocol.run()
   saved = saved_and_read(Trace { ..trace, messages: [] })
   var drawn = 0
   again = faultsim.run(
@@ -109,9 +37,9 @@ test "a trace that's too large to save can be run again from its setup and its n
       drawn += 1
       saved.draws[drawn - 1]
     },
-    handle,
+    (context, state, input) => protocol.handle(context, state, input),
     recover,
-    world => has_made(world, 200),
+    world => protocol.check(world),
   )
 
   expect Trace { ..again.trace, messages: [] } == saved
@@ -184,4 +112,35 @@ test "a recipient is given the trace's body in place of one that equals it, if t
   trace = one_message.run(0.0, keep_sign, _ => none)
   again = one_message.replay(trace, -0.0, keep_sign, _ => none, reuses_bodies: true)
   expect again.nodes[1].durable == 1
+}
+
+test "a failure that I've mended by the order of a set still replays and shrinks" {
+  is_catching = each(false, true)
+  trace = one_message.run(Set.of([2, 1]), time_first, two_never_fires)
+  expect trace.outcome == :violated("2 fired") and trace.events.size == 5
+
+  mended = Set.of([1, 2])
+  again =
+    one_message.replay(trace, mended, time_first, two_never_fires, is_catching, reuses_bodies: true)
+  small =
+    one_message.shrink(trace, mended, time_first, two_never_fires, is_catching, reuses_bodies: true)
+  for report in [again, small] {
+    expect report.trace == trace and report.trace.messages[0].body.keys() == [2, 1]
+  }
+}
+
+test "a trace diverges once it's been saved, if saving left out a field that's read" {
+  request = Request(id: 1, wait: 7ms)
+  trace = one_message.run(request, wait, nothing_fires)
+  expect trace.outcome == :violated("it fired") and trace.events.size == 5
+  expect one_message.replay(trace, request, wait, nothing_fires, reuses_bodies: true).trace == trace
+
+  saved = saved_and_read(trace)
+  expect one_message.replay(
+    saved,
+    request,
+    wait,
+    nothing_fires,
+    reuses_bodies: true,
+  ) fails Diverged { event: 4 }
 }
