@@ -3,8 +3,10 @@
 
 import faultsim { Diverged }
 import tasks
-import ./support/blocks { Protocol, Trace, recover }
+import ./support/blocks { Block, recover }
 
+type Protocol = blocks.Protocol<Block>
+type Trace = blocks.Trace<Block>
 type Call = replay | replay_catching | shrink | shrink_catching
 
 fn repeat(protocol: Protocol, trace: Trace, call: Call) -> Trace {
@@ -12,21 +14,21 @@ fn repeat(protocol: Protocol, trace: Trace, call: Call) -> Trace {
     :replay => faultsim.replay(
       trace,
       (context, state, input) => protocol.handle(context, state, input),
-      recover,
+      recover<Block>,
       world => protocol.check(world),
       reuses_bodies: true,
     )
     :replay_catching => faultsim.replay_catching(
       trace,
       (context, state, input) => protocol.handle(context, state, input),
-      recover,
+      recover<Block>,
       world => protocol.check(world),
       reuses_bodies: true,
     )
     :shrink => faultsim.shrink(
       trace,
       (context, state, input) => protocol.handle(context, state, input),
-      recover,
+      recover<Block>,
       (world, edit _) => protocol.check(world),
       fresh_history: 0,
       max_tries: 0,
@@ -35,7 +37,7 @@ fn repeat(protocol: Protocol, trace: Trace, call: Call) -> Trace {
     :shrink_catching => faultsim.shrink_catching(
       trace,
       (context, state, input) => protocol.handle(context, state, input),
-      recover,
+      recover<Block>,
       (world, edit _) => protocol.check(world),
       fresh_history: 0,
       max_tries: 0,

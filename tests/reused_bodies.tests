@@ -1,23 +1,29 @@
 // What `reuses_bodies` gains, and what it gives up.
 //
 // Blocks that hold earlier blocks need it, since comparing two copies of one part by part takes
-// longer than a test is given. test/long_histories.stet times their replays.
+// longer than a test is given. test/long_histories.stet and test/large_frozens.stet time it.
 
-import faultsim { Context, Diverged, Setup }
+import faultsim { Context, Diverged, NodeId, Setup }
 import random
-import /test/support/blocks { Block, Input, Protocol, Reaction, State, Trace, recover }
+import tasks
+import /test/support/blocks { Block, Chained, Protocol, recover }
 import ./one_message { Request, keep_sign, nothing_fires, time_first, two_never_fires, wait }
 import ./saving { saved_and_read }
 
-test "blocks that share their history can be shrunk" {
-  expect Protocol { last: 21 }.run().events.size == 424
+type State = blocks.State<Block>
+type Input = blocks.Input<Block>
+type Reaction = blocks.Reaction<Block>
+type Trace = blocks.Trace<Block>
 
-  protocol = Protocol { last: each(21, 200) }
+test "blocks that share their history can be shrunk" {
+  expect Protocol<Block> { last: 21 }.run().events.size == 424
+
+  protocol = Protocol<Block> { last: each(21, 200) }
   trace = protocol.run()
   shrunk = faultsim.shrink(
     trace,
     (context, state, input) => protocol.handle(context, state, input),
-    recover,
+    recover<Block>,
     (world, edit _) => protocol.check(world),
     0,
     5,
@@ -27,7 +33,7 @@ test "blocks that share their history can be shrunk" {
 }
 
 test "a trace that's too large to save can be run again from its setup and its numbers" {
-  protocol = Protocol { last: 200 }
+  protocol = Protocol<Block> { last: 200 }
   trace = protocol.run()
   saved = saved_and_read(Trace { ..trace, messages: [] })
   var drawn = 0
@@ -38,7 +44,7 @@ test "a trace that's too large to save can be run again from its setup and its n
       saved.draws[drawn - 1]
     },
     (context, state, input) => protocol.handle(context, state, input),
-    recover,
+    recover<Block>,
     world => protocol.check(world),
   )
 
@@ -73,7 +79,7 @@ fn gossip_again(trace: Trace, odd_one: Int?) -> Trace {
   faultsim.replay(
     trace,
     (context, state, input) => gossip(context, state, input, odd_one),
-    recover,
+    recover<Block>,
     _ => none,
     reuses_bodies: true,
   ).trace
@@ -95,7 +101,7 @@ test "any history that's shared replays, again and again, and diverges where it 
     setup,
     () => rng.next(),
     (context, state, input) => gossip(context, state, input, none),
-    recover,
+    recover<Block>,
     _ => none,
   ).trace
 
@@ -106,6 +112,46 @@ test "any history that's shared replays, again and again, and diverges where it 
   own = trace.messages.filter(message => message.from == 0)
   odd = own[rng.below(own.size)]
   expect gossip_again(trace, odd.body.round) fails Diverged { event: odd.sent_by }
+}
+
+// `==` compares a block's name, and just the names of its parents.
+type NamedBlock { maker: NodeId, round: Int, parents: List<Frozen<NamedBlock>> }
+
+fn NamedBlock.name(self) -> (NodeId, Int) { (@maker, @round) }
+
+NamedBlock is Equal {
+  fn equals(self, other: Self) -> Bool {
+    @name() == other.name()
+      and @parents.map(parent => parent.name()) == other.parents.map(parent => parent.name())
+  }
+}
+
+NamedBlock is Shown {
+  fn text(self) -> Text { "block {@name()}" }
+}
+
+NamedBlock is Chained {
+  fn make(maker: NodeId, round: Int, take parents: List<Frozen<NamedBlock>>) -> NamedBlock {
+    NamedBlock { maker, round, parents }
+  }
+}
+
+fn replays_quickly(protocol: Protocol<NamedBlock>, trace: blocks.Trace<NamedBlock>) -> Bool {
+  tasks.isolated(limits: tasks.Limits { cpu: :total(500ms) }, () => {
+    faultsim.replay(
+      trace,
+      (context, state, input) => protocol.handle(context, state, input),
+      recover<NamedBlock>,
+      world => protocol.check(world),
+    ).trace == trace
+  })
+}
+
+test "a block with its own equality is quick to replay without asking" {
+  protocol = Protocol<NamedBlock> { last: 200 }
+  trace = protocol.run()
+  expect trace.events.size == 4183 and replays_quickly(protocol, trace)
+  expect replays_quickly(Protocol { ..protocol, odd_one: 20 }, trace) fails Diverged { event: 402 }
 }
 
 test "a recipient is given the trace's body in place of one that equals it, if that's asked for" {
