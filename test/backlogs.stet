@@ -2,7 +2,7 @@
 
 import faultsim { Delay, Drift, Episodes, Fault, Link, NodeId, QueuePolicy, Setup }
 import random
-import tasks
+import ./support/pace { keeps_pace }
 
 const burst_size = 200_000
 
@@ -32,21 +32,8 @@ fn run(setup: Setup<Int>) {
   if report.trace.outcome != :idle { panic("the run ended early: {report.trace.outcome}") }
 }
 
-// Compares a run with a plain burst on the same machine. A busy machine only makes this more
-// lenient, since the burst is timed by the clock and the run by its own use of the processor.
-fn keeps_pace(name: Str, setup: Setup<Int>) -> Bool {
-  began = Clock.monotonic()
-  run(burst())
-  limit = (Clock.monotonic() - began) * 10
-  tasks.isolated(
-    limits: tasks.Limits { cpu: :total(limit) },
-    () => run(setup),
-  ) catch tasks.StopReport(report) {
-    Log.line("{name} didn't finish in ten times as long as a plain burst: {report}")
-    return false
-  }
-
-  true
+fn keeps_up_with_a_burst(name: Str, setup: Setup<Int>) -> Bool {
+  keeps_pace(name, times: 10, yardstick: () => run(burst()), work: () => run(setup))
 }
 
 // Each queue is a little too short for the burst, so it overflows too.
@@ -54,7 +41,7 @@ fn queues_keep_pace() -> Bool {
   faultsim.Discipline.all.all(discipline => faultsim.Overflow.all.all(overflow => {
     var setup = burst()
     setup.queue = QueuePolicy { ..setup.queue, capacity: burst_size * 9 / 10, discipline, overflow }
-    keeps_pace("a long queue with {discipline} and {overflow}", setup)
+    keeps_up_with_a_burst("a long queue with {discipline} and {overflow}", setup)
   }))
 }
 
@@ -77,7 +64,7 @@ fn faults_keep_pace() -> Bool {
     var setup = burst()
     setup.nodes.grow_by(10_000, 0)
     for id in 2..setup.nodes.size { setup.plan(0s, lasting_faults(id)[kind]) }
-    if not keeps_pace("a run with many faults like {example}", setup) { return false }
+    if not keeps_up_with_a_burst("a run with many faults like {example}", setup) { return false }
   }
 
   true
@@ -101,7 +88,7 @@ fn episodes_keep_pace() -> Bool {
       }
     }
 
-    if not keeps_pace("a run with many overlapping {kind}", setup) { return false }
+    if not keeps_up_with_a_burst("a run with many overlapping {kind}", setup) { return false }
   }
 
   true

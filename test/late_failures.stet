@@ -2,7 +2,7 @@
 
 import faultsim { Context, Delay, Episode, Episodes, Fault, PlannedFault, Setup }
 import random
-import tasks
+import ./support/pace { keeps_pace }
 
 // A node's durable state is when it first started, and its volatile state counts its timers.
 type State = faultsim.State<Duration?, Int>
@@ -59,23 +59,16 @@ fn first_second(take first: Fault, take last: Fault) -> List<PlannedFault> {
   [PlannedFault { at: 0s, fault: first }, PlannedFault { at: 1s, fault: last }]
 }
 
-// A busy machine only makes this more lenient, since the episode is timed by the clock and the
-// plain faults by their own use of the processor.
-fn keeps_pace(slack: Duration?) -> Bool {
+fn keeps_up_with_an_episode(slack: Duration?) -> Bool {
   outage = Episode { trouble: :crash(1), length: 1s }
-  began = Clock.monotonic()
-  shrink(first_second(:begin(outage), :end(outage)), slack)
-  limit = (Clock.monotonic() - began) * 5
-  tasks.isolated(limits: tasks.Limits { cpu: :total(limit) }, () => {
-    shrink(first_second(:crash(1), :restart(1)), slack)
-  }) catch tasks.StopReport(report) {
-    Log.line("a plain crash didn't shrink in five times as long as an episode: {report}")
-    return false
-  }
-
-  true
+  keeps_pace(
+    "shrinking a plain crash",
+    times: 5,
+    yardstick: () => shrink(first_second(:begin(outage), :end(outage)), slack),
+    work: () => shrink(first_second(:crash(1), :restart(1)), slack),
+  )
 }
 
 fn main() -> u8 {
-  if keeps_pace(none) and keeps_pace(1s) { 0 } else { 1 }
+  if keeps_up_with_an_episode(none) and keeps_up_with_an_episode(1s) { 0 } else { 1 }
 }
