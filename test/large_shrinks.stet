@@ -3,23 +3,27 @@
 import faultsim { Context, Delay, Drift, Episodes, Link, Setup }
 import random
 
-type State = faultsim.State<Int, Int>
-type Reaction = faultsim.Reaction<Int, Int, Int, Int>
-type World = faultsim.World<Int, Int, Int, Int>
+// A node that has a pause keeps sending messages to node 0, and waits that long between them and up
+// to 10ms more.
+data Disk { pause: Duration? = none }
 
-// A node whose durable state is 1 or 2 keeps sending messages to node 0. With 2 it pauses for
-// longer between them.
-fn recover(_context: Context, take durable: Int) -> Reaction {
-  var next = Reaction { state: State { durable, volatile: 0 } }
-  if durable > 0 { next.set_timer(0, 0s, jitter: 10ms) }
+const silent = Disk {}
+
+type State = faultsim.State<Disk, Int>
+type Reaction = faultsim.Reaction<Disk, Int, Int, Int>
+type World = faultsim.World<Disk, Int, Int, Int>
+
+fn recover(_context: Context, take disk: Disk) -> Reaction {
+  var next = Reaction { state: State { durable: disk, volatile: 0 } }
+  if disk.pause is not none { next.set_timer(0, 0s, jitter: 10ms) }
   next
 }
 
 fn handle(_context: Context, take state: State, input: faultsim.Input<Int, Int>) -> Reaction {
   var next = Reaction { state }
-  if input is :timer(_) {
+  if input is :timer(_) and state.durable.pause is some(pause) {
     next.send(0, 0)
-    next.set_timer(0, if state.durable == 2 { 50ms } else { 0s }, jitter: 10ms)
+    next.set_timer(0, pause, jitter: 10ms)
   }
 
   next
@@ -28,7 +32,7 @@ fn handle(_context: Context, take state: State, input: faultsim.Input<Int, Int>)
 // Panics unless the result has at most `most_faults`.
 fn shrink(
   name: Str,
-  setup: Setup<Int>,
+  setup: Setup<Disk>,
   check: fn(World) -> Text?,
   max_tries: Size,
   most_faults: Int,
@@ -64,8 +68,8 @@ fn has_crashed(world: World) -> Text? {
 fn long_run() {
   var rng = random.new(1)
   trouble = Episodes { gap: Delay.between(0s, 100ms), length: Delay.between(1ms, 50ms), until: 15m }
-  var setup = Setup<Int> {
-    nodes: [0, 1, 0],
+  var setup = Setup<Disk> {
+    nodes: [silent, Disk { pause: 0s }, silent],
     time_limit: 16m,
     link: Link { loss: 0.05, duplication: 0.05 },
     faults: trouble.crashes([0], () => rng.next())
@@ -83,13 +87,13 @@ fn has_first_drift(world: World) -> Text? {
 // Only the first drift can ever go, and the failure needs it. So nearly every change is refused,
 // and those use up no tries.
 fn many_refusals() {
-  var setup = Setup<Int> { nodes: [0, 0, 0], time_limit: 1h }
+  var setup = Setup<Disk> { nodes: [silent, silent, silent], time_limit: 1h }
   for n in 1..=2000 { setup.plan(n * 1ms, :drift_clock(0, Drift(n))) }
   shrink("Many refusals", setup, has_first_drift, 100, most_faults: 2000)
 }
 
 fn many_nodes() {
-  var setup = Setup<Int> { nodes: List.filled(100_000, 0), time_limit: 1h }
+  var setup = Setup<Disk> { nodes: List.filled(100_000, silent), time_limit: 1h }
   for n in 0..20 {
     setup.plan(n * 1s, :heal)
     setup.plan(n * 1s, :partition(List.filled_by(50_000, id => id)))
@@ -104,12 +108,13 @@ fn has_restarted(world: World) -> Text? {
   if world.now > 2s and world.event.kind == :started(2) { "restarted" } else { none }
 }
 
-// It fails within seconds, and has hours of faults still to come.
+// It fails within seconds, and has hours of faults still to come. Without its pause, the run would
+// have ten times as many waits, and the tries would be spent on those with a fault still to spare.
 fn soak() {
   var rng = random.new(1)
   trouble = Episodes { gap: Delay.between(0s, 3s), length: Delay.between(1ms, 1s), until: 20_000s }
-  var setup = Setup<Int> {
-    nodes: [0, 2, 0],
+  var setup = Setup<Disk> {
+    nodes: [silent, Disk { pause: 50ms }, silent],
     time_limit: 20_000s,
     link: Link { loss: 0.05, duplication: 0.05 },
     faults: trouble.crashes([0, 2], () => rng.next()),
@@ -125,7 +130,7 @@ fn soak() {
 
 // Each of node 0's late drifts has to stay, to end the one before it. Node 1's can all go.
 fn many_late_drifts() {
-  var setup = Setup<Int> { nodes: [0, 0, 0], time_limit: 1h }
+  var setup = Setup<Disk> { nodes: [silent, silent, silent], time_limit: 1h }
   for n in 1..=100_000 {
     setup.plan(n * 1ms, :drift_clock(0, Drift(n)))
     setup.plan(n * 1ms + 1ms, :drift_clock(1, Drift(n)))
