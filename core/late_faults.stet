@@ -10,6 +10,9 @@ import ./time { Horizon }
 // They're decided from first to last, since a drift or a link setting can be needed just to replace
 // the one before it.
 internal fn without_late_faults(plan: Plan, original: Original, horizon: Horizon) -> Plan {
+  claim result.size() <= plan.size()
+  claim if horizon is none { identical(result, plan) }
+
   late = plan.late_beginnings(horizon)
   if late.is_empty() { return plan }
 

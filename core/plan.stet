@@ -16,6 +16,8 @@ internal data Entry { place: Size, group: Group, at: Span, fault: Fault }
 internal type Plan { internal readonly entries: List<Entry>, internal readonly moved_by: Span = 0s }
 
 internal fn Plan.new(faults: [PlannedFault]) -> Plan {
+  claim result.size() == faults.size
+
   var entries = List.filled_by(faults.size, place => {
     Entry { place, group: place, at: faults[place].at, fault: faults[place].fault }
   })

@@ -38,7 +38,7 @@ type Change =
 
 internal type Search {
   original: Original,
-  horizon: Horizon,
+  internal readonly horizon: Horizon,
   // Its plan has no fault past the horizon that could be taken out.
   internal readonly best: Schedule,
   starts: List<Span>,
@@ -51,12 +51,19 @@ internal type Search {
   needs_another_round: Bool = true,
 }
 
+// Whether the best plan has no more faults than this, and just as many if none can be late.
+internal spec fn Search.keeps_all_but_late_faults(self, fault_count: Size) -> Bool {
+  if @horizon is none { @best.plan.size() == fault_count } else { @best.plan.size() <= fault_count }
+}
+
 // `script` is what the trace's run chose.
 internal fn Search.new<D: Owned, M: Owned, T: Owned>(
   trace: Trace<D, M, T>,
   take script: Script,
   horizon: Horizon,
 ) -> Search {
+  claim result.horizon == horizon and result.keeps_all_but_late_faults(trace.setup.faults.size)
+
   original = Original.new(trace.setup)
   var search = Search {
     original,
@@ -75,6 +82,8 @@ internal fn Search.adopt<D: Owned, M: Owned, T: Owned>(
   trace: Trace<D, M, T>,
   take schedule: Schedule,
 ) {
+  claim @keeps_all_but_late_faults((old schedule).plan.size())
+
   @best = schedule
   @take_out_late_faults()
   @starts = possible_starts(trace)
@@ -103,6 +112,8 @@ fn possible_starts<D: Owned, M: Owned, T: Owned>(trace: Trace<D, M, T>) -> List<
 
 // The next schedule to try, or none if the search is finished.
 internal fn Search.next(edit self) -> Schedule? {
+  claim identical(@best, old @best) and @horizon == old @horizon
+
   loop {
     while @end == 0 {
       if not @start_sweep() { return none }

@@ -117,8 +117,10 @@ pub fn shrink<D: Owned + Copy, V: Owned, M: Owned + Copy + Equal + Shown, T: Own
   var search = Search.new(trace, script, horizon), tries: Size = 0, is_finished = true
   while search.next() is some(schedule) {
     invariant tries == attempt.calls.size and tries <= max_tries
-    invariant has_failed(best.trace)
+    invariant has_failed(best.trace) and is_as_simple(best.trace, trace)
     invariant differs_only_in_faults(best.trace.setup, trace.setup)
+    invariant search.horizon == horizon
+    invariant search.keeps_all_but_late_faults(best.trace.setup.faults.size)
 
     if tries == max_tries {
       is_finished = false
@@ -175,6 +177,10 @@ fn attempt<D: Owned + Copy, V: Owned, M: Owned + Copy, T: Owned + Copy + Key, E>
   horizon: Horizon,
 ) -> Attempt<D, V, M, T> {
   claim simulation.run.calls.size == 1
+  claim if succeeds {
+    differs_only_in_faults(result.report.trace.setup, setup)
+      and result.report.trace.setup.faults.size == schedule.plan.size()
+  }
 
   var prompter = Prompter.new(schedule.script), script = Script.new()
   report = simulation.run(
