@@ -38,6 +38,35 @@ fn Witness.check(edit self, world: World) -> Text? {
   @answers.get(@events.size - 1) else none
 }
 
+// These three say how a run and a replay both treat the check.
+
+// It's shown each event once and in order.
+spec fn Witness.saw_each_of(self, events: List<Event<Int>>) -> Bool { @events == events }
+
+// Its last call sees the state that the last event left.
+spec fn Witness.last_saw(
+  self,
+  nodes: List<Node<Int, Int, Int>>,
+  messages: List<Envelope<Body>>,
+) -> Bool {
+  if @events.size > 0 { identical(@nodes, nodes) and identical(@messages, messages) } else { true }
+}
+
+// The run goes on only while it finds nothing, and reports just what it found.
+spec fn stopped_at_first_problem(
+  answers: List<Text?>,
+  call_count: Size,
+  outcome: faultsim.Outcome,
+) -> Bool {
+  last = answers.get(call_count - 1) else none
+  (every i in 0..call_count - 1 { (answers.get(i) else none) is none })
+    and if last is some(problem) {
+      outcome == :violated(problem)
+    } else {
+      outcome is not :violated(_)
+    }
+}
+
 pub fn watch_run(
   setup: Setup<Int>,
   random: Supply,
@@ -46,30 +75,23 @@ pub fn watch_run(
   answers: List<Text?>,
 ) -> Watched {
   claim succeeds == setup.is_valid()
-
-  // The check is shown each event once and in order, with the state that the event left.
-  claim if succeeds { result.witness.events == result.report.trace.events }
-  claim if succeeds and result.witness.events.size > 0 {
-    identical(result.witness.nodes, result.report.nodes)
-      and identical(result.witness.messages, result.report.trace.messages)
-  }
-
-  // The run goes on only while the check finds nothing, and reports just what it found.
+  claim if succeeds { result.witness.saw_each_of(result.report.trace.events) }
   claim if succeeds {
-    every i in 0..result.witness.events.size - 1 { (answers.get(i) else none) is none }
+    result.witness.last_saw(result.report.nodes, result.report.trace.messages)
   }
 
   claim if succeeds {
-    last = answers.get(result.witness.events.size - 1) else none
-    if last is some(problem) {
-      result.report.trace.outcome == :violated(problem)
-    } else {
-      result.report.trace.outcome is not :violated(_)
-    }
+    stopped_at_first_problem(answers, result.witness.events.size, result.report.trace.outcome)
   }
 
   var witness = Witness { answers }
-  report = faultsim.run(setup, random, handle, recover, world => witness.check(world))
+  report = faultsim.run(setup, random, handle, recover, world => {
+    invariant witness.answers == answers
+    invariant every i in 0..witness.events.size { (answers.get(i) else none) is none }
+
+    witness.check(world)
+  })
+
   Watched { report, witness }
 }
 
@@ -81,29 +103,23 @@ pub fn watch_replay(
   reuses_bodies: Bool,
 ) -> Watched {
   claim if succeeds { is_same_run(result.report.trace, trace) }
-
-  // These are the same as for a run.
-  claim if succeeds { result.witness.events == result.report.trace.events }
-  claim if succeeds and result.witness.events.size > 0 {
-    identical(result.witness.nodes, result.report.nodes)
-      and identical(result.witness.messages, result.report.trace.messages)
+  claim if succeeds { result.witness.saw_each_of(result.report.trace.events) }
+  claim if succeeds {
+    result.witness.last_saw(result.report.nodes, result.report.trace.messages)
   }
 
   claim if succeeds {
-    every i in 0..result.witness.events.size - 1 { (answers.get(i) else none) is none }
-  }
-
-  claim if succeeds {
-    last = answers.get(result.witness.events.size - 1) else none
-    if last is some(problem) {
-      result.report.trace.outcome == :violated(problem)
-    } else {
-      result.report.trace.outcome is not :violated(_)
-    }
+    stopped_at_first_problem(answers, result.witness.events.size, result.report.trace.outcome)
   }
 
   var witness = Witness { answers }
-  report = faultsim.replay(trace, handle, recover, world => witness.check(world), reuses_bodies)
+  report = faultsim.replay(trace, handle, recover, world => {
+    invariant witness.answers == answers
+    invariant every i in 0..witness.events.size { (answers.get(i) else none) is none }
+
+    witness.check(world)
+  }, reuses_bodies)
+
   Watched { report, witness }
 }
 

@@ -71,6 +71,7 @@ pub fn replay<D: Owned + Copy, V: Owned, M: Owned + Copy + Equal + Shown, T: Own
 
   var simulation = Simulation<D, V, M, T>.new(trace.setup), drawn = 0
   loop {
+    invariant Simulation.find_violation.calls.size == simulation.events.size
     invariant every i, event in simulation.events { event == trace.events[i] }
     invariant every id, message in simulation.cluster.messages {
       matches(message, trace.messages[id])
