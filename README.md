@@ -1,19 +1,19 @@
 # faultsim
-Runs communicating state machines in virtual time, through queues, delays, losses, crashes, partitions and clock skew. It checks your invariants after every event, and the first violation stops the run with a trace that replays exactly, and can be shrunk to what causes the failure.
+faultsim finds the schedules that break a system of communicating state machines, such as a consensus protocol or a fleet of robots. It runs your nodes in virtual time, through queues, delays, losses, crashes, partitions and clock skew, and checks your invariants after every event. The first violation stops the run with a trace, which you can replay exactly and shrink to what causes the failure.
 
 Add it with `stet add DIR local/faultsim`, where DIR is this folder.
 
-## An example
-A client pays a till once, and tries again until it gets a receipt. The till remembers that it's been paid, but not durably.
+## Find, replay and shrink a failure
+In this program, a client pays a till once, and tries again until it gets a receipt. The till remembers that it's been paid, but not durably.
 
 ```stet
-import local/faultsim { Context, Delay, Episodes, Link, Setup }
 import random
+import local/faultsim { Context, Delay, Episodes, Link, Setup }
 
 const client = 0
 const till = 1
 
-data Books { charges: Int = 0 }  // This survives a crash,
+data Books { charges: Int = 0 }        // This survives a crash,
 data Memory { is_paid: Bool = false }  // and this doesn't.
 type Message = pay | receipt
 type Timer = retry
@@ -50,9 +50,10 @@ fn check(world: faultsim.World<Books, Memory, Message, Timer>) -> Text? {
   if world.nodes[till].durable.charges > 1 { "the client was charged twice" } else { none }
 }
 
-fn main() -> u8 {
+fn main() {
   trouble = Episodes { gap: Delay.between(0s, 1s), length: Delay.exactly(20ms), until: 1s }
   for seed in 0..1000 {
+    // Find: each seed gives another schedule of delays, losses and crashes.
     var rng = random.new(seed)
     setup = Setup {
       nodes: [Books {}, Books {}],
@@ -62,192 +63,178 @@ fn main() -> u8 {
     }
 
     report = faultsim.run(setup, () => rng.next(), handle, recover, check)
-    if not report.passed() {
-      again = faultsim.replay(report.trace, handle, recover, check)
-      Console.print(again.trace.timeline())
-      return 1
-    }
-  }
+    if report.passed() { continue }
+    Console.print("Seed {seed} fails after {report.trace.events.size} events.")
 
-  0
+    // Replay: the trace has all that's needed to make the same things happen again.
+    again = faultsim.replay(report.trace, handle, recover, check)
+    Console.print("The replay {again.trace.outcome}")
+
+    // Shrink: look for a simpler run that fails in the same way.
+    shrunk = faultsim.shrink(
+      report.trace,
+      handle,
+      recover,
+      (world, edit _history) => check(world),
+      fresh_history: 0,
+      max_tries: 1000,
+    )
+    Console.print(shrunk.report.trace.timeline())
+    return
+  }
 }
 ```
-It prints a schedule that ends like this:
-```
-     6    0.106459s  node 1 handles #1 from node 0: pay
-                       sends #2 to node 0: receipt
-     7    0.107845s  node 1 crashes
-     8    0.109320s  #2 to node 0 is dropped: the network lost it
-     9    0.127845s  node 1 starts
-    10    0.200000s  node 0's timer fires: retry
-                       sends #3 to node 1: pay
-    11    0.208111s  node 1 queues #3
-    12    0.208111s  node 1 handles #3 from node 0: pay
-                       sends #4 to node 0: receipt
+Save it as src/main.stet in your project, and `stet run src/main.stet` prints this:
+```text
+Seed 14 fails after 13 events.
+The replay failed: the client was charged twice
+     0    0.000000s  node 0 starts
+     1    0.000000s  node 1 starts
+     2    0.000000s  node 0's timer fires: retry
+                       sends #0 to node 1: pay
+     3    0.006459s  node 1 queues #0
+     4    0.006459s  node 1 handles #0 from node 0: pay
+                       sends #1 to node 0: receipt
+     5    0.007845s  node 1 crashes
+     6    0.009320s  #1 to node 0 is dropped: the network lost it
+     7    0.027845s  node 1 starts
+     8    0.100000s  node 0's timer fires: retry
+                       sends #2 to node 1: pay
+     9    0.108111s  node 1 queues #2
+    10    0.108111s  node 1 handles #2 from node 0: pay
+                       sends #3 to node 0: receipt
 failed: the client was charged twice
 ```
+The shrunk run shows the bug. The receipt is lost, the till crashes and forgets the payment, and the client's second try is charged too.
 
-**A run that passes vouches only for that schedule,** so try many seeds. demo/election finds two leaders in a Raft-style election, and demo/warehouse finds two robots in one aisle. Each shrinks its failure, and then passes a mended design.
+**You write three functions.** `recover` and `handle` are given a node's id, its own clock and its own state. They return its new state, with messages to send and timers to set or cancel. They have to be pure, so the compiler refuses one that reads the real clock or changes anything outside itself. Clients and other outside actors are nodes too.
 
-## What you write
-- **`recover` and `handle`** get a node's id, its own clock and its own state. They return its new state, with messages to send and timers to set or cancel. They have to be pure, so the compiler refuses one that reads the real clock or changes anything outside itself.
-- **`check`** sees every node, the virtual time and the latest event, and returns what's wrong or none. A node's `volatile` is none while it's down or hasn't yet started. `check` may print, or keep a history as demo/election does. Start each run and replay with a fresh one.
-- **The random numbers** are any function that returns 64 random bits.
+`check` sees every node, the virtual time and the latest event, and returns what's wrong or none. A node's `volatile` is none while it's down or hasn't yet started. `check` may print, or keep a history that you start afresh for each run and replay.
 
-Clients and other outside actors are nodes too.
+**To find a failure,** give `run` a setup and any function that returns 64 random bits. A run that passes vouches only for that schedule, so try many seeds.
 
-## Shrinking a failure
-Most of a failed run has nothing to do with its failure. `shrink` replays the trace, and then tries simpler runs, up to as many as you allow. In the example's `main`, that's:
-```stet
-shrunk = faultsim.shrink(
-  report.trace,
-  handle,
-  recover,
-  (world, edit _history) => check(world),
-  fresh_history: 0,
-  max_tries: 1000,
-)
-Console.print(shrunk.report.trace.timeline())
-if not shrunk.is_finished { Console.print("It ran out after {shrunk.tries} tries.") }
-```
-- **The check** is also given a history, which starts each run as a copy of `fresh_history`. Keep there whatever your check remembers, as demo/election does. If it remembers nothing, any value will do.
-- **A try counts** if its outcome equals the original's. To use a pure rule of your own, add one such as `counts: (found, _original) => found is :violated(_)`. A try that passes or reaches its event limit never counts. If no simpler try counts, you get your own run back.
-- **Simpler** means fewer faults in the plan, then fewer lost or repeated messages, then fewer events.
-- **It fails** with `Diverged` if the replay does, and with `NotAFailure` if the trace passed or reached its event limit.
+**To replay it,** give `replay` the report's trace. It fails with `Diverged` at the first event, message or outcome that differs. A trace doesn't record the nodes' states, so to see them, print them from the replay's `check`.
 
-It takes faults out, with an episode or a pair of opposite jumps going whole. It moves the rest earlier together, though plain faults at 0s stay there. And it changes random choices to others that the setup allows. Allowing for the move, the plan never has a node down, a link cut, or a drift or a link setting in force when yours didn't, so a restart can be kept even though it comes after the failure. The rest of the setup stays as it was, and the result is an ordinary run that `replay` repeats. It takes no random numbers, so the same arguments give the same result.
+**To shrink it,** give `shrink` the trace and the most runs that it may try. It returns the simplest run that it found with the same outcome, or your own if it found none, and `is_finished` is false if it ran out of tries. Its check is also given a history, which starts each run as a copy of `fresh_history`. If your check remembers nothing, any value will do.
 
-Nor does it bring back what your plan had put an end to:
-- **The setup's own link** only stands in for one of your settings if it's no worse. That means no greater chance of loss, duplication or a stall, no longer a longest latency, no longer a longest stall if it can stall, and keeping order if the setting did.
-- **A plain drift** ends every earlier drift of its node, episodes included. So it stays for as long as they would otherwise run on.
+There are two larger examples, each of which shrinks its failure and then passes a mended design. demo/election finds two leaders in a Raft-style election, with a check that keeps a history. demo/warehouse finds two robots in one aisle.
 
-**The result may not be the simplest there is,** even if `is_finished`, which only says that none of the changes that it knows still helps. Where nothing is left to chance, a finished result has no single fault, episode or pair of jumps that could be taken out. With a slack, that's none whose removal would keep the failure by the horizon.
+## What's proved, and what's only tested
+Most of the proofs are about one part of the simulator, such as a queue, a link or a clock. **It's only tested that each part is given what you asked for:** your link settings, your queue policies, your limit on tries, and each planned fault at its time.
 
-Without a slack, each try is a whole run, which goes on to the time limit or the event limit if it doesn't fail. With small handlers it takes about three times as long as a plain run, and about a kilobyte for each event. A change that would make the plan harsher is refused without a try, but takes time for each fault. So 5,000 plain drifts or link settings that all have to stay take about ten seconds, and twice as many would take four times that. With any violation counting, the 83 failures in demo/election's first 500 seeds shrink to medians of 1 episode, no lost or repeated message and 21 events, in about 270 tries and 30 ms each.
+| About | What's proved | What's only tested |
+|-|-|-|
+| Setups | A setup is refused exactly when a fault or a queue names a node that it doesn't have, and before anything runs. | |
+| Order | A run's events are in time order. What's due first comes next, and the earlier scheduled if two tie. Nothing that's waiting is lost unless it's called off. | The right things are scheduled, in the right order, and the right ones are called off. |
+| Your `check` | `run` and `replay` call it once for each event, in order, with that event and its time. The first problem that it returns is the outcome, and no event follows. No other violation is reported. Its last call sees the nodes and messages as the report has them. | |
+| Replay | A replay that succeeds had the trace's setup, events, messages and outcome, because each replay checks that as it goes. Without `reuses_bodies`, it sends just what each handler returned, and shrinking begins with such a replay, whether or not panics are caught. With it, the trace's body only replaces one that equals it. | A run's own trace is accepted, and `Diverged` names the right event. A replay shows your handlers and your check all that a run would. |
+| Shrinking | It keeps to its limit on tries, says how many it made, and has only run out if it made them all. Only a trace that failed is shrunk. The result is your own run, or fails in a way that your rule counts, which by default is with the same outcome. With 0 tries it's your own run. It's never less simple, and its setup differs only in its faults. | The plan never gets harsher, keeps its order and spacing, and loses episodes and pairs whole. Shrinking finds simpler runs, gives each a fresh history, and leaves no fault to spare when it finishes. Its result replays, and is always the same. |
+| A slack | Neither your handlers nor your check are called past the horizon, whether or not panics are caught. The row above still holds, except that your own run may come back with a shorter plan. | The right faults are taken out, so the shorter plan still gives your run. A try does go on as far as the horizon. |
+| Handlers | `handle` and `recover` are given their node's id, clock and state, and the node keeps the state that they return. A call that panics and is caught leaves the node as it was. An event changes no other node's state, except by crashing it. | The right node gets the right message or timer, and its clock is read at the event's time. A panic is caught and is the outcome, `check` sees its event, and a run without one gives the same trace. |
+| Crashes | A crash, plain or an episode's, keeps its node's durable state and erases the volatile one. The step that wipes the node keeps its clock, and leaves it no timers or queued messages. | The rest of that event leaves the clock, timers and queue alone. A timer from before the crash stays dead after a restart. |
+| Queues | A queue never holds more than its capacity, and drops and serves the message that its policy says. | Each message takes its service time. |
+| Partitions | A partition or a cut blocks exactly the links that it names, and healing unblocks them all. A message that leaves on a blocked link is scheduled to be dropped at once. One that arrives on a blocked link, or at a node that's down, is dropped and changes nothing. | |
+| Episodes | Of the things that keep a node down, an episode's end removes only that episode, and asks for a start exactly if it was the last. A link is blocked exactly while a plain fault or a partition episode covers it, and an episode's end changes nothing that the others cover. | An end is paired with its own beginning, so joining plans never shortens an outage or a cut. A clock follows the right drift. |
+| Links | When a reaction takes effect, each of its messages is recorded, and is scheduled once to arrive or be dropped. Its flight is within its link's ranges, except that on an ordered link it waits exactly until the one ahead of it is due. A message holds up no other pair of nodes, and a lost one holds up nothing. | Chances and ranges are drawn fairly, and the trace tells each message's fate. |
+| Clocks | If a clock doesn't jump or change its drift meanwhile, the wait that's worked out for a timer is never too short by that clock, for times within 9,000 years. A change of drift doesn't make a clock jump. | A clock runs at the rate that its drift says, and timers really fire on time, with or without changes of skew. |
 
-### Stopping soon after the failure
-If your time limit is far past the failure, give `shrink` or `shrink_catching` a slack of 0s or more:
-```stet
-shrunk = faultsim.shrink(
-  report.trace,
-  handle,
-  recover,
-  (world, edit _history) => check(world),
-  fresh_history: 0,
-  max_tries: 1000,
-  slack: 1s,
-)
-```
-The *horizon* is the time of your trace's last event plus the slack, and is the same virtual time in every try. Your handlers and your check are never called for a later event.
-- **A try is given up** when its next event would be later than the horizon. It uses up a try and never counts. An event at exactly the horizon still happens, unless your own limits stop it.
-- **Faults that are planned for later are taken out** before the first try, and that uses none. So with 0 tries you get your own events, messages and outcome, with the shorter plan.
-- **A late fault stays** if it ends an episode or a pair of jumps that began by the horizon, or if the plan would be harsher without it. So a node that crashed before the horizon keeps its restart for as long as it keeps the crash. No try is spent on such a fault. Each of a series of drifts or link settings can be needed to end the one before it, so those can stay by the thousand.
+The proofs of generic code are checked with the types and functions that this package's own programs and proved.stet pass, and not with yours. Those about your check use one that writes down what it's shown and may give any answers. They're all about calls that return, so they don't rule out a panic. Some indexes and sums are checked at run time, as are the ranges of a `Delay`, a `Chance`, a `Drift` and an `Episodes`, and that a node which is down is never given an input.
 
-**A small slack can miss a simpler run that fails later.** If a run without your faults would also fail, but only five seconds later, a slack of 1s keeps the faults.
+Everything else is only tested. That includes that the same setup and numbers give the same run, the limits on time and events, random fault plans, timelines, and saved traces, even from an earlier version. A plain model audits every event of random systems that mix each kind of fault, link, queue and timer, and checks that nothing due was skipped. Replays and shrinks are compared with plain runs. Other tests hold the package to some of its costs, run the example above, and check that the compiler refuses an impure handler and that only catching panics needs a grant.
 
-A soak run of 20,000 s and 40,000 faults, which fails after 251 events, takes half a second for 1,000 tries with a slack of 1s, and a minute without. A timer, latency, stall or service time whose range starts at 0s lets time pass in every try. But if your handlers keep each other busy with no wait at all, or with only a stall that needn't happen, a try still goes on to the event limit. Taking out the late faults is quick, unless thousands of them are undone as they happen, or have to stay and share a time. 6,000 heals that are each followed at once by the same partition take about a second, 10,000 settings that mend a link each take about five, and twice as many would take four times that.
+## The finer rules
+NOTES.md has the rules that must always hold, and those for rarer cases.
 
-## Catching panics
-With `run`, `replay` and `shrink`, a panic in one of your functions ends the program, even in one of shrinking's tries. With `run_catching`, `replay_catching` and `shrink_catching`, which take the same arguments, a panic in `handle` or `recover` fails just that run:
-```stet
-report = faultsim.run_catching(setup, () => rng.next(), handle, recover, check)
-if report.trace.outcome is :panicked(node) {
-  again = faultsim.replay_catching(report.trace, handle, recover, check)
-  Console.print("Node {node} panicked with seed {seed}:\n{again.trace.timeline()}")
-}
-```
-The event that called the handler is the trace's last. The node keeps the state that it had, so after a panic in `recover` it's still down. `check` is called after that event, and a violation there is the outcome instead. A run without a panic gives the same trace either way. The panic's message and line aren't in the trace, but are written to standard error. A panic in `check` or in the random numbers still ends the program.
-
-These three need a volatile state that can be copied, and a grant below faultsim's entry in your package.stet:
-```
-  may use tasks
-```
-Each call of a handler gets a task of its own, and its node's whole state is copied in and out. That adds about half a microsecond to a call, which can make a run of small handlers take six times as long, and about 80 microseconds more for each megabyte of state. If that task is stopped by something else, such as a limit on memory, they fail with its `tasks.StopReport`. In a test, call `sim.allow_panics` first. A program that only calls `run`, `replay` and `shrink` needs none of this.
-
-## What goes wrong
-| In the Setup | It sets |
+### Setups and faults
+| In the Setup | What it sets |
 |-|-|
-| `link` | Each message's `latency`, its chances of `loss`, `duplication` and a `stall`, and whether the link `keeps_order` |
-| `queue`, or `queues` for single nodes | A queue's `capacity`, its `service_time` for each message, its `overflow` (`:drop_newest` or `:drop_oldest`) and its `discipline` (`:oldest_first`, `:newest_first` or `:random`) |
-| `faults` | The fault plan. Add to it with `setup.plan(2s, :crash(1))`, or draw one from an `Episodes` with `crashes`, `partitions`, `clock_jumps` or `clock_drifts` |
-| `time_limit`, `event_limit` | When the run stops. One that reaches its event limit, a million by default, hasn't passed |
+| `link` | It gives each message's `latency`, its chances of `loss`, `duplication` and a `stall`, and whether the link `keeps_order`. |
+| `queue`, or `queues` for single nodes | It gives a queue's `capacity`, its `service_time` for each message, its `overflow` (`:drop_newest` or `:drop_oldest`) and its `discipline` (`:oldest_first`, `:newest_first` or `:random`). |
+| `faults` | This is the fault plan. Add to it with `setup.plan(2s, :crash(1))`, or draw one from an `Episodes`. |
+| `time_limit`, `event_limit` | These say when the run stops. One that reaches its event limit, a million by default, hasn't passed. |
 
 | Fault | What it does |
 |-|-|
-| `:crash(node)` | Erases the node's volatile state, timers and queue. Messages that arrive while it's down are dropped |
-| `:restart(node)` | Calls `recover` with the durable state, if the node is down |
-| `:partition(nodes)`, `:cut(from, to)` | Cuts those nodes off from the rest, or cuts one link one way. A message is dropped if its link is cut as it leaves or as it arrives |
-| `:heal` | Undoes every partition and cut |
-| `:set_link(from, to, link)`, `:set_every_link(link)` | Changes how later messages travel |
-| `:jump_clock(node, by)` | Moves the node's clock forward or back, and not its timers |
-| `:drift_clock(node, parts_per_million)` | Makes the node's clock and timers run fast or slow |
-| `:begin(episode)`, `:end(episode)` | Begins a crash, a partition or a drift, and undoes just that. `Episodes` plans these in pairs |
+| `:crash(node)` | It erases the node's volatile state, timers and queue. Messages that arrive while it's down are dropped. |
+| `:restart(node)` | It calls `recover` with the durable state, if the node is down. |
+| `:partition(nodes)`, `:cut(from, to)` | They cut those nodes off from the rest, or cut one link one way. A message is dropped if its link is cut as it leaves or as it arrives. |
+| `:heal` | It undoes every partition and cut. |
+| `:set_link(from, to, link)`, `:set_every_link(link)` | They change how later messages travel. |
+| `:jump_clock(node, by)` | It moves the node's clock forward or back, and not its timers. |
+| `:drift_clock(node, parts_per_million)` | It makes the node's clock and timers run fast or slow. |
+| `:begin(episode)`, `:end(episode)` | They begin a crash, a partition or a drift, and undo just that. Each is an event. |
 
 Simultaneous events happen in the order that they were scheduled, which puts faults first.
 
-An `Episodes` needs a longest gap or a longest length of more than 0s. Where a gap and its episode are both drawn as 0s, the episode lasts one microsecond. Its `partitions` cuts some of the nodes that you list off from all the others, but never the whole list, unless that's a single node. For partitions, a node that's listed again counts only at its first place. An empty list plans nothing.
+### Episodes
+An `Episodes` draws trouble that comes and goes, with `crashes`, `partitions`, `clock_jumps` or `clock_drifts`. It needs a longest gap or a longest length of more than 0s, and where both are drawn as 0s, the episode lasts one microsecond. An empty list of nodes plans nothing. `partitions` cuts some of your list off from all the other nodes, but never the whole list, unless that's a single node. It counts a repeated node only at its first place. An episode of `clock_jumps` is a plain jump and a jump back.
 
 Join plans with `+`. An episode's end undoes only what that episode began:
 - A node stays down while any crash episode on it lasts. If a plain `:crash` has hit it since it last started, it stays down until a plain `:restart`.
 - A link stays cut while any partition episode, plain `:partition` or plain `:cut` covers it.
 - A clock follows the drift that began last among those still in force, or 0 if there's none. A plain drift ends every earlier drift of its node, and is in force until the next plain one.
 - A plain `:restart` ends every outage of its node, and a plain `:heal` every cut, episodes included. Such an episode's own end then changes nothing.
-- An episode of `clock_jumps` is a plain jump and a jump back.
 
-Each beginning and end is an event. A timeline writes it as the plain fault that it acted like, such as `node 1 starts`, or else as in `the episode of 10ms that crashed node 1 ends`.
+### Traces and replays
+A trace has the `setup`, the random numbers that were used (`draws`), every event and message, and the outcome. `trace.timeline(last: 20)` writes the end of it as text. If your durable state, messages and timers are `Bytes`, `bytes.encode(trace)` saves it.
 
-## Traces
-`report.trace` has the setup, the random numbers that were used, every event and message, and the outcome. `trace.timeline(last: 20)` writes the end of it as text. `replay` runs it again, and fails with `Diverged` at the first event, message or outcome that differs. Nodes' states aren't recorded, so to see them, print them from a replay's `check`. If your durable state, messages and timers are `Bytes`, `bytes.encode(trace)` saves it.
+A replay needs messages that can be compared and shown. It compares their bodies with `==`, which overlooks the order of a Map or a Set, the sign of a zero, and what a type's own `equals` leaves out. Two bodies that hold a NaN are never equal, so they match if a timeline would write them alike. That overlooks the sign of a zero, the bits of the NaN, and whatever your own `text` leaves out.
 
-A replay needs messages that can be compared and shown. It compares their bodies with `==`, which overlooks the sign of a zero and the order of a Map or a Set. Two bodies that hold a NaN are never equal, so they match if a timeline would write them alike. That overlooks the sign of a zero too, the bits of the NaN, and whatever your own `text` leaves out.
+A recipient is given the body that your handler sent, so a difference that `==` overlooks diverges once it changes an event, a later message or the outcome. If it only changes a node's state, the replay succeeds, and your check and the report see the new state.
 
-In a replay, your handlers and your check see just what they would in a run of that setup with those random numbers. A recipient is given the body that your handler sent, so a difference that `==` overlooks diverges once it changes an event, a later message or the outcome. If it only changes a node's state, the replay succeeds, and your check and the report see the new state.
+### Reusing bodies
+Messages that hold earlier ones through `Frozen`, as the blocks of a consensus protocol do, can be much slower to replay than to run. So can messages that pass on a large Frozen. For those, pass `reuses_bodies: true` to `replay`, `shrink` or their catching forms. Each body that equals the trace's is then replaced by the trace's, and `==` passes over a Frozen that both sides share. You needn't ask if your block has an `equals` that compares its own fields and just its parents' ids.
 
-### Messages that share their history
-If your messages hold earlier ones through `Frozen`, as the blocks of a consensus protocol do, a replay compares its own copy of that history with the trace's, along every path. The time can triple with each round, so that 21 rounds on three nodes take minutes. **Ask for `reuses_bodies` if a replay of such messages is much slower than its run,** or one of messages that pass on a large Frozen. `replay`, `replay_catching`, `shrink` and `shrink_catching` all take it:
-```stet
-again = faultsim.replay(report.trace, handle, recover, check, reuses_bodies: true)
-```
-Each body that equals the trace's is then replaced by the trace's, and `==` passes over a Frozen that both sides share. So the replay takes about as long as its run.
-
-**What you give up is whatever `==` overlooks in a body:** the order of a Map or a Set, the sign of a zero, and what a type's own `equals` leaves out. The recipient, your check and the report get the trace's version of that, and not the one that your handler sent. So:
+**What you give up is whatever `==` overlooks in a body.** The recipient, your check and the report get the trace's version of that, and not the one that your handler sent.
 - **If you've changed a handler in such a way,** the replay can succeed and show a failure that your handlers no longer have. Shrinking can then return that run, though they can't produce it. Its tries are still real runs.
 - **If saving leaves out a field that your own `equals` overlooks,** a saved trace gives the recipient that field's default. With nothing changed, the replay can then diverge, panic or show other states than the run did.
 
-You give up nothing if your messages have no such parts, or if your handlers are unchanged and the trace's bodies are as its run sent them. To see quickly what your handlers really do, run the trace's `setup` with its `draws` as the random numbers. And you needn't ask at all if your block has an `equals` that compares its own fields and just its parents' ids.
+You give up nothing if your messages have no such parts, or if your handlers are unchanged and the trace's bodies are as its run sent them. To see quickly what your handlers really do, run the trace's `setup` with its `draws` as the random numbers.
 
-Even with `reuses_bodies` there are three limits, in which the time or the size can multiply with each round:
+### Shrinking
+`shrink` first replays the trace. It fails with `Diverged` if that does, and with `NotAFailure` if the trace passed or reached its event limit. It takes no random numbers, so the same arguments give the same result, which is an ordinary run that `replay` repeats.
 
-| Limit | The way round it |
-|-|-|
-| `==` never passes over a Frozen that holds a float, a Map, a Set, a Deque or a type with its own `equals`, at any depth | Use integers and Lists. Or give the block an `equals` that compares its own fields and just its parents' ids |
-| What a node made and kept for itself isn't shared with the trace, so each message that holds it is compared in full. A chain of 10,000 such blocks on each of two nodes takes over half a second, and twice as many would take four times that. It only multiplies if they reach each other by several paths | Have the node send each block to itself, and build on the one that it receives. Or write such an `equals` |
-| Saving a trace writes a block once for each path to it, and so does a timeline | Save `Trace { ..trace, messages: [] }`, and get the whole trace back by running its `setup` with its `draws` as the random numbers. For a timeline, give the block a `text` that leaves out its parents |
+A run is simpler if it has fewer faults in its plan, then fewer lost or repeated messages, then fewer events. A try counts if its outcome equals the original's, unless you give a pure rule of your own, such as `counts: (found, _original) => found is :violated(_)`. A try that passes or reaches its event limit never counts.
 
-With small messages and a few nodes, a run does about ten million events a second, and its trace takes about 100 bytes for each. Your `check` adds its own cost to every event, and a change of drift takes time for each timer that its node has set. A message can take time for each partition episode in force that has both of its nodes on the side that's cut off.
+Shrinking takes faults out, with an episode or a pair of opposite jumps going whole. It moves the rest earlier together, though plain faults at 0s stay there. It also changes random choices to others that the setup allows, and leaves the rest of the setup as it was. It never makes your plan harsher:
+- Allowing for the move, the plan never has a node down, a link cut, or a drift or a link setting in force when yours didn't. So a restart can be kept even though it comes after the failure, and a plain drift stays for as long as the drifts that it ended would otherwise run on.
+- The setup's own link only stands in for one of your settings if it's no worse. That means no greater chance of loss, duplication or a stall, no longer a longest latency, no longer a longest stall if it can stall, and keeping order if the setting did.
 
-## What's proved
-Most of these proofs are about one part of the simulator, such as a queue, a link or a clock. **It's only tested that each part is given what you asked for:** your link settings, your queue policies, your limit on tries, and each planned fault at its time.
+**The result may not be the simplest there is.** `is_finished` only says that none of the changes that shrinking knows still helps. Where nothing is left to chance, a finished result has no single fault, episode or pair of jumps that could be taken out. With a slack, that's none whose removal would keep the failure by the horizon.
 
-| About | What's proved | Where the proof stops |
-|-|-|-|
-| Setups | A setup is refused exactly when a fault or a queue names a node that it doesn't have, and before anything runs | |
-| Order | A run's events are in time order. Of all that's scheduled, what's due first comes next, and the earlier scheduled if two tie. Nothing that's waiting is lost unless it's called off | It's only tested that the right things are scheduled, in the right order, and that the right ones are called off |
-| Your `check` | `run` and `replay` call it once for each event, in order, with that event and its time. The first problem that it returns is the outcome, and no event follows. No other violation is reported. Its last call sees the nodes and messages as the report has them | It's proved for a check that writes down what it's shown and may give any answers (proved.stet) |
-| Replay | A replay that succeeds had the trace's setup, events, messages and outcome. Bodies are compared with `==`, except that two which each hold a NaN have to be written alike. Without `reuses_bodies`, a replay sends just what each handler returned, down to the sign of a zero, and shrinking begins with such a replay. That's so whether or not panics are caught. With it, the trace's body only takes the place of one that equals it | The match with the trace holds because each replay compares them as it goes. It's only tested that a replay shows your handlers and your check all that a run would. That a run's own trace is accepted, that `Diverged` names the right event, and that a shared history is quick to replay, are only tested too |
-| Shrinking | It keeps to its limit on tries, says how many it made, and has only run out if it made them all. Only a trace that failed is shrunk. The result is your own run, or one that fails in a way that your rule counts, which by default is with the same outcome. With 0 tries it's your own run. It's never less simple, and its setup differs only in its faults | It's only tested that the plan never gets harsher, keeps its order and spacing, and loses episodes and pairs whole. It's also only tested that shrinking finds anything simpler, gives each run a fresh history and leaves no fault to spare when it finishes, and that its result replays and is always the same |
-| A slack | Neither your handlers nor your check are called past the horizon, whether or not panics are caught. The row above still holds, except that your own run may come back with a shorter plan | It's only tested that the right faults are taken out, so that the shorter plan still gives your run, and that a try does go on as far as the horizon. The proof uses the same kind of check as for `run` |
-| Handlers | `handle` and `recover` are given their node's id, clock and state, and the node keeps the state that they return. A call that panics and is caught leaves the node as it was. An event changes no other node's state, except by crashing it | It's only tested that the right node is given the right message or timer, and that its clock is read at the event's time. So is the rest of catching panics: that one is caught and is the outcome, that `check` sees its event, and that a run without one gives the same trace |
-| Crashes | A crash, whether plain or an episode's, leaves its node's durable state and clock as they were, and leaves it no volatile state, timers or queued messages | The two states are proved for the whole event, and the clock, timers and queue just for the step that wipes the node. It's only tested that the rest of the event leaves those alone, and that a timer from before the crash stays dead after a restart |
-| Queues | A queue never holds more than its capacity, and drops and serves the message that its policy says | Service times are only tested |
-| Partitions | A partition or a cut blocks exactly the links that it names, and healing unblocks all of them. A message that leaves on a blocked link is scheduled to be dropped at that same time. One that arrives on a blocked link, or at a node that's down, is dropped and changes nothing | |
-| Episodes | Of the things that keep a node down, an episode's end removes only that episode, and asks for a start exactly if it was the last. A link is blocked exactly while a plain fault or a partition episode covers it, and an episode's end changes nothing that the others cover | That an end is paired with its own beginning, and which drift a clock follows, are only tested. So it's only tested that joining plans never shortens an outage or a cut |
-| Links | When a reaction takes effect, each of its messages is recorded, and is scheduled once to arrive or be dropped. Its flight is within its link's ranges, except that on an ordered link it waits exactly until the one ahead of it is due. A message holds up no other pair of nodes, and a lost one holds up nothing | That chances and ranges are drawn fairly, and that the trace then tells each message's fate, are only tested |
-| Clocks | If a clock doesn't jump or change its drift meanwhile, the wait that's worked out for a timer is never too short by that clock's readings, for times within 9,000 years. A change of drift doesn't make a clock jump | That a clock runs at the rate that its drift says, and that timers really fire on time, with or without changes of skew, are only tested |
+### Stopping soon after the failure
+If your time limit is far past the failure, give `shrink` or `shrink_catching` a slack of 0s or more, as in `slack: 1s`. The *horizon* is the time of your trace's last event plus the slack, and is the same virtual time in every try. Your handlers and your check are never called for a later event.
+- A try is given up when its next event would be later than the horizon. It uses up a try and never counts. An event at exactly the horizon still happens, unless your own limits stop it.
+- Faults that are planned for later are taken out before the first try, and that uses none. So with 0 tries you get your own events, messages and outcome, with the shorter plan.
+- A late fault stays if it ends an episode or a pair of jumps that began by the horizon, or if the plan would be harsher without it. No try is spent on such a fault. Each of a series of drifts or link settings can be needed to end the one before it, so those can stay by the thousand.
 
-The proofs of generic code are checked with the types and functions that this package's own demos and proved.stet pass, and not with yours. They're about calls that return, so they don't rule out a panic. Some indexes and sums are checked at run time, as are the ranges of a `Delay`, a `Chance`, a `Drift` and an `Episodes`, and that a node which is down is never given an input.
+**A small slack can miss a simpler run that fails later.** If a run without your faults would also fail, but only five seconds later, a slack of 1s keeps the faults.
 
-## What's only tested
-The last column is tested, and so is the rest: that the same setup and numbers give the same run, the limits on time and events, random fault plans, timelines and saved traces, including one from an earlier version. Tests also hold a run to its costs: timers that were called off mustn't fill the memory, and a long queue or many faults mustn't make it ten times slower. They hold shrinking to its costs too: a wait from 0s mustn't stop time in a try, and a node that joins late mustn't make it five times slower. Replays and shrinks are compared with plain runs, on messages that have each kind of part that `==` overlooks. Scripts check that the compiler refuses a handler which isn't pure, and that only catching panics needs a grant or a state that can be copied.
+### Catching panics
+With `run`, `replay` and `shrink`, a panic in one of your functions ends the program, even in one of shrinking's tries. `run_catching`, `replay_catching` and `shrink_catching` take the same arguments, but a panic in `handle` or `recover` fails just that run, with the outcome `:panicked(node)`. A run without a panic gives the same trace either way. A panic in `check` or in the random numbers still ends the program.
 
-A plain model audits each event of random systems that mix every kind of fault, link, queue and timer. It checks that each event is allowed and comes within its range of times, that simultaneous ones come in the order that they were scheduled, and that every message is accounted for. However a run ends, it checks that nothing due was skipped. It accepts any time in a range, so other tests check that all of each range is used.
+The event that called the handler is the trace's last. The node keeps the state that it had, so after a panic in `recover` it's still down. `check` is called after that event, and a violation there is the outcome instead. The panic's message and line aren't in the trace, but are written to standard error.
+
+Only these three calls need a volatile state that can be copied, and the line `may use tasks` below faultsim's entry in your package.stet. They give each call of a handler its own task. If something else stops that, such as a limit on memory, they fail with its `tasks.StopReport`. In a test, call `sim.allow_panics` first.
+
+## Costs
+### Running
+- With small messages and a few nodes, a run does about ten million events a second, and its trace takes about 100 bytes for each. Your `check` adds its own cost to every event.
+- A change of drift takes time for each timer that its node has set. A message can take time for each partition episode in force that has both of its nodes on the side that's cut off.
+- Catching panics adds about half a microsecond to each call of a handler, which can make a run of small handlers take six times as long. It also copies the node's whole state in and out, at about 80 microseconds a megabyte.
+- That copying costs far more if the state is in small pieces. A run whose one node logs 20,000 short texts takes about 10 s, against 0.02 s without catching.
+
+### Replaying a shared history
+Without `reuses_bodies`, a replay compares its own copy of a shared history with the trace's along every path. The time can triple with each round, so that 21 rounds on three nodes take minutes. With it, a replay takes about as long as its run, but the time or the size can still multiply in three cases:
+- `==` never passes over a Frozen that holds a float, a Map, a Set, a Deque or a type with its own `equals`, at any depth. Use integers and Lists, or give the block an `equals` that compares its own fields and just its parents' ids.
+- What a node made and kept for itself isn't shared with the trace, so each message that holds it is compared in full. A chain of 10,000 such blocks on each of two nodes takes over half a second, and twice as many take four times that. It only multiplies if they reach each other by several paths. Write such an `equals`, or have the node send each block to itself and build on the one that it receives.
+- Saving a trace writes a block once for each path to it, and so does a timeline. Save `Trace { ..trace, messages: [] }`, and get the whole trace back by running its `setup` with its `draws`. For a timeline, give the block a `text` that leaves out its parents.
+
+### Shrinking's time
+- With small handlers, a try takes about three times as long as a plain run, and about a kilobyte for each event. With any violation counting, the 83 failures in demo/election's first 500 seeds shrink to medians of 1 episode, no lost or repeated message and 21 events, in about 270 tries and 30 ms each.
+- Without a slack, a try that doesn't fail goes on to the time limit or the event limit. A soak run of 20,000 s and 40,000 faults, which fails after 251 events, takes a minute for 1,000 tries, and half a second with a slack of 1s.
+- Even with a slack, a try goes on to the event limit if your handlers keep each other busy with no wait at all, or with only a stall that needn't happen. A timer, latency, stall or service time whose range starts at 0s does let time pass.
+- A change that would make the plan harsher is refused without a try, but takes time for each fault. So 5,000 plain drifts or link settings that all have to stay take about ten seconds, and twice as many take four times that.
+- Without a slack, link settings that come after the failure are slow to go. With 5,000 that alternate between two chances of loss, 1,000 tries take over four minutes and leave about 4,600. A slack removes them at once.
+- Without a slack, one plain crash and restart make shrinking take about two minutes in place of seconds, in a plan with 250,000 cuts and 20,000 partition episodes.
+- Taking out a slack's late faults is quick, unless thousands of them are undone as they happen, or have to stay and share a time. 6,000 heals that are each followed at once by the same partition take about a second. 10,000 settings that mend a link each take about five, and twice as many take four times that.
